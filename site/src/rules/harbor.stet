@@ -43,6 +43,8 @@ pub fn Harbor.is_free(self, buoy: Buoy) -> Bool {
   @turn() is some(turn) and @die_on(buoy, first_swell_of(turn)) is none
 }
 
+pub fn Harbor.free_buoys(self) -> List<Buoy> { Buoy.all.filter(buoy => @is_free(buoy)) }
+
 // Plays a turn. Returns false if the buoy isn't free.
 pub fn Harbor.place(edit self, face: Face, buoy: Buoy) -> Bool {
   claim result == old @is_free(buoy)
