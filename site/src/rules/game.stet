@@ -1,0 +1,47 @@
+import ./boat { Takings, takings }
+import ./buoy { Buoy }
+import ./die { Face }
+import ./evening { Evening, is_played_from }
+import ./harbor { Harbor }
+import ./swells { swells_per_turn }
+
+pub data Move { face: Face, buoy: Buoy }
+
+// One try at an evening.
+pub type Game { pub readonly evening: Evening, pub readonly harbor: Harbor }
+  // Every die in the harbor was rolled in the turn in which it was placed.
+  claim is_played_from(@harbor, @evening.rolls)
+
+// The game after these moves, as far as the first one that isn't allowed.
+pub fn Game.new(take evening: Evening, moves: [Move]) -> Game {
+  var game = Game { evening, harbor: Harbor() }
+  for move in moves {
+    if not game.play(move) { break }
+  }
+
+  game
+}
+
+// This turn's dice. There are none once the evening is over.
+pub fn Game.roll(self) -> List<Face> { @evening.rolls.get(@harbor.dice.size) else [] }
+
+// Returns false if the move isn't allowed.
+pub fn Game.play(edit self, move: Move) -> Bool {
+  claim result == ((old self).roll().has(move.face) and (old @harbor).is_free(move.buoy))
+  claim if not result { identical(self, old self) }
+
+  @roll().has(move.face) and @harbor.place(move.face, move.buoy)
+}
+
+pub fn Game.moves(self) -> List<Move> {
+  @harbor.dice.map(die => Move { face: die.face, buoy: die.buoy })
+}
+
+pub fn Game.is_over(self) -> Bool { @harbor.turn() is none }
+
+pub fn Game.swells_played(self) -> Int { @harbor.dice.size * swells_per_turn }
+
+// What the boats have paid by the end of a swell.
+pub fn Game.takings_by(self, swell: Int) -> Takings {
+  takings(@harbor, @evening.boats.filter(boat => boat.swell <= swell))
+}
