@@ -8,6 +8,18 @@ pub data Boat { key swell: Swell, bells: Set<Buoy> }
 // The boat's bells, from the highest to the lowest.
 pub fn Boat.buoys(self) -> List<Buoy> { Buoy.all.filter(buoy => @bells.has(buoy)) }
 
+pub type Rig = skiff | sloop | trawler | schooner
+
+// The more bells a boat listens for, the grander it is.
+pub fn Boat.rig(self) -> Rig {
+  match @bells.size {
+    0..=1 => :skiff
+    2 => :sloop
+    3 => :trawler
+    else => :schooner
+  }
+}
+
 // Whether all of the boat's bells ring as it passes. Other bells don't matter to it.
 pub fn is_served(harbor: Harbor, boat: Boat) -> Bool {
   boat.bells.all(buoy => harbor.rings(buoy, boat.swell))

@@ -1,0 +1,88 @@
+// The timetable, drawn like a piano roll: a column for each swell, and a lane for each buoy.
+import ../parts/boat_shape { BoatShape }
+import ../rules/boat { Boat }
+import ../rules/buoy { Buoy }
+import ../rules/preview { Outlook, outlook }
+import ../rules/swells { last_swell, swells_per_turn }
+import ../state/session
+import ../words
+import ./lane { Lane }
+
+live boats = session.current.evening.boats
+live harbor = session.current.harbor
+live heard = session.current.swells_played()
+
+table tone(seen: Outlook) -> Literal {
+  :served(_) => "served"
+  :waiting   => "waiting"
+  :lost      => "lost"
+}
+
+pub view Chart() {
+  <section id="chart" aria-label="Timetable">
+    <div class="sheet">
+      <Backdrop/>
+      <div class="chart-row">
+        <span class="chart-head caption">"Boats"</span>
+        <div class="chart-track">
+          for boat in @boats { <Passage boat={boat}/> }
+        </div>
+      </div>
+      for buoy in Buoy.all {
+        <Lane buoy={buoy} harbor={@harbor} boats={@boats}/>
+      }
+      <Ruler/>
+    </div>
+  </section>
+}
+
+view Passage(boat: Boat) {
+  live seen = outlook(@harbor, boat)
+  live has_passed = boat.swell <= @heard
+  live about = words.about_boat(boat, @seen, @has_passed)
+
+  <div
+    class="passage {tone(@seen)}"
+    class.passed={@has_passed}
+    style.grid-column="{boat.swell}"
+    role="img"
+    aria-label={@about}
+    data-tip={@about}
+    data-swell={boat.swell}
+  >
+    <svg viewBox="-52 -92 104 98" aria-hidden="true"><BoatShape rig={boat.rig()}/></svg>
+    <span class="fare">
+      match @seen {
+        :served(coins) => "{coins}"
+        :waiting => "?"
+        :lost => "×"
+      }
+    </span>
+  </div>
+}
+
+// What lies behind the lanes: this turn's band, and a line that hangs from each boat to its bells.
+view Backdrop() {
+  <div class="backdrop chart-track" aria-hidden="true">
+    if @heard < last_swell {
+      <span class="this-turn" style.grid-column="{@heard + 1} / span {swells_per_turn}"></span>
+    }
+    for boat in @boats {
+      lowest = boat.buoys().last() else continue
+      <span
+        class="line {tone(outlook(@harbor, boat))}"
+        style.grid-column="{boat.swell}"
+        style.--lanes={Int(lowest)}
+      ></span>
+    }
+  </div>
+}
+
+view Ruler() {
+  <div class="chart-row ruler" aria-hidden="true">
+    <span class="chart-head caption">"Swell"</span>
+    <div class="chart-track">
+      for swell in 1..=last_swell { <span>{swell}</span> }
+    </div>
+  </div>
+}
