@@ -27,9 +27,20 @@ body, main { background: var(--night); color: var(--ivory) }
 
 .deck {
   display: grid;
-  grid-template-columns: minmax(0, 1fr);
-  gap: 0.6rem;
+  grid-template-columns: minmax(0, 1fr) auto;
+  grid-template-rows: minmax(5.2rem, auto);
+  align-items: center;
+  gap: 0.7rem;
   max-width: var(--page-width);
   margin: 0 auto;
   padding: 0 var(--gutter) 0.75rem;
+}
+
+.eyebrow { color: var(--mist); font-size: 0.7rem; letter-spacing: 0.1em; text-transform: uppercase }
+.prompt h2 { margin: 0; font-size: 1.35rem; font-variant-numeric: lining-nums; line-height: 1.25 }
+.prompt p { margin: 0; color: #bcc8e0; font-size: 0.9rem }
+
+@media (max-width: 900px) {
+  .deck { grid-template-columns: minmax(0, 1fr); gap: 1rem }
+  .prompt h2 { font-size: 1.15rem }
 }

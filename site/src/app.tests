@@ -1,5 +1,5 @@
 import test_tabs { css, open_tab }
-import ./helpers { swells_with }
+import ./helpers { place, prompt, score, swells_with }
 
 with test_tabs
 
@@ -11,4 +11,47 @@ test "the chart has every boat, and a hoop for each bell that it listens for" {
   expect swells_with(tab, "#lane-whale .hoop") == [1, 5, 16, 22, 28, 34]
   expect tab.name_of(css(".passage[data-swell='10']"))
     == "The trawler on swell 10 listens for Gull, Puffin and Seal. It isn't served yet."
+}
+
+test "a placed die shows its rings, and the boats that it serves" {
+  tab = open_tab("/?evening=1")
+  expect score(tab) == ["0", "0/16", "106"]
+  tab.click("Pick up the 4")
+  expect prompt(tab) == "Put the 4 on a free buoy. It will ring on swells 1, 5 and 9."
+  place(tab, 4, "whale")
+  expect swells_with(tab, "#lane-whale .dot") == [1, 5, 9]
+  expect swells_with(tab, ".passage.served") == [1, 5]
+  expect swells_with(tab, ".passage.passed") == [1]
+  expect score(tab) == ["4", "1/16", "106"]
+
+  place(tab, 3, "puffin")
+  place(tab, 6, "seal")
+  expect swells_with(tab, "#lane-puffin .dot") == [4, 7, 10, 13]
+  expect swells_with(tab, "#lane-seal .dot") == [7, 13]
+  expect tab.texts(css(".served .fare")) == ["4", "4", "9"]
+  expect swells_with(tab, ".passage.lost") == [10, 16]
+  expect score(tab) == ["17", "3/16", "106"]
+  expect tab.texts(css(".lane small")) == ["free", "free", "2 turns", "3 turns", "1 turn"]
+}
+
+test "each die in the tray has as many pips as it says" {
+  tab = open_tab("/?evening=1")
+  for face in [1, 4, 5] {
+    expect tab.count(css("[aria-label='Pick up the {face}'] .pip")) == face
+  }
+}
+
+test "a buoy that's pressed with no die in hand asks for one" {
+  tab = open_tab("/?evening=1")
+  tab.click(css("#lane-gull"))
+  expect prompt(tab) == "Pick a die first. Then put it on Gull."
+  expect tab.is_visible("Turn 1 of 12")
+}
+
+test "a buoy that has a die refuses another, and says when it will be free" {
+  tab = open_tab("/?evening=1")
+  place(tab, 4, "whale")
+  place(tab, 3, "whale")
+  expect prompt(tab) == "Whale is still ringing its 4. It will be free again in turn 5."
+  expect tab.is_visible("Turn 2 of 12")
 }

@@ -4,3 +4,12 @@ import test_tabs { BrowserTab, css }
 pub fn swells_with(tab: BrowserTab, mark: Str) -> List<Int> {
   List.filled_by(36, i => i + 1).filter(swell => tab.count(css("{mark}[data-swell='{swell}']")) > 0)
 }
+
+pub fn place(tab: BrowserTab, face: Int, buoy: Str) {
+  tab.click("Pick up the {face}")
+  tab.click(css("#lane-{buoy}"))
+}
+
+pub fn prompt(tab: BrowserTab) -> Text { tab.texts(css(".prompt h2, .prompt p")).join(" ") }
+
+pub fn score(tab: BrowserTab) -> List<Text> { tab.texts(css("#coins, #boats, #target")) }

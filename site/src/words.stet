@@ -1,6 +1,8 @@
 // The page's sentences about boats and dice.
 import ./rules/boat { Boat }
+import ./rules/die { Die, Face }
 import ./rules/preview { Outlook }
+import ./rules/swells { Swell, last_turn }
 
 pub fn listed(items: [Text]) -> Text {
   last = items.last() else return ""
@@ -20,3 +22,25 @@ pub fn about_boat(boat: Boat, outlook: Outlook, has_passed: Bool) -> Text {
 
   "The {boat.rig().name} on swell {boat.swell} listens for {bells}. {fate}"
 }
+
+pub fn rhythm(face: Face, placed: Swell) -> Text {
+  // A die keeps the same rhythm on any buoy.
+  rings = Die { buoy: :tern, face, placed }.rings().map(swell => "{swell}")
+  if rings.size == 1 { return "on swell {placed}" }
+  if face == 1 {
+    return "on every swell from {placed} to {rings[rings.size - 1]}"
+  }
+
+  "on swells {listed(rings)}"
+}
+
+expect rhythm(1, 4) == "on every swell from 4 to 15"
+expect rhythm(5, 34) == "on swell 34"
+
+pub fn about_expiry(die: Die) -> Text {
+  if die.gone_by() > last_turn { return "That die stays for the rest of the evening." }
+  "It will be free again in turn {die.gone_by()}."
+}
+
+expect about_expiry(Die { buoy: :gull, face: 2, placed: 22 }).ends_with("in turn 12.")
+expect about_expiry(Die { buoy: :gull, face: 2, placed: 25 }).ends_with("rest of the evening.")

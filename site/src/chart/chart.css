@@ -2,6 +2,7 @@
   --head-width: 8.75rem;
   --boats-height: 3.9rem;
   --lane-height: clamp(2.5rem, 5.4vh, 3.4rem);
+  grid-column: 1 / -1;
   overflow-x: auto;
   border: 1px solid var(--hairline);
   border-radius: 14px;
@@ -38,8 +39,6 @@
 }
 
 .sheet :global(.chart-track > *) { grid-row: 1 }
-
-.caption { color: var(--mist); font-size: 0.7rem; letter-spacing: 0.1em; text-transform: uppercase }
 
 .served { --tone: var(--gold) }
 .waiting { --tone: #c3cfe6 }

@@ -23,13 +23,13 @@ pub view Chart() {
     <div class="sheet">
       <Backdrop/>
       <div class="chart-row">
-        <span class="chart-head caption">"Boats"</span>
+        <span class="chart-head eyebrow">"Boats"</span>
         <div class="chart-track">
           for boat in @boats { <Passage boat={boat}/> }
         </div>
       </div>
       for buoy in Buoy.all {
-        <Lane buoy={buoy} harbor={@harbor} boats={@boats}/>
+        <Lane buoy={buoy} harbor={@harbor} boats={@boats} now={min(@heard + 1, last_swell)}/>
       }
       <Ruler/>
     </div>
@@ -80,7 +80,7 @@ view Backdrop() {
 
 view Ruler() {
   <div class="chart-row ruler" aria-hidden="true">
-    <span class="chart-head caption">"Swell"</span>
+    <span class="chart-head eyebrow">"Swell"</span>
     <div class="chart-track">
       for swell in 1..=last_swell { <span>{swell}</span> }
     </div>

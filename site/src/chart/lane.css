@@ -1,4 +1,21 @@
-.lane { width: 100%; height: var(--lane-height) }
+.lane { width: 100%; height: var(--lane-height); padding: 0; border-radius: 0; background: none; cursor: default; outline-offset: -2px }
+
+.lane.open {
+  --head-color: color-mix(in srgb, var(--bell) 16%, var(--panel));
+  background: color-mix(in srgb, var(--bell) 8%, transparent);
+  cursor: pointer;
+}
+
+.socket { flex: none; width: 1.7rem; height: 1.7rem; border-radius: 20% }
+.socket:not(:has(*)) { border: 1.5px dashed var(--bell); opacity: 0.7 }
+.open .socket { animation: beckon 0.8s ease-in-out infinite alternate }
+
+@keyframes beckon {
+  to { opacity: 1; box-shadow: 0 0 12px var(--bell) }
+}
+
+.label { display: grid; text-align: left }
+small { color: var(--mist); font-size: 0.7rem; line-height: 1.1 }
 b { color: var(--bell); font: 600 1rem/1.1 var(--font-heading) }
 
 .hoop {
@@ -11,3 +28,23 @@ b { color: var(--bell); font: 600 1rem/1.1 var(--font-heading) }
 }
 
 .hoop.lost { border: 2px dotted #66738f }
+
+.stay {
+  width: calc(100% - 4px);
+  height: 1.6rem;
+  border-radius: 0.8rem;
+  background: color-mix(in srgb, var(--bell) 17%, transparent);
+}
+
+.dot {
+  z-index: 2;
+  width: 1.1rem;
+  height: 1.1rem;
+  border-radius: 50%;
+  background: var(--bell);
+  color: var(--night);
+  font-size: 0.72rem;
+  font-weight: 700;
+  line-height: 1.1rem;
+  text-align: center;
+}

@@ -1,14 +1,25 @@
-import ../rules/boat { Boat }
-import ../rules/buoy { Buoy }
-import ../rules/harbor { Harbor }
-import ../rules/preview { outlook }
-
 // One buoy's row of the chart. A hoop is a boat that listens for it, and a dot is a ring of its
 // bell.
-pub view Lane(buoy: Buoy, harbor: Harbor, boats: List<Boat>) {
-  <div class="lane chart-row buoy-{buoy.name}" id="lane-{buoy.name}">
-    <span class="chart-head"><b>{buoy.title}</b></span>
-    <span class="chart-track">
+import ../parts/die_face { DieFace }
+import ../rules/boat { Boat }
+import ../rules/buoy { Buoy }
+import ../rules/die { Die, swells_per_stay }
+import ../rules/harbor { Harbor }
+import ../rules/preview { outlook }
+import ../rules/swells { Swell, last_swell, turn_of }
+import ../state/hand
+
+pub view Lane(buoy: Buoy, harbor: Harbor, boats: List<Boat>, now: Swell) {
+  live is_open = hand.held is not none and harbor.is_free(buoy)
+
+  <button
+    class="plain lane chart-row buoy-{buoy.name}"
+    class.open={@is_open}
+    id="lane-{buoy.name}"
+    on.click={hand.press(buoy)}
+  >
+    <Head buoy={buoy} afloat={harbor.die_on(buoy, now)} now={now}/>
+    <span class="chart-track" aria-hidden="true">
       for boat in boats if boat.bells.has(buoy) {
         <span
           class="hoop"
@@ -17,6 +28,36 @@ pub view Lane(buoy: Buoy, harbor: Harbor, boats: List<Boat>) {
           data-swell={boat.swell}
         ></span>
       }
+      for die in harbor.dice if die.buoy == buoy key die.placed { <Stay die={die}/> }
     </span>
-  </div>
+  </button>
+}
+
+view Head(buoy: Buoy, afloat: Die?, now: Swell) {
+  <span class="chart-head">
+    <span class="socket">
+      if afloat is some(die) { <DieFace face={die.face}/> }
+    </span>
+    <span class="label">
+      <b>{buoy.title}</b>
+      <small>
+        if afloat is some(die) {
+          {(die.gone_by() - turn_of(now)).with_noun("turn", "turns")}
+        } else {
+          "free"
+        }
+      </small>
+    </span>
+  </span>
+}
+
+// A bar for as long as the die stays. Each dot shows its pips, so a boat's pay can be added up.
+view Stay(die: Die) {
+  <span
+    class="stay"
+    style.grid-column="{die.placed} / {min(die.placed + swells_per_stay, last_swell + 1)}"
+  ></span>
+  for swell in die.rings() {
+    <span class="dot" style.grid-column="{swell}" data-swell={swell}>{die.face}</span>
+  }
 }

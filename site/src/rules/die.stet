@@ -1,5 +1,5 @@
 import ./buoy { Buoy }
-import ./swells { Swell, last_swell, swells_per_turn }
+import ./swells { Swell, last_swell, swells_per_turn, turn_of }
 
 pub const turns_per_stay = 4
 pub const swells_per_stay = turns_per_stay * swells_per_turn
@@ -11,6 +11,9 @@ pub data Die { buoy: Buoy, face: Face, placed: Swell }
 
 // Whether the die has been placed by this swell, and hasn't yet expired.
 pub fn Die.is_afloat(self, swell: Swell) -> Bool { @placed <= swell < @placed + swells_per_stay }
+
+// The first turn in which the die's buoy is free again. That may be after the evening ends.
+pub fn Die.gone_by(self) -> Int { turn_of(@placed) + turns_per_stay }
 
 // The brief's rule, said by counting: a die rings as it's placed, and then every `face` swells,
 // for the twelve swells that it stays.

@@ -1,0 +1,17 @@
+import ../state/session
+
+pub view Score() {
+  live taken = session.current.takings_by(session.current.swells_played())
+  live target = session.current.evening.target()
+
+  <dl>
+    <div><dt class="eyebrow">"Coins"</dt><dd id="coins">{@taken.coins}</dd></div>
+    <div>
+      <dt class="eyebrow">"Boats"</dt>
+      <dd id="boats">{@taken.boats}<small>"/{@target.boats}"</small></dd>
+    </div>
+    <div data-tip="What the harbormaster takes with the same dice">
+      <dt class="eyebrow">"Target"</dt><dd id="target">{@target.coins}</dd>
+    </div>
+  </dl>
+}

@@ -1,0 +1,34 @@
+.tray { display: flex; align-items: center; gap: 0.6rem 1.5rem }
+.dice { display: flex; flex: none; gap: 0.7rem }
+
+.die {
+  width: 3.6rem;
+  height: 3.6rem;
+  padding: 0;
+  border-radius: 20%;
+  box-shadow: 0 4px 0 #a79c84, 0 9px 14px #0008;
+  cursor: pointer;
+  transition: translate 0.15s, opacity 0.3s;
+  animation: tumble 0.5s cubic-bezier(0.2, 0.8, 0.3, 1.15) backwards;
+}
+
+.die:nth-child(2) { animation-delay: 0.06s }
+.die:nth-child(3) { animation-delay: 0.12s }
+.die:hover { translate: 0 -2px }
+
+.die[aria-pressed="true"] {
+  --bell: white;
+  translate: 0 -7px;
+  box-shadow: 0 4px 0 #b9b4a8, 0 0 22px #ffffff90;
+}
+
+.dice:has([aria-pressed="true"]) [aria-pressed="false"] { opacity: 0.55 }
+
+@keyframes tumble {
+  from { opacity: 0; transform: translate(-1.5rem, -1rem) rotate(-200deg) scale(0.5) }
+}
+
+@media (max-width: 700px) {
+  .tray { flex-direction: column-reverse; text-align: center }
+  .prompt { min-height: 5.2rem }
+}
