@@ -16,7 +16,7 @@
   --font-heading: "Iowan Old Style", "Palatino Linotype", Palatino, Georgia, "Liberation Serif", serif;
 }
 
-body, main { background: var(--night); color: var(--ivory) }
+:root, body, main { background: var(--night); color: var(--ivory) }
 
 /* A buoy has the same color wherever it's drawn. */
 .buoy-tern { --bell: #86d6ff }
@@ -37,7 +37,7 @@ body, main { background: var(--night); color: var(--ivory) }
 }
 
 .eyebrow { color: var(--mist); font-size: 0.7rem; letter-spacing: 0.1em; text-transform: uppercase }
-.prompt h2 { margin: 0; font-size: 1.35rem; font-variant-numeric: lining-nums; line-height: 1.25 }
+.prompt h2 { margin: 0; font: 600 1.45rem/1.2 var(--font-heading); font-variant-numeric: lining-nums }
 .prompt p { margin: 0; color: #bcc8e0; font-size: 0.9rem }
 
 @media (max-width: 900px) {

@@ -3,6 +3,7 @@ import ./rules/boat { Boat }
 import ./rules/die { Die, Face }
 import ./rules/preview { Outlook }
 import ./rules/swells { Swell, last_turn }
+import ./rules/trial { Trial }
 
 pub fn listed(items: [Text]) -> Text {
   last = items.last() else return ""
@@ -44,3 +45,21 @@ pub fn about_expiry(die: Die) -> Text {
 
 expect about_expiry(Die { buoy: :gull, face: 2, placed: 22 }).ends_with("in turn 12.")
 expect about_expiry(Die { buoy: :gull, face: 2, placed: 25 }).ends_with("rest of the evening.")
+
+pub fn about_trial(tried: Trial) -> Text {
+  var effects = List<Text>()
+  if not tried.fares.is_empty() {
+    coins = tried.fares.values().sum().with_noun("coin", "coins")
+    effects.push("serves {boats(tried.fares.size)} for {coins}")
+  }
+
+  if not tried.helped.is_empty() { effects.push("helps {boats(tried.helped.size)}") }
+  if not tried.lost.is_empty() { effects.push("loses {boats(tried.lost.size)}") }
+  if effects.is_empty() {
+    "This makes no difference to any boat."
+  } else {
+    "This {listed(effects)}."
+  }
+}
+
+fn boats(count: Int) -> Text { count.with_noun("boat", "boats") }

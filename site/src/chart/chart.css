@@ -71,7 +71,9 @@
 
 .waiting .fare, .lost .fare { border-color: var(--hairline); color: var(--mist); font-weight: 400 }
 .served.passed .fare { background: var(--gold); color: var(--night) }
-.lost:not(.passed) .fare { border-color: var(--alarm); color: var(--alarm) }
+.fare.would-pay, .fare.would-lose { border: 1px dashed; color: var(--tone); font-weight: 700 }
+.passage:has(.would-pay) { --tone: white }
+.passage:has(.would-lose) { --tone: var(--alarm) }
 
 .backdrop {
   position: absolute;

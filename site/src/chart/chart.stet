@@ -4,6 +4,7 @@ import ../rules/boat { Boat }
 import ../rules/buoy { Buoy }
 import ../rules/preview { Outlook, outlook }
 import ../rules/swells { last_swell, swells_per_turn }
+import ../state/hand
 import ../state/session
 import ../words
 import ./lane { Lane }
@@ -51,14 +52,23 @@ view Passage(boat: Boat) {
     data-swell={boat.swell}
   >
     <svg viewBox="-52 -92 104 98" aria-hidden="true"><BoatShape rig={boat.rig()}/></svg>
-    <span class="fare">
-      match @seen {
-        :served(coins) => "{coins}"
-        :waiting => "?"
-        :lost => "×"
-      }
-    </span>
+    match @seen {
+      :served(coins) => <span class="fare">{coins}</span>
+      :waiting => <OpenFare boat={boat}/>
+      :lost => <span class="fare">"×"</span>
+    }
   </div>
+}
+
+// The die in hand isn't placed yet, so what it would do is dashed, and never gold.
+view OpenFare(boat: Boat) {
+  if hand.trying is some(tried) and tried.fares.get(boat.swell) is some(coins) {
+    <span class="fare would-pay">"+{coins}"</span>
+  } else if hand.trying is some(tried) and tried.lost.has(boat.swell) {
+    <span class="fare would-lose">"×"</span>
+  } else {
+    <span class="fare">"?"</span>
+  }
 }
 
 // What lies behind the lanes: this turn's band, and a line that hangs from each boat to its bells.

@@ -7,7 +7,7 @@
 }
 
 .socket { flex: none; width: 1.7rem; height: 1.7rem; border-radius: 20% }
-.socket:not(:has(*)) { border: 1.5px dashed var(--bell); opacity: 0.7 }
+.socket.vacant { border: 1.5px dashed var(--bell); opacity: 0.7 }
 .open .socket { animation: beckon 0.8s ease-in-out infinite alternate }
 
 @keyframes beckon {
@@ -29,14 +29,14 @@ b { color: var(--bell); font: 600 1rem/1.1 var(--font-heading) }
 
 .hoop.lost { border: 2px dotted #66738f }
 
-.stay {
+.stay, .ghost-stay {
   width: calc(100% - 4px);
   height: 1.6rem;
   border-radius: 0.8rem;
   background: color-mix(in srgb, var(--bell) 17%, transparent);
 }
 
-.dot {
+.dot, .ghost-dot {
   z-index: 2;
   width: 1.1rem;
   height: 1.1rem;
@@ -48,3 +48,14 @@ b { color: var(--bell); font: 600 1rem/1.1 var(--font-heading) }
   line-height: 1.1rem;
   text-align: center;
 }
+
+.ghost-stay { border: 1px dashed var(--bell); background: none; opacity: 0.25 }
+.ghost-dot { color: transparent; scale: 0.45; transition: scale 0.12s }
+
+.lane.aimed {
+  --head-color: color-mix(in srgb, var(--bell) 26%, var(--panel));
+  background: color-mix(in srgb, var(--bell) 17%, transparent);
+}
+
+.aimed .ghost-stay { opacity: 0.9 }
+.aimed .ghost-dot { background: white; color: var(--night); scale: 1 }

@@ -15,8 +15,11 @@ pub view Lane(buoy: Buoy, harbor: Harbor, boats: List<Boat>, now: Swell) {
   <button
     class="plain lane chart-row buoy-{buoy.name}"
     class.open={@is_open}
+    class.aimed={hand.trying?.move.buoy == buoy}
     id="lane-{buoy.name}"
     on.click={hand.press(buoy)}
+    on.pointermove={if is_mouse(event) { hand.hover(buoy) }}
+    on.pointerleave={if is_mouse(event) { hand.hover(none) }}
   >
     <Head buoy={buoy} afloat={harbor.die_on(buoy, now)} now={now}/>
     <span class="chart-track" aria-hidden="true">
@@ -29,13 +32,16 @@ pub view Lane(buoy: Buoy, harbor: Harbor, boats: List<Boat>, now: Swell) {
         ></span>
       }
       for die in harbor.dice if die.buoy == buoy key die.placed { <Stay die={die}/> }
+      if @is_open and hand.held is some(face) { <Ghost die={Die { buoy, face, placed: now }}/> }
     </span>
   </button>
 }
 
+fn is_mouse(event: PointerEvent) -> Bool { not event.touch and not event.pen }
+
 view Head(buoy: Buoy, afloat: Die?, now: Swell) {
   <span class="chart-head">
-    <span class="socket">
+    <span class="socket" class.vacant={afloat is none}>
       if afloat is some(die) { <DieFace face={die.face}/> }
     </span>
     <span class="label">
@@ -53,11 +59,18 @@ view Head(buoy: Buoy, afloat: Die?, now: Swell) {
 
 // A bar for as long as the die stays. Each dot shows its pips, so a boat's pay can be added up.
 view Stay(die: Die) {
-  <span
-    class="stay"
-    style.grid-column="{die.placed} / {min(die.placed + swells_per_stay, last_swell + 1)}"
-  ></span>
+  <span class="stay" style.grid-column="{die.placed} / {column_after(die)}"></span>
   for swell in die.rings() {
     <span class="dot" style.grid-column="{swell}" data-swell={swell}>{die.face}</span>
   }
 }
+
+// Where the die in hand would ring.
+view Ghost(die: Die) {
+  <span class="ghost-stay" style.grid-column="{die.placed} / {column_after(die)}"></span>
+  for swell in die.rings() {
+    <span class="ghost-dot" style.grid-column="{swell}" data-swell={swell}>{die.face}</span>
+  }
+}
+
+fn column_after(die: Die) -> Int { min(die.placed + swells_per_stay, last_swell + 1) }

@@ -3,6 +3,7 @@ import ../parts/die_face { DieFace }
 import ../rules/buoy { Buoy }
 import ../rules/die { Face }
 import ../rules/swells { Turn, first_swell_of, last_turn }
+import ../rules/trial { Trial }
 import ../state/hand
 import ../state/session
 import ../words
@@ -34,7 +35,8 @@ pub view Tray(turn: Turn) {
 }
 
 fn prompt_for(turn: Turn) -> Prompt {
-  if hand.refused is some(buoy) { return refusal(buoy, turn) }
+  if hand.trying is some(tried) { return trying(tried, turn) }
+  if hand.pressed is some(buoy) { return refusal(buoy, turn) }
   if hand.held is some(face) { return holding(face, turn) }
   Prompt {
     headline: "Pick a die. It sets how often a buoy rings.",
@@ -56,5 +58,14 @@ fn holding(face: Face, turn: Turn) -> Prompt {
   Prompt {
     headline: "Put the {face} on a free buoy.",
     detail: "It will ring {words.rhythm(face, first_swell_of(turn))}.",
+  }
+}
+
+fn trying(tried: Trial, turn: Turn) -> Prompt {
+  (face, title) = (tried.move.face, tried.move.buoy.title)
+  how = if hand.pressed is none { "Click" } else { "Press it again" }
+  Prompt {
+    headline: words.about_trial(tried),
+    detail: "{title} would ring {words.rhythm(face, first_swell_of(turn))}. {how} to place the {face}.",
   }
 }

@@ -1,23 +1,39 @@
-// The die that the player has picked up, and hasn't yet placed.
+// The die that the player has picked up, and the buoy that they're trying it on.
 import ../rules/buoy { Buoy }
 import ../rules/die { Face }
 import ../rules/game { Move }
+import ../rules/trial { Trial, try_move }
 import ./session
 
 pub var held: Face? = none
+var aimed: Buoy? = none
 
-// The buoy that was last pressed in vain, so that the tray can say why.
-pub var refused: Buoy? = none
+// The buoy that was last pressed without taking a die, so that the tray can say why.
+pub var pressed: Buoy? = none
+
+pub live trying: Trial? = if @held is some(face) and @aimed is some(buoy) {
+  try_move(session.current, Move { face, buoy })
+} else {
+  none
+}
 
 pub fn pick_up(face: Face) {
   @held = face
-  @refused = none
+  if @trying is none { @pressed = none }
 }
 
+pub fn hover(buoy: Buoy?) {
+  if @aimed != buoy { (@aimed, @pressed) = (buoy, none) }
+}
+
+// A move can't be taken back, so it's made only once its trial is showing. A mouse has shown that
+// by hovering, and a finger or a key presses twice.
 pub fn press(buoy: Buoy) {
-  if @held is some(face) and session.play(Move { face, buoy }) {
-    (@held, @refused) = (none, none)
+  if @aimed == buoy and @held is some(face) and session.play(Move { face, buoy }) {
+    put_down()
   } else {
-    @refused = buoy
+    (@aimed, @pressed) = (buoy, buoy)
   }
 }
+
+pub fn put_down() { (@held, @aimed, @pressed) = (none, none, none) }
