@@ -1,5 +1,5 @@
-import test_tabs { css, open_blank_tab, open_tab }
-import ./helpers { place, prompt, score, swells_with }
+import test_tabs { css, open_blank_tab, open_tab, wait }
+import ./helpers { begin_turn, place, prompt, score, swells_with }
 
 with test_tabs
 
@@ -96,4 +96,32 @@ test "a finger tries a die with one tap, and places it with a second" {
   expect swells_with(tab, ".dot").is_empty()
   tab.tap(css("#lane-whale"))
   expect swells_with(tab, "#lane-whale .dot") == [1, 5, 9]
+}
+
+test "a turn's swells pass one at a time, and a boat pays only as it goes by" {
+  tab = open_tab("/?evening=1")
+  place(tab, 4, "whale")
+  begin_turn(tab, 3, "puffin")
+  expect swells_with(tab, ".playhead") == [4] and score(tab)[0] == "4"
+  wait(700ms)
+  expect swells_with(tab, ".playhead") == [5] and score(tab)[0] == "8"
+  expect prompt(tab) == "The skiff pays 4 coins."
+  expect not tab.is_visible("Pick up the 6")
+  wait(1200ms)
+  expect tab.is_visible("Pick up the 6")
+}
+
+test "a boat that doesn't hear its bell sails on" {
+  tab = open_tab("/?evening=1")
+  begin_turn(tab, 4, "gull")
+  expect prompt(tab) == "The skiff sails on without paying." and score(tab)[0] == "0"
+}
+
+test "a double click places one die, and leaves the next turn untouched" {
+  tab = open_tab("/?evening=1")
+  tab.click("Pick up the 1")
+  tab.double_click(css("#lane-whale"))
+  tab.click(css("#lane-gull"))
+  wait(5s)
+  expect tab.is_visible("Turn 2 of 12") and prompt(tab).starts_with("Pick a die. It sets")
 }

@@ -1,13 +1,19 @@
-import test_tabs { BrowserTab, css }
+import test_tabs { BrowserTab, css, wait }
 
 // The swells in whose columns the chart draws a mark of this kind.
 pub fn swells_with(tab: BrowserTab, mark: Str) -> List<Int> {
   List.filled_by(36, i => i + 1).filter(swell => tab.count(css("{mark}[data-swell='{swell}']")) > 0)
 }
 
-pub fn place(tab: BrowserTab, face: Int, buoy: Str) {
+pub fn begin_turn(tab: BrowserTab, face: Int, buoy: Str) {
   tab.click("Pick up the {face}")
   tab.click(css("#lane-{buoy}"))
+}
+
+// Places a die, and waits for the turn's swells to pass.
+pub fn place(tab: BrowserTab, face: Int, buoy: Str) {
+  begin_turn(tab, face, buoy)
+  wait(2s)
 }
 
 pub fn prompt(tab: BrowserTab) -> Text { tab.texts(css(".prompt h2, .prompt p")).join(" ") }

@@ -6,12 +6,12 @@ import ../rules/preview { Outlook, outlook }
 import ../rules/swells { last_swell, swells_per_turn }
 import ../state/hand
 import ../state/session
+import ../state/tide
 import ../words
 import ./lane { Lane }
 
 live boats = session.current.evening.boats
 live harbor = session.current.harbor
-live heard = session.current.swells_played()
 
 table tone(seen: Outlook) -> Literal {
   :served(_) => "served"
@@ -30,7 +30,7 @@ pub view Chart() {
         </div>
       </div>
       for buoy in Buoy.all {
-        <Lane buoy={buoy} harbor={@harbor} boats={@boats} now={min(@heard + 1, last_swell)}/>
+        <Lane buoy={buoy} harbor={@harbor} boats={@boats} now={tide.now}/>
       }
       <Ruler/>
     </div>
@@ -39,7 +39,7 @@ pub view Chart() {
 
 view Passage(boat: Boat) {
   live seen = outlook(@harbor, boat)
-  live has_passed = boat.swell <= @heard
+  live has_passed = boat.swell <= tide.heard
   live about = words.about_boat(boat, @seen, @has_passed)
 
   <div
@@ -74,8 +74,10 @@ view OpenFare(boat: Boat) {
 // What lies behind the lanes: this turn's band, and a line that hangs from each boat to its bells.
 view Backdrop() {
   <div class="backdrop chart-track" aria-hidden="true">
-    if @heard < last_swell {
-      <span class="this-turn" style.grid-column="{@heard + 1} / span {swells_per_turn}"></span>
+    if tide.passing is some(swell) {
+      <span class="playhead" style.grid-column="{swell}" data-swell={swell}></span>
+    } else if tide.heard < last_swell {
+      <span class="this-turn" style.grid-column="{tide.heard + 1} / span {swells_per_turn}"></span>
     }
     for boat in @boats {
       lowest = boat.buoys().last() else continue

@@ -59,3 +59,9 @@ b { color: var(--bell); font: 600 1rem/1.1 var(--font-heading) }
 
 .aimed .ghost-stay { opacity: 0.9 }
 .aimed .ghost-dot { background: white; color: var(--night); scale: 1 }
+
+.dot.struck { animation: strike 0.4s ease-out }
+
+@keyframes strike {
+  from { scale: 1.7; background: white; box-shadow: 0 0 16px 4px var(--bell) }
+}

@@ -8,6 +8,7 @@ import ../rules/harbor { Harbor }
 import ../rules/preview { outlook }
 import ../rules/swells { Swell, last_swell, turn_of }
 import ../state/hand
+import ../state/tide
 
 pub view Lane(buoy: Buoy, harbor: Harbor, boats: List<Boat>, now: Swell) {
   live is_open = hand.held is not none and harbor.is_free(buoy)
@@ -61,7 +62,14 @@ view Head(buoy: Buoy, afloat: Die?, now: Swell) {
 view Stay(die: Die) {
   <span class="stay" style.grid-column="{die.placed} / {column_after(die)}"></span>
   for swell in die.rings() {
-    <span class="dot" style.grid-column="{swell}" data-swell={swell}>{die.face}</span>
+    <span
+      class="dot"
+      class.struck={tide.passing == swell}
+      style.grid-column="{swell}"
+      data-swell={swell}
+    >
+      {die.face}
+    </span>
   }
 }
 

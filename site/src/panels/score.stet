@@ -1,7 +1,8 @@
 import ../state/session
+import ../state/tide
 
 pub view Score() {
-  live taken = session.current.takings_by(session.current.swells_played())
+  live taken = session.current.takings_by(tide.heard)
   live target = session.current.evening.target()
 
   <dl>

@@ -2,8 +2,13 @@
 import ../rules/buoy { Buoy }
 import ../rules/die { Face }
 import ../rules/game { Move }
+import ../rules/swells { Turn }
 import ../rules/trial { Trial, try_move }
 import ./session
+import ./tide
+
+// The turn that's waiting for the player, if one is.
+pub live open_turn: Turn? = if tide.passing is none { session.current.harbor.turn() } else { none }
 
 pub var held: Face? = none
 var aimed: Buoy? = none
@@ -29,8 +34,10 @@ pub fn hover(buoy: Buoy?) {
 // A move can't be taken back, so it's made only once its trial is showing. A mouse has shown that
 // by hovering, and a finger or a key presses twice.
 pub fn press(buoy: Buoy) {
+  turn = @open_turn else return
   if @aimed == buoy and @held is some(face) and session.play(Move { face, buoy }) {
     put_down()
+    tide.run_turn(turn)
   } else {
     (@aimed, @pressed) = (buoy, buoy)
   }

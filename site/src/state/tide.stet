@@ -1,0 +1,28 @@
+// The passing of the swells. A move is made at once, and the page then catches up with it, a swell
+// at a time.
+import ../rules/swells { Swell, Turn, first_swell_of, last_swell, last_swell_of }
+import ./session
+
+const swell_time = 600ms
+
+// The swell that's passing, or none while the page waits for the player.
+pub var passing: Swell? = none
+
+// How many swells the player has seen and heard.
+pub live heard: Int = @passing else session.current.swells_played()
+
+// The swell that's passing, or else the next to come.
+pub live now: Swell = @passing else min(@heard + 1, last_swell)
+
+pub fn run_turn(turn: Turn) { run(first_swell_of(turn), last_swell_of(turn), swell_time) }
+
+action run(first: Swell, last: Swell, pace: Duration) {
+  restart if running
+
+  for swell in first..=last {
+    @passing = swell
+    await sleep(pace)
+  }
+
+  @passing = none
+}
