@@ -1,15 +1,20 @@
 import widgets/tooltips
+import ./audio/speaker { Speaker }
+import ./audio/synthesizer { Synthesizer }
 import ./chart/chart { Chart }
 import ./panels/lookout { Lookout }
+import ./panels/masthead { Masthead }
 import ./panels/score { Score }
 import ./panels/tray { Tray }
 import ./state/hand
 import ./state/session
 import ./state/tide
 
+with Speaker = Synthesizer {}
+
 view Page() {
   <main class="dark">
-    <h1>"Dice for Bell Buoys"</h1>
+    <Masthead/>
     <div class="deck">
       if tide.passing is some(swell) {
         <Lookout game={session.current} swell={swell}/>

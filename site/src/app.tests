@@ -1,7 +1,7 @@
 import test_tabs { css, open_blank_tab, open_tab, wait }
-import ./helpers { begin_turn, place, prompt, score, swells_with }
+import ./helpers { Ear, begin_turn, notation, place, prompt, score, swells_with }
 
-with test_tabs
+with test_tabs, Speaker = Ear {}
 
 test "the chart has every boat, and a hoop for each bell that it listens for" {
   tab = open_tab("/?evening=1")
@@ -124,4 +124,30 @@ test "a double click places one die, and leaves the next turn untouched" {
   tab.click(css("#lane-gull"))
   wait(5s)
   expect tab.is_visible("Turn 2 of 12") and prompt(tab).starts_with("Pick a die. It sets")
+}
+
+test "each bell is heard on just the swells that its die gives" {
+  tab = open_tab("/?evening=1")
+  place(tab, 4, "whale")
+  place(tab, 3, "puffin")
+  place(tab, 6, "seal")
+  place(tab, 2, "gull")
+  place(tab, 5, "tern")
+
+  // Whale's 4 has expired by swell 13, and the boat on swell 10 doesn't hear Seal.
+  expect Speaker.play.calls.map(call => notation(call.args.chime)).join(" ")
+    == "1W! 2 3 4P 5W! 6 7PS! 8 9W 10GP 11 12G 13TPS! 14G 15"
+}
+
+test "muting stops the sound at once, and is remembered" {
+  tab = open_tab("/?evening=1")
+  begin_turn(tab, 1, "whale")
+  tab.click("Mute")
+  wait(2s)
+  expect Speaker.play.calls.size == 1 and Speaker.hush.calls.size == 1
+  tab.reload()
+  expect tab.attribute("Mute", "aria-pressed") == "true"
+  tab.click("Mute")
+  place(tab, 1, "gull")
+  expect Speaker.play.calls.size == 4
 }

@@ -1,4 +1,19 @@
 import test_tabs { BrowserTab, css, wait }
+import ./audio/speaker { Speaker }
+import ./rules/chime { Chime }
+
+pub data Ear {}
+
+pub Ear is Speaker {
+  fn play(self, _chime: Chime) {}
+  fn hush(self) {}
+}
+
+// Writes a chime as its swell, the initials of its bells, and "!" for a horn.
+pub fn notation(chime: Chime) -> Text {
+  bells = chime.bells.map(buoy => "{buoy.title.first_bytes(1)}").join("")
+  "{chime.swell}{bells}{if chime.has_horn { "!" } else { "" }}"
+}
 
 // The swells in whose columns the chart draws a mark of this kind.
 pub fn swells_with(tab: BrowserTab, mark: Str) -> List<Int> {

@@ -1,7 +1,9 @@
 // The passing of the swells. A move is made at once, and the page then catches up with it, a swell
 // at a time.
+import ../rules/chime { chime_on }
 import ../rules/swells { Swell, Turn, first_swell_of, last_swell, last_swell_of }
 import ./session
+import ./volume
 
 const swell_time = 600ms
 
@@ -21,6 +23,7 @@ action run(first: Swell, last: Swell, pace: Duration) {
 
   for swell in first..=last {
     @passing = swell
+    volume.play(chime_on(session.current, swell))
     await sleep(pace)
   }
 
