@@ -25,6 +25,9 @@
 .buoy-seal { --bell: #f99bcb }
 .buoy-whale { --bell: #b4a6ff }
 
+/* The picture gets whatever height the dice and the chart leave over. */
+.window { position: relative; height: clamp(13.5rem, 100svh - 26.5rem, 32vw) }
+
 .deck {
   display: grid;
   grid-template-columns: minmax(0, 1fr) auto;
@@ -43,4 +46,8 @@
 @media (max-width: 900px) {
   .deck { grid-template-columns: minmax(0, 1fr); gap: 1rem }
   .prompt h2 { font-size: 1.15rem }
+}
+
+@media (prefers-reduced-motion: reduce) {
+  * { animation: none !important; transition: none !important }
 }

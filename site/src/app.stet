@@ -6,6 +6,7 @@ import ./panels/lookout { Lookout }
 import ./panels/masthead { Masthead }
 import ./panels/score { Score }
 import ./panels/tray { Tray }
+import ./scene/scene { Scene }
 import ./state/hand
 import ./state/session
 import ./state/tide
@@ -14,7 +15,10 @@ with Speaker = Synthesizer {}
 
 view Page() {
   <main class="dark">
-    <Masthead/>
+    <div class="window">
+      <Scene game={session.current}/>
+      <Masthead/>
+    </div>
     <div class="deck">
       if tide.passing is some(swell) {
         <Lookout game={session.current} swell={swell}/>

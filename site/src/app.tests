@@ -151,3 +151,13 @@ test "muting stops the sound at once, and is remembered" {
   place(tab, 1, "gull")
   expect Speaker.play.calls.size == 4
 }
+
+test "a house lights up as each boat is served" {
+  tab = open_tab("/?evening=1")
+  expect tab.count(css(".house")) == 16 and tab.count(css(".house.lit")) == 0
+  place(tab, 4, "whale")
+  expect tab.count(css(".house.lit")) == 1
+  place(tab, 3, "tern")
+  place(tab, 3, "gull")
+  expect tab.count(css(".house.lit")) == 2
+}

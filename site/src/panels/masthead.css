@@ -1,4 +1,5 @@
 header {
+  position: relative;
   display: flex;
   align-items: start;
   justify-content: space-between;
