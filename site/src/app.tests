@@ -161,3 +161,19 @@ test "a house lights up as each boat is served" {
   place(tab, 3, "gull")
   expect tab.count(css(".house.lit")) == 2
 }
+
+test "a die can be put on a buoy in the picture, which holds it until it expires" {
+  tab = open_tab("/?evening=1")
+  tab.click("Pick up the 4")
+  tab.click(css("#buoy-whale .reach"))
+  expect tab.texts(css(".payment")) == ["+4"]
+  expect swells_with(tab, ".vessel:has(.lantern.lit)") == [1, 5]
+  wait(2s)
+  place(tab, 3, "puffin")
+  place(tab, 3, "seal")
+  expect swells_with(tab, "#buoy-whale .ripple") == [5, 9]
+  expect swells_with(tab, ".vessel.paid") == [1, 5, 7]
+  expect tab.count(css("#buoy-whale .pip")) == 4
+  place(tab, 6, "gull")
+  expect tab.count(css("#buoy-whale .pip")) == 0
+}

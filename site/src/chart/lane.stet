@@ -11,16 +11,16 @@ import ../state/hand
 import ../state/tide
 
 pub view Lane(buoy: Buoy, harbor: Harbor, boats: List<Boat>, now: Swell) {
-  live is_open = hand.held is not none and harbor.is_free(buoy)
+  live is_open = hand.can_place_on(buoy)
 
   <button
     class="plain lane chart-row buoy-{buoy.name}"
     class.open={@is_open}
-    class.aimed={hand.trying?.move.buoy == buoy}
+    class.aimed={hand.is_trying(buoy)}
     id="lane-{buoy.name}"
     on.click={hand.press(buoy)}
-    on.pointermove={if is_mouse(event) { hand.hover(buoy) }}
-    on.pointerleave={if is_mouse(event) { hand.hover(none) }}
+    on.pointermove={hand.hover(buoy, event)}
+    on.pointerleave={hand.hover(none, event)}
   >
     <Head buoy={buoy} afloat={harbor.die_on(buoy, now)} now={now}/>
     <span class="chart-track" aria-hidden="true">
@@ -37,8 +37,6 @@ pub view Lane(buoy: Buoy, harbor: Harbor, boats: List<Boat>, now: Swell) {
     </span>
   </button>
 }
-
-fn is_mouse(event: PointerEvent) -> Bool { not event.touch and not event.pen }
 
 view Head(buoy: Buoy, afloat: Die?, now: Swell) {
   <span class="chart-head">

@@ -1,7 +1,10 @@
 // The picture of the harbor. It's wider than any window, which shows as much of its middle as fits.
+import ../rules/buoy { Buoy }
 import ../rules/game { Game }
 import ../rules/swells { last_swell }
 import ../state/tide
+import ./boats { Vessel }
+import ./buoys { BellBuoy }
 import ./shore { Lighthouse, Town }
 import ./sky { Sea, Sky }
 
@@ -17,5 +20,7 @@ pub view Scene(game: Game) {
     <Sea/>
     <Town game={game} heard={tide.heard}/>
     <Lighthouse/>
+    for boat in game.evening.boats { <Vessel boat={boat} harbor={game.harbor}/> }
+    for buoy in Buoy.all { <BellBuoy buoy={buoy} harbor={game.harbor}/> }
   </svg>
 }

@@ -22,12 +22,19 @@ pub live trying: Trial? = if @held is some(face) and @aimed is some(buoy) {
   none
 }
 
+pub fn can_place_on(buoy: Buoy) -> Bool {
+  @held is not none and session.current.harbor.is_free(buoy)
+}
+
+pub fn is_trying(buoy: Buoy) -> Bool { @trying?.move.buoy == buoy }
+
 pub fn pick_up(face: Face) {
   @held = face
   if @trying is none { @pressed = none }
 }
 
-pub fn hover(buoy: Buoy?) {
+pub fn hover(buoy: Buoy?, event: PointerEvent) {
+  if event.touch or event.pen { return }
   if @aimed != buoy { (@aimed, @pressed) = (buoy, none) }
 }
 
