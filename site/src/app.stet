@@ -2,6 +2,7 @@ import widgets/tooltips
 import ./audio/speaker { Speaker }
 import ./audio/synthesizer { Synthesizer }
 import ./chart/chart { Chart }
+import ./panels/ending { Ending }
 import ./panels/lookout { Lookout }
 import ./panels/masthead { Masthead }
 import ./panels/score { Score }
@@ -16,14 +17,16 @@ with Speaker = Synthesizer {}
 view Page() {
   <main class="dark">
     <div class="window">
-      <Scene game={session.current}/>
+      <Scene game={session.shown}/>
       <Masthead/>
     </div>
     <div class="deck">
-      if tide.passing is some(swell) {
+      if tide.is_turn_running and tide.passing is some(swell) {
         <Lookout game={session.current} swell={swell}/>
       } else if hand.open_turn is some(turn) {
         <Tray turn={turn}/>
+      } else {
+        <Ending/>
       }
       <Score/>
       <Chart/>

@@ -1,5 +1,5 @@
 import test_tabs { css, open_blank_tab, open_tab, wait }
-import ./helpers { Ear, begin_turn, notation, place, prompt, score, swells_with }
+import ./helpers { Ear, begin_turn, notation, place, play_eleven_turns, prompt, score, swells_with }
 
 with test_tabs, Speaker = Ear {}
 
@@ -176,4 +176,57 @@ test "a die can be put on a buoy in the picture, which holds it until it expires
   expect tab.count(css("#buoy-whale .pip")) == 4
   place(tab, 6, "gull")
   expect tab.count(css("#buoy-whale .pip")) == 0
+}
+
+test "the finished evening plays back by itself, exactly as it was heard" {
+  tab = open_tab("/?evening=1")
+  play_eleven_turns(tab)
+  place(tab, 5, "tern")
+  expect prompt(tab) == "Harbormaster You took 106 coins, just as many as the harbormaster."
+  expect tab.is_visible("Stop the chimes")
+  wait(20s)
+  heard = Speaker.play.calls.map(call => notation(call.args.chime))
+  expect heard.size == 72 and heard[..36] == heard[36..]
+  expect heard[66..].join(" ") == "31P 32 33S! 34TW! 35 36"
+  expect tab.is_visible("Play the chimes") and score(tab) == ["106", "16/16", "106"]
+}
+
+test "the chimes can be stopped, and start again from the first swell" {
+  tab = open_tab("/?evening=1")
+  play_eleven_turns(tab)
+  place(tab, 1, "tern")
+  wait(5s)
+  tab.click("Stop the chimes")
+  played = Speaker.play.calls.size
+  wait(5s)
+  expect Speaker.play.calls.size == played and score(tab) == ["102", "16/16", "106"]
+  tab.click("Play the chimes")
+  wait(100ms)
+  expect swells_with(tab, ".playhead") == [1]
+}
+
+test "the harbormaster's dice can be compared with the player's" {
+  tab = open_tab("/?evening=1")
+  play_eleven_turns(tab)
+  place(tab, 5, "gull")
+  tab.click("Harbormaster's dice")
+  expect swells_with(tab, "#lane-tern .dot").last() == 34 and score(tab)[0] == "106"
+  expect prompt(tab) == "Lightkeeper You took 95 coins, 11 fewer than the harbormaster."
+  tab.click("Harbormaster's dice")
+  expect swells_with(tab, "#lane-tern .dot").last() == 23 and score(tab)[0] == "95"
+}
+
+test "trying again in the middle of the chimes gives a silent harbor and the same dice" {
+  tab = open_tab("/?evening=1")
+  play_eleven_turns(tab)
+  place(tab, 5, "gull")
+  tab.click("Harbormaster's dice")
+  wait(5s)
+  tab.click("Try again")
+  played = Speaker.play.calls.size
+  wait(20s)
+  expect Speaker.play.calls.size == played and swells_with(tab, ".dot").is_empty()
+  play_eleven_turns(tab)
+  place(tab, 3, "tern")
+  expect score(tab) == ["104", "16/16", "106"]
 }

@@ -34,3 +34,11 @@ pub fn place(tab: BrowserTab, face: Int, buoy: Str) {
 pub fn prompt(tab: BrowserTab) -> Text { tab.texts(css(".prompt h2, .prompt p")).join(" ") }
 
 pub fn score(tab: BrowserTab) -> List<Text> { tab.texts(css("#coins, #boats, #target")) }
+
+// Plays evening 1 as the harbormaster does, up to the last turn. That takes 95 coins from 15 boats.
+// The last boat pays 6 for Whale, and whatever is put on Tern.
+pub fn play_eleven_turns(tab: BrowserTab) {
+  faces = [4, 3, 3, 6, 2, 6, 1, 4, 4, 6, 6]
+  buoys = "whale puffin seal gull tern whale puffin gull seal whale puffin".words().list()
+  for i, face in faces { place(tab, face, buoys[i]) }
+}

@@ -63,3 +63,11 @@ pub fn about_trial(tried: Trial) -> Text {
 }
 
 fn boats(count: Int) -> Text { count.with_noun("boat", "boats") }
+
+pub fn about_result(coins: Int, target: Int) -> Text {
+  taken = "You took {coins.with_noun("coin", "coins")}"
+  if coins == target { return "{taken}, just as many as the harbormaster." }
+  "{taken}, {(coins - target).abs()} {if coins > target { "more" } else { "fewer" }} than the harbormaster."
+}
+
+expect about_result(103, 100) == "You took 103 coins, 3 more than the harbormaster."

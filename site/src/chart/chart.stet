@@ -10,8 +10,8 @@ import ../state/tide
 import ../words
 import ./lane { Lane }
 
-live boats = session.current.evening.boats
-live harbor = session.current.harbor
+live boats = session.shown.evening.boats
+live harbor = session.shown.harbor
 
 table tone(seen: Outlook) -> Literal {
   :served(_) => "served"

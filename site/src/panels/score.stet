@@ -2,11 +2,16 @@ import ../state/session
 import ../state/tide
 
 pub view Score() {
-  live taken = session.current.takings_by(tide.heard)
-  live target = session.current.evening.target()
+  live taken = session.shown.takings_by(tide.heard)
+  live target = session.shown.evening.target()
 
   <dl>
-    <div><dt class="eyebrow">"Coins"</dt><dd id="coins">{@taken.coins}</dd></div>
+    <div>
+      <dt class="eyebrow">
+        if session.shows_harbormaster { "Theirs" } else { "Coins" }
+      </dt>
+      <dd id="coins">{@taken.coins}</dd>
+    </div>
     <div>
       <dt class="eyebrow">"Boats"</dt>
       <dd id="boats">{@taken.boats}<small>"/{@target.boats}"</small></dd>

@@ -22,6 +22,10 @@ pub fn Game.new(take evening: Evening, moves: [Move]) -> Game {
   game
 }
 
+pub fn Game.of_harbormaster(evening: Evening) -> Game {
+  Game { evening, harbor: evening.harbormaster }
+}
+
 // This turn's dice. There are none once the evening is over.
 pub fn Game.roll(self) -> List<Face> { @evening.rolls.get(@harbor.dice.size) else [] }
 

@@ -1,11 +1,13 @@
 // The passing of the swells. A move is made at once, and the page then catches up with it, a swell
 // at a time.
 import ../rules/chime { Chime, chime_on }
-import ../rules/swells { Swell, Turn, first_swell_of, last_swell, last_swell_of }
+import ../rules/swells { Swell, Turn, first_swell_of, last_swell, last_swell_of, last_turn }
 import ./session
 import ./volume
 
 const swell_time = 600ms
+const playback_swell_time = 400ms
+const pause_before_playback = 2s
 const most_echoes = 5
 
 // The swell that's passing, or none while the page waits for the player.
@@ -20,15 +22,45 @@ pub live heard: Int = @passing else session.current.swells_played()
 // The swell that's passing, or else the next to come.
 pub live now: Swell = @passing else min(@heard + 1, last_swell)
 
-pub fn run_turn(turn: Turn) { run(first_swell_of(turn), last_swell_of(turn), swell_time) }
+pub live is_turn_running = run_turn.running
+pub live is_playing_back = play_back.running
 
-action run(first: Swell, last: Swell, pace: Duration) {
+pub action run_turn(turn: Turn) {
   restart if running
 
+  await pass(first_swell_of(turn), last_swell_of(turn), swell_time)
+  if turn == last_turn { play_back(pause_before_playback) }
+}
+
+action play_back(pause: Duration) {
+  restart if running
+
+  await sleep(pause)
+  @echoes.clear()
+  await pass(1, last_swell, playback_swell_time)
+}
+
+pub fn toggle_playback() {
+  if @is_playing_back { stop() } else { play_back(0s) }
+}
+
+pub fn stop() {
+  run_turn.stop()
+  play_back.stop()
+  @passing = none
+  @echoes.clear()
+}
+
+// Each swell is timed from the first, so that a slow frame can't drag the rhythm.
+fn pass(first: Swell, last: Swell, pace: Duration) {
+  var due = Clock.monotonic()
   for swell in first..=last {
     @passing = swell
-    sound(chime_on(session.current, swell))
-    await sleep(pace)
+    sound(chime_on(session.shown, swell))
+
+    // After a long gap, as when a laptop sleeps, catching up would ring every bell at once.
+    due = max(due, Clock.monotonic() - pace / 4) + pace
+    await sleep(due - Clock.monotonic())
   }
 
   @passing = none

@@ -1,0 +1,24 @@
+.ending { display: flex; flex-wrap: wrap; align-items: center; gap: 0.8rem 1.1rem }
+.prompt { flex: 1 1 12rem }
+.prompt h2 { color: var(--gold) }
+.choices { display: grid; grid-template-columns: auto auto; gap: 0.4rem }
+.choices [aria-pressed="true"] { background: var(--ivory); color: var(--night) }
+
+.play {
+  display: grid;
+  place-items: center;
+  width: 3.6rem;
+  height: 3.6rem;
+  border-radius: 50%;
+  background: var(--gold);
+  color: var(--night);
+  box-shadow: 0 0 24px #f5c86b50;
+  cursor: pointer;
+}
+
+.play :global(svg) { width: 1.4rem; height: 1.4rem; fill: currentColor }
+
+@media (max-width: 700px) {
+  .choices { flex: 1 1 100% }
+  .choices button { min-height: 2.5rem }
+}

@@ -1,0 +1,51 @@
+// What takes the tray's place once the evening is over.
+import icons { Icon }
+import ../rules/rank { rank_for }
+import ../rules/swells { last_swell }
+import ../state/session
+import ../state/tide
+import ../words
+
+pub view Ending() {
+  live coins = session.current.takings_by(last_swell).coins
+  live target = session.current.evening.target().coins
+
+  <div class="ending">
+    <PlayButton/>
+    <div class="prompt" role="status">
+      <small class="eyebrow">"Your rank tonight"</small>
+      <h2>{rank_for(@coins, @target).title}</h2>
+      <p>{words.about_result(@coins, @target)}</p>
+    </div>
+    <div class="choices">
+      <button class="small" on.click={try_again()}>
+        <Icon name={icons.rotate_ccw}/>"Try again"
+      </button>
+      <button
+        class="small"
+        aria-pressed={session.shows_harbormaster}
+        on.click={session.toggle_harbormaster()}
+      >
+        <Icon name={icons.anchor}/>"Harbormaster's dice"
+      </button>
+    </div>
+  </div>
+}
+
+view PlayButton() {
+  live label = if tide.is_playing_back { "Stop the chimes" } else { "Play the chimes" }
+
+  <button
+    class="plain play"
+    aria-label={@label}
+    data-tip={@label}
+    on.click={tide.toggle_playback()}
+  >
+    <Icon name={if tide.is_playing_back { icons.square } else { icons.play }}/>
+  </button>
+}
+
+fn try_again() {
+  tide.stop()
+  session.start_again()
+}

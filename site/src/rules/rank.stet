@@ -1,0 +1,23 @@
+pub table Rank | title: Str {
+  deckhand     | "Deckhand"
+  bell_ringer  | "Bell Ringer"
+  pilot        | "Pilot"
+  lightkeeper  | "Lightkeeper"
+  harbormaster | "Harbormaster"
+  legend       | "Legend of the Sound"
+}
+
+// The target is what the harbormaster takes.
+pub fn rank_for(coins: Int, target: Int) -> Rank {
+  if coins > target { return :legend }
+  if coins == target { return :harbormaster }
+  if coins * 100 >= target * 85 { return :lightkeeper }
+  if coins * 100 >= target * 60 { return :pilot }
+  if coins * 100 >= target * 35 { :bell_ringer } else { :deckhand }
+}
+
+expect rank_for(each(0, 69), 200) == :deckhand
+expect rank_for(each(70, 119), 200) == :bell_ringer
+expect rank_for(each(120, 169), 200) == :pilot
+expect rank_for(each(170, 199), 200) == :lightkeeper
+expect rank_for(200, 200) == :harbormaster and rank_for(201, 200) == :legend
