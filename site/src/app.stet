@@ -14,10 +14,18 @@ import ./state/tide
 
 with Speaker = Synthesizer {}
 
+// What was under way belongs to the game that was showing, so it ends if another takes its place.
+task begin_afresh {
+  restart on session.number, session.outside_changes
+
+  tide.stop()
+  hand.put_down()
+}
+
 view Page() {
   <main class="dark">
     <div class="window">
-      <Scene game={session.shown}/>
+      <Scene key={session.number} game={session.shown}/>
       <Masthead/>
     </div>
     <div class="deck">

@@ -18,6 +18,9 @@ pub view Ending() {
       <p>{words.about_result(@coins, @target)}</p>
     </div>
     <div class="choices">
+      <button class="small" on.click={session.open_another()}>
+        <Icon name={icons.sailboat}/>"Another evening"
+      </button>
       <button class="small" on.click={try_again()}>
         <Icon name={icons.rotate_ccw}/>"Try again"
       </button>

@@ -6,7 +6,11 @@ pub view Masthead() {
   <header>
     <hgroup>
       <h1>"Dice for Bell Buoys"</h1>
-      <p id="evening">"Evening {session.current.evening.number}"</p>
+      <p id="evening">
+        "Evening {session.number}"
+        if session.number == session.tonight { " · tonight's harbor" }
+        if session.is_link_broken { ", since the link's evening doesn't exist" }
+      </p>
     </hgroup>
     <div class="tools">
       <button

@@ -4,7 +4,7 @@ import ../rules/harbor { Harbor }
 import ../state/hand
 import ../state/tide
 
-// A buoy takes a die just as its lane in the chart does.
+// A buoy takes a die just as its lane in the chart does. Keys and screen readers use the lane.
 pub view BellBuoy(buoy: Buoy, harbor: Harbor) {
   live afloat = harbor.die_on(buoy, tide.now)
   live strikes = tide.echoes.filter(chime => chime.bells.has(buoy)).map(chime => chime.swell)
@@ -13,6 +13,7 @@ pub view BellBuoy(buoy: Buoy, harbor: Harbor) {
     class="bell-buoy buoy-{buoy.name}"
     class.open={hand.can_place_on(buoy)}
     class.aimed={hand.is_trying(buoy)}
+    role="presentation"
     id="buoy-{buoy.name}"
     style.--place={Int(buoy) - 2}
     on.click={hand.press(buoy)}

@@ -1,8 +1,24 @@
-// The game that's being played.
-import ../rules/evening { Evening }
+// The game that's being played. The address says which evening it is, and the logbook has its
+// moves.
+import locale
+import router
+import storage
+import time
+import ../rules/calendar { evening_of }
+import ../rules/evening { Evening, Number, last_number }
 import ../rules/game { Game, Move }
+import ../rules/logbook { Logbook }
 
-pub var current = Game(Evening(1), [])
+pub var tonight: Number = tonights_number()
+live linked: Number? = Number.of(router.query("evening")?.to_int() else 0)
+pub live number: Number = @linked else @tonight
+pub live is_link_broken = router.query("evening") is not none and @linked is none
+
+pub var outside_changes = 0
+live saved = storage.slot("logbook", Logbook {}, on.outside_change: @outside_changes += 1)
+
+live dealt = Evening(@number)
+pub live current = Game(@dealt, @saved.value.moves_in(@number))
 
 var wants_harbormaster = false
 
@@ -17,11 +33,25 @@ pub live shown: Game = if @shows_harbormaster {
 }
 
 // Returns false if the move isn't allowed.
-pub fn play(move: Move) -> Bool { @current.play(move) }
+pub fn play(move: Move) -> Bool {
+  var next = copy @current
+  if not next.play(move) { return false }
+  save(next)
+  true
+}
+
+pub fn start_again() { save(Game(@dealt, [])) }
+
+fn save(played: Game) {
+  @wants_harbormaster = false
+  @saved.change(book => book.record(played))
+}
 
 pub fn toggle_harbormaster() { @wants_harbormaster = not @wants_harbormaster }
 
-pub fn start_again() {
-  @wants_harbormaster = false
-  @current = Game(@current.evening, [])
+pub fn open_another() { router.push("?evening={Random.below(last_number) + 1}") }
+
+fn tonights_number() -> Number {
+  now = Clock.now()
+  evening_of(locale.local_date(now) else time.date(now))
 }

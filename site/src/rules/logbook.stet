@@ -1,0 +1,35 @@
+// What the browser remembers of each evening. It keeps moves and not dice, so a saved game gets
+// into the harbor only by being played again under the rules.
+import json { Json }
+import ./boat { Takings }
+import ./evening { Number }
+import ./game { Game, Move }
+import ./swells { last_swell }
+
+pub data Outcome { taken: Takings, target: Takings }
+
+// The moves are those of the latest try, and the outcome is that of the best finished one.
+pub data Entry { moves: List<Move> = [], best: Outcome? = none }
+
+pub data Logbook { entries: Map<Number, Entry> = Map() }
+pub Logbook is Json
+
+pub fn Logbook.moves_in(self, number: Number) -> List<Move> { @entries.get(number)?.moves else [] }
+
+pub fn Logbook.record(edit self, game: Game) {
+  // Trying an evening again can't cost anyone a best score, on that evening or any other.
+  claim every number, before in old @entries {
+    if before.best is some(was) {
+      @entries.get(number) is some(now)
+        and now.best is some(best)
+        and best.taken.coins >= was.taken.coins
+    }
+  }
+
+  taken = game.takings_by(last_swell)
+  edit entry = @entries.get_or_insert(game.evening.number, Entry {})
+  entry.moves = game.moves()
+  if not game.is_over() { return }
+  if entry.best is some(best) and best.taken.coins > taken.coins { return }
+  entry.best = Outcome { taken, target: game.evening.target() }
+}
