@@ -43,6 +43,10 @@
 .prompt h2 { margin: 0; font: 600 1.45rem/1.2 var(--font-heading); font-variant-numeric: lining-nums }
 .prompt p { margin: 0; color: #bcc8e0; font-size: 0.9rem }
 
+dialog { border: 1px solid var(--hairline); background: var(--panel); color: var(--ivory) }
+dialog.roomy { width: min(40rem, 100vw - 1rem); max-width: none }
+dialog h2 { font: 600 1.6rem var(--font-heading) }
+
 @media (max-width: 900px) {
   .deck { grid-template-columns: minmax(0, 1fr); gap: 1rem }
   .prompt h2 { font-size: 1.15rem }

@@ -1,8 +1,11 @@
 import icons { Icon }
 import ../state/session
 import ../state/volume
+import ./logbook_dialog { LogbookDialog }
 
 pub view Masthead() {
+  var shows_logbook = false
+
   <header>
     <hgroup>
       <h1>"Dice for Bell Buoys"</h1>
@@ -15,6 +18,14 @@ pub view Masthead() {
     <div class="tools">
       <button
         class="ghost icon"
+        aria-label="Logbook"
+        data-tip="Logbook and other evenings"
+        on.click={@shows_logbook = true}
+      >
+        <Icon name={icons.book_open}/>
+      </button>
+      <button
+        class="ghost icon"
         aria-label="Mute"
         aria-pressed={volume.is_muted}
         data-tip={if volume.is_muted { "Turn the sound on" } else { "Turn the sound off" }}
@@ -24,4 +35,5 @@ pub view Masthead() {
       </button>
     </div>
   </header>
+  if @shows_logbook { <LogbookDialog on.close={@shows_logbook = false}/> }
 }

@@ -16,6 +16,7 @@ pub live is_link_broken = router.query("evening") is not none and @linked is non
 
 pub var outside_changes = 0
 live saved = storage.slot("logbook", Logbook {}, on.outside_change: @outside_changes += 1)
+pub live entries = @saved.value.entries
 
 live dealt = Evening(@number)
 pub live current = Game(@dealt, @saved.value.moves_in(@number))
@@ -50,6 +51,12 @@ fn save(played: Game) {
 pub fn toggle_harbormaster() { @wants_harbormaster = not @wants_harbormaster }
 
 pub fn open_another() { router.push("?evening={Random.below(last_number) + 1}") }
+
+// The page may have been open since before midnight.
+pub fn open_tonight() {
+  @tonight = tonights_number()
+  router.push("?evening={@tonight}")
+}
 
 fn tonights_number() -> Number {
   now = Clock.now()

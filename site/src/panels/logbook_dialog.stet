@@ -1,0 +1,70 @@
+import fields
+import extra/data_table
+import widgets/dialog
+import ../rules/logbook { Entry }
+import ../rules/rank { rank_for }
+import ../state/session
+
+data Line { evening: Int, rank: Text, boats: Text = "", coins: Int? = none, target: Int? = none }
+Line is fields.Fields
+
+fn line_for(evening: Int, entry: Entry) -> Line {
+  best = entry.best else return Line { evening, rank: "Still on turn {entry.moves.size + 1}" }
+  Line {
+    evening,
+    rank: rank_for(best.taken.coins, best.target.coins).title,
+    boats: "{best.taken.boats}/{best.target.boats}",
+    coins: best.taken.coins,
+    target: best.target.coins,
+  }
+}
+
+pub view LogbookDialog(on.close) {
+  live lines = session.entries.map((number, entry) => line_for(number, entry)).reversed()
+  live columns = [
+    data_table.column("evening", "Evening"),
+    data_table.column("rank", "Rank", sortable: false),
+    data_table.column("boats", "Boats", sortable: false, numeric: true),
+    data_table.column("coins", "Coins", numeric: true),
+    data_table.column("target", "Target", numeric: true),
+  ]
+  live table = data_table.table(@lines, line => "{line.evening}", @columns, is_paged: false)
+
+  <dialog.Dialog class="roomy" aria-label="Your logbook" on.close={on.close()}>
+    <h2>"Logbook"</h2>
+    if @lines.is_empty() {
+      <p>"Nothing is written here yet. Place a die, and this evening will be the first."</p>
+    } else {
+      <p>"Your best try at each evening, kept in this browser."</p>
+      <data_table.Table table={@table} label="Evenings" cards={false} style.max-height="50vh">
+        view cell(line, field) {
+          match field {
+            "evening" => <a href="?evening={line.evening}" on.click={on.close()}>
+              "No. {line.evening}"
+            </a>
+            else => "{@table.cell_text(line, field)}"
+          }
+        }
+      </data_table.Table>
+    }
+    <footer>
+      <button
+        on.click={
+          session.open_tonight()
+          on.close()
+        }
+      >
+        "Play tonight's"
+      </button>
+      <button
+        on.click={
+          session.open_another()
+          on.close()
+        }
+      >
+        "Play a new one"
+      </button>
+      <button class="primary" autofocus on.click={on.close()}>"Close"</button>
+    </footer>
+  </dialog.Dialog>
+}
