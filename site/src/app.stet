@@ -1,3 +1,5 @@
+import site
+import widgets/toasts
 import widgets/tooltips
 import ./audio/speaker { Speaker }
 import ./audio/synthesizer { Synthesizer }
@@ -11,6 +13,8 @@ import ./scene/scene { Scene }
 import ./state/hand
 import ./state/session
 import ./state/tide
+
+const config = site.Config { base: "./" }
 
 with Speaker = Synthesizer {}
 
@@ -39,6 +43,7 @@ view Page() {
       <Score/>
       <Chart/>
     </div>
+    <toasts.ToastList/>
     <tooltips.Tooltips/>
   </main>
 }

@@ -290,3 +290,20 @@ test "a damaged save, or one with a die that wasn't rolled, gives a fresh game" 
   tab.reload()
   expect tab.is_visible("Turn 1 of 12")
 }
+
+test "the copied result is the player's own, even while the harbormaster's dice are showing" {
+  tab = open_tab("/?evening=1")
+  play_eleven_turns(tab)
+  place(tab, 5, "gull")
+  tab.click("Harbormaster's dice")
+  tab.click("Copy result")
+  wait(100ms)
+  copied = tab.copied() else ""
+  lines = copied.lines()
+  expect lines[..3] == [
+    "Dice for Bell Buoys, evening 1",
+    "🔔".repeat(15) + "🌊",
+    "Lightkeeper: 95 coins to the harbormaster's 106",
+  ]
+  expect lines[3].starts_with("http") and lines[3].ends_with("/?evening=1")
+}

@@ -1,8 +1,10 @@
 // The page's sentences about boats and dice.
-import ./rules/boat { Boat }
+import ./rules/boat { Boat, is_served }
 import ./rules/die { Die, Face }
+import ./rules/game { Game }
 import ./rules/preview { Outlook }
-import ./rules/swells { Swell, last_turn }
+import ./rules/rank { rank_for }
+import ./rules/swells { Swell, last_swell, last_turn }
 import ./rules/trial { Trial }
 
 pub fn listed(items: [Text]) -> Text {
@@ -71,3 +73,15 @@ pub fn about_result(coins: Int, target: Int) -> Text {
 }
 
 expect about_result(103, 100) == "You took 103 coins, 3 more than the harbormaster."
+
+// A result to send to a friend. It has a sign for each boat, and gives no dice away.
+pub fn postcard(finished: Game) -> Text {
+  (coins, target) = (finished.takings_by(last_swell).coins, finished.evening.target().coins)
+  signs =
+    finished.evening.boats.map(boat => if is_served(finished.harbor, boat) { "🔔" } else { "🌊" })
+  """
+    Dice for Bell Buoys, evening {finished.evening.number}
+    {signs.join("")}
+    {rank_for(coins, target).title}: {coins.with_noun("coin", "coins")} to the harbormaster's {target}
+    """
+}

@@ -1,5 +1,7 @@
 // What takes the tray's place once the evening is over.
+import browser
 import icons { Icon }
+import widgets/toasts
 import ../rules/rank { rank_for }
 import ../rules/swells { last_swell }
 import ../state/session
@@ -31,6 +33,9 @@ pub view Ending() {
       >
         <Icon name={icons.anchor}/>"Harbormaster's dice"
       </button>
+      <button class="small" on.click={await copy_result()}>
+        <Icon name={icons.share_2}/>"Copy result"
+      </button>
     </div>
   </div>
 }
@@ -51,4 +56,13 @@ view PlayButton() {
 fn try_again() {
   tide.stop()
   session.start_again()
+}
+
+fn copy_result() {
+  link = "{window.origin}{window.location.pathname}?evening={session.number}"
+  if await Clipboard.write("{words.postcard(session.current)}\n{link}") {
+    toasts.show("Copied, with a link to the same boats and dice.", kind: :success)
+  } else {
+    toasts.show("This browser wouldn't copy it. The evening's link is {link}", kind: :error)
+  }
 }
