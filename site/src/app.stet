@@ -11,6 +11,7 @@ import ./panels/score { Score }
 import ./panels/tray { Tray }
 import ./scene/scene { Scene }
 import ./state/hand
+import ./state/keyboard
 import ./state/session
 import ./state/tide
 
@@ -27,7 +28,7 @@ task begin_afresh {
 }
 
 view Page() {
-  <main class="dark">
+  <main class="dark" on.keydown={keyboard.press(event)}>
     <div class="window">
       <Scene key={session.number} game={session.shown}/>
       <Masthead/>

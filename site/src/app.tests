@@ -92,7 +92,7 @@ test "a finger tries a die with one tap, and places it with a second" {
   tab.tap("Pick up the 4")
   tab.tap(css("#lane-seal"))
   tab.tap(css("#lane-whale"))
-  expect prompt(tab).ends_with("Press it again to place the 4.")
+  expect prompt(tab).ends_with("Tap again or press Enter to place the 4.")
   expect swells_with(tab, ".dot").is_empty()
   tab.tap(css("#lane-whale"))
   expect swells_with(tab, "#lane-whale .dot") == [1, 5, 9]

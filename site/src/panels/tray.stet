@@ -63,7 +63,7 @@ fn holding(face: Face, turn: Turn) -> Prompt {
 
 fn trying(tried: Trial, turn: Turn) -> Prompt {
   (face, title) = (tried.move.face, tried.move.buoy.title)
-  how = if hand.pressed is none { "Click" } else { "Press it again" }
+  how = if hand.pressed is none { "Click" } else { "Tap again or press Enter" }
   Prompt {
     headline: words.about_trial(tried),
     detail: "{title} would ring {words.rhythm(face, first_swell_of(turn))}. {how} to place the {face}.",

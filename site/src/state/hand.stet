@@ -38,6 +38,21 @@ pub fn hover(buoy: Buoy?, event: PointerEvent) {
   if @aimed != buoy { (@aimed, @pressed) = (buoy, none) }
 }
 
+// Moves the aim down or up to the next free buoy, going round at the ends.
+pub fn aim_along(step: Int) -> Buoy? {
+  free = session.current.harbor.free_buoys()
+  next = if @aimed is some(buoy) and free.find(buoy) is some(at) {
+    free.get((at + step).floor_mod(free.size))
+  } else if step > 0 {
+    free.first()
+  } else {
+    free.last()
+  }
+
+  (@aimed, @pressed) = (next, next)
+  next
+}
+
 // A move can't be taken back, so it's made only once its trial is showing. A mouse has shown that
 // by hovering, and a finger or a key presses twice.
 pub fn press(buoy: Buoy) {

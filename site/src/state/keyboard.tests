@@ -1,0 +1,31 @@
+import test_tabs { open_tab, wait }
+import ../audio/speaker { Speaker }
+import ../helpers { Ear, place, prompt, swells_with }
+
+with test_tabs, Speaker = Ear {}
+
+test "turns can be played by keys alone, and the arrows skip buoys that are taken" {
+  tab = open_tab("/?evening=1")
+  for key in ["4", "up", "enter"] { tab.press(key) }
+  wait(2s)
+  for key in ["3", "down", "up", "up", "enter"] { tab.press(key) }
+  expect swells_with(tab, "#lane-whale .dot") == [1, 5, 9]
+  expect swells_with(tab, "#lane-puffin .dot") == [4, 7, 10, 13]
+}
+
+test "a key picks up only a die that's in the tray" {
+  tab = open_tab("/?evening=1")
+  tab.press("6")
+  expect prompt(tab).starts_with("Pick a die.")
+
+  // The 3 is in the next roll, which isn't in the tray until the swells have passed.
+  for key in ["4", "up", "enter", "3", "enter"] { tab.press(key) }
+  wait(2s)
+  expect prompt(tab).starts_with("Pick a die.") and tab.is_visible("Turn 2 of 12")
+}
+
+test "Escape puts the die down, and M mutes" {
+  tab = open_tab("/?evening=1")
+  for key in ["5", "down", "escape", "m"] { tab.press(key) }
+  expect prompt(tab).starts_with("Pick a die.") and tab.attribute("Mute", "aria-pressed") == "true"
+}
