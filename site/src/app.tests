@@ -307,3 +307,13 @@ test "the copied result is the player's own, even while the harbormaster's dice 
   ]
   expect lines[3].starts_with("http") and lines[3].ends_with("/?evening=1")
 }
+
+test "the rules can be read with a die in hand, and keys don't play behind them" {
+  tab = open_tab("/?evening=1")
+  tab.click("Pick up the 5")
+  tab.click("How to play")
+  expect tab.is_visible("Ring the boats home")
+  tab.press("4")
+  tab.click("To the harbor")
+  expect prompt(tab).starts_with("Put the 5 on a free buoy.")
+}

@@ -14,3 +14,4 @@ p { margin: 0; color: var(--ivory); font-size: 0.85rem; opacity: 0.85 }
 .tools { display: flex; gap: 0.35rem }
 button { border-radius: 2rem; background: #0a122666; color: var(--ivory) }
 button:hover { background: #0a1226b0 }
+.help { padding-inline: 0.7rem }

@@ -1,9 +1,11 @@
 import icons { Icon }
 import ../state/session
 import ../state/volume
+import ./help { HelpDialog }
 import ./logbook_dialog { LogbookDialog }
 
 pub view Masthead() {
+  var shows_help = false
   var shows_logbook = false
 
   <header>
@@ -16,6 +18,10 @@ pub view Masthead() {
       </p>
     </hgroup>
     <div class="tools">
+      <button class="ghost help" aria-label="How to play" on.click={@shows_help = true}>
+        <Icon name={icons.circle_question_mark}/>
+        <span class="wide-only">"How to play"</span>
+      </button>
       <button
         class="ghost icon"
         aria-label="Logbook"
@@ -35,5 +41,6 @@ pub view Masthead() {
       </button>
     </div>
   </header>
+  if @shows_help { <HelpDialog on.close={@shows_help = false}/> }
   if @shows_logbook { <LogbookDialog on.close={@shows_logbook = false}/> }
 }

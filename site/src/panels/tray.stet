@@ -40,7 +40,7 @@ fn prompt_for(turn: Turn) -> Prompt {
   if hand.held is some(face) { return holding(face, turn) }
   Prompt {
     headline: "Pick a die. It sets how often a buoy rings.",
-    detail: "A boat pays if a bell rings in every hoop that hangs below it.",
+    detail: "Ring every hoop below a boat, and it pays the pips on those dice.",
   }
 }
 
