@@ -14,6 +14,9 @@
   --page-width: 84rem;
   --gutter: clamp(0.6rem, 2vw, 1.5rem);
   --font-heading: "Iowan Old Style", "Palatino Linotype", Palatino, Georgia, "Liberation Serif", serif;
+
+  /* This fits the longest prompt, so that the chart never moves under a finger. */
+  --tray-height: 5.2rem;
 }
 
 :root, body, main { background: var(--night); color: var(--ivory) }
@@ -26,12 +29,12 @@
 .buoy-whale { --bell: #b4a6ff }
 
 /* The picture gets whatever height the dice and the chart leave over. */
-.window { position: relative; height: clamp(13.5rem, 100svh - 26.5rem, 32vw) }
+.window { position: relative; height: clamp(13.5rem, 100svh - 21.3rem - var(--tray-height), 32vw) }
 
 .deck {
   display: grid;
   grid-template-columns: minmax(0, 1fr) auto;
-  grid-template-rows: minmax(5.2rem, auto);
+  grid-template-rows: minmax(var(--tray-height), auto);
   align-items: center;
   gap: 0.7rem;
   max-width: var(--page-width);
@@ -47,11 +50,21 @@ dialog { border: 1px solid var(--hairline); background: var(--panel); color: var
 dialog.roomy { width: min(40rem, 100vw - 1rem); max-width: none }
 dialog h2 { font: 600 1.6rem var(--font-heading) }
 
-@media (max-width: 900px) {
-  .deck { grid-template-columns: minmax(0, 1fr); gap: 1rem }
+@media (max-width: 1180px) {
+  :root { --tray-height: 6.7rem }
   .prompt h2 { font-size: 1.15rem }
 }
 
+@media (max-width: 900px) {
+  .deck { grid-template-columns: minmax(0, 1fr) }
+}
+
+@media (max-width: 700px) {
+  :root { --tray-height: 10.8rem }
+  .prompt p { font-size: 0.85rem; line-height: 1.3 }
+  .lookout { text-align: center }
+}
+
 @media (prefers-reduced-motion: reduce) {
-  * { animation: none !important; transition: none !important }
+  * { animation: none !important; transition: none !important; scroll-behavior: auto !important }
 }

@@ -317,3 +317,31 @@ test "the rules can be read with a die in hand, and keys don't play behind them"
   tab.click("To the harbor")
   expect prompt(tab).starts_with("Put the 5 on a free buoy.")
 }
+
+test "on a phone, the page fits and the chart shows all of the next die's stay" {
+  tab = open_tab("/?evening=1")
+  tab.set_reduced_motion(true)
+  tab.resize(390, 800)
+  place(tab, 4, "whale")
+  place(tab, 3, "puffin")
+  tab.click("Pick up the 3")
+  (head, stay) = (
+    tab.bounding_box(css("#lane-seal .chart-head")),
+    tab.bounding_box(css("#lane-seal .ghost-stay")),
+  )
+  expect head.x + head.width <= stay.x and stay.x + stay.width <= 380.0
+  expect not tab.overflows_horizontally(css("html"))
+}
+
+test "the chart stays still as the words above it change" {
+  tab = open_tab("/?evening=1")
+  tab.resize(each(360, 720, 920, 1200), 900)
+  top = tab.bounding_box(css("#chart")).y
+  place(tab, 4, "whale")
+  begin_turn(tab, 3, "puffin")
+  expect tab.bounding_box(css("#chart")).y == top
+  wait(2s)
+  for key in ["6", "up"] { tab.press(key) }
+  expect prompt(tab).contains("helps 1 boat and loses 2 boats")
+  expect tab.bounding_box(css("#chart")).y == top
+}

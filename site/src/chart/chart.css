@@ -4,12 +4,13 @@
   --lane-height: clamp(2.5rem, 5.4vh, 3.4rem);
   grid-column: 1 / -1;
   overflow-x: auto;
+  scroll-behavior: smooth;
   border: 1px solid var(--hairline);
   border-radius: 14px;
   background: var(--panel);
 }
 
-.sheet { position: relative; min-width: calc(var(--head-width) + 36 * 1.7rem) }
+.sheet { position: relative; min-width: calc(var(--head-width) + 36 * var(--narrowest-swell)) }
 
 /* Every row has a head, which stays put as the chart scrolls, and a track of 36 swells. */
 .sheet :global(.chart-row) {
@@ -59,7 +60,7 @@
 .passage svg { width: 100%; max-width: 2.1rem }
 
 .fare {
-  min-width: 1.5rem;
+  min-width: min(100% - 1px, 1.5rem);
   border: 1px solid var(--tone);
   border-radius: 1rem;
   color: var(--tone);
@@ -99,6 +100,6 @@
 .ruler .chart-track :nth-child(3n + 1) { color: var(--ivory); font-weight: 700 }
 
 @media (max-width: 700px) {
-  #chart { --head-width: 5.9rem; --lane-height: 2.75rem }
+  #chart { --head-width: 5rem; --lane-height: 2.75rem }
   .sheet :global(.chart-head) { gap: 0.35rem; padding-left: 0.4rem }
 }

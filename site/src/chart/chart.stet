@@ -3,12 +3,15 @@ import ../parts/boat_shape { BoatShape }
 import ../rules/boat { Boat }
 import ../rules/buoy { Buoy }
 import ../rules/preview { Outlook, outlook }
-import ../rules/swells { last_swell, swells_per_turn }
+import ../rules/swells { first_swell_of, last_swell, swells_per_turn, turn_of }
 import ../state/hand
 import ../state/session
 import ../state/tide
 import ../words
 import ./lane { Lane }
+
+// In pixels. A phone then has room for the twelve swells of a die's stay.
+const narrowest_swell = 24
 
 live boats = session.shown.evening.boats
 live harbor = session.shown.harbor
@@ -20,7 +23,15 @@ table tone(seen: Outlook) -> Literal {
 }
 
 pub view Chart() {
-  <section id="chart" aria-label="Timetable">
+  // Where the chart is too wide for the window, it scrolls to keep up with the evening.
+  task follow_the_turn {
+    restart on session.number, turn_of(tide.now)
+
+    await next_draw()
+    Window.scroll("chart", (first_swell_of(turn_of(tide.now)) - 1) * narrowest_swell, 0)
+  }
+
+  <section id="chart" aria-label="Timetable" style.--narrowest-swell="{narrowest_swell}px">
     <div class="sheet">
       <Backdrop/>
       <div class="chart-row">

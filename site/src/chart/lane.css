@@ -20,8 +20,8 @@ b { color: var(--bell); font: 600 1rem/1.1 var(--font-heading) }
 
 .hoop {
   z-index: 1;
-  width: 1.6rem;
-  height: 1.6rem;
+  width: min(100%, 1.6rem);
+  aspect-ratio: 1;
   border: 2px solid var(--bell);
   border-radius: 50%;
   background: var(--panel);
@@ -64,4 +64,9 @@ b { color: var(--bell); font: 600 1rem/1.1 var(--font-heading) }
 
 @keyframes strike {
   from { scale: 1.7; background: white; box-shadow: 0 0 16px 4px var(--bell) }
+}
+
+@media (max-width: 700px) {
+  .socket { width: 1.35rem; height: 1.35rem }
+  b { font-size: 0.85rem }
 }

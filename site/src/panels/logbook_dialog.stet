@@ -28,7 +28,7 @@ pub view LogbookDialog(on.close) {
     data_table.column("coins", "Coins", numeric: true),
     data_table.column("target", "Target", numeric: true),
   ]
-  live table = data_table.table(@lines, line => "{line.evening}", @columns, is_paged: false)
+  live table = data_table.table(@lines, line => "{line.evening}", @columns)
 
   <dialog.Dialog class="roomy" aria-label="Your logbook" on.close={on.close()}>
     <h2>"Logbook"</h2>
@@ -36,7 +36,7 @@ pub view LogbookDialog(on.close) {
       <p>"Nothing is written here yet. Place a die, and this evening will be the first."</p>
     } else {
       <p>"Your best try at each evening, kept in this browser."</p>
-      <data_table.Table table={@table} label="Evenings" cards={false} style.max-height="50vh">
+      <data_table.Table table={@table} label="Evenings">
         view cell(line, field) {
           match field {
             "evening" => <a href="?evening={line.evening}" on.click={on.close()}>
@@ -46,6 +46,7 @@ pub view LogbookDialog(on.close) {
           }
         }
       </data_table.Table>
+      if @table.page_count > 1 { <data_table.Footer table={@table}/> }
     }
     <footer>
       <button

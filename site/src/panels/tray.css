@@ -29,6 +29,6 @@
 }
 
 @media (max-width: 700px) {
-  .tray { flex-direction: column-reverse; text-align: center }
-  .prompt { min-height: 5.2rem }
+  .tray { align-self: stretch; flex-direction: column-reverse; padding-bottom: 4px; text-align: center }
+  .prompt { margin-block: auto }
 }
