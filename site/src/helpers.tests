@@ -1,6 +1,9 @@
-import test_tabs { BrowserTab, css, wait }
+import json
+import test_tabs { BrowserTab, css, open_tab, wait }
 import ./audio/speaker { Speaker }
 import ./rules/chime { Chime }
+import ./rules/game { Move }
+import ./rules/logbook { Entry, Logbook }
 
 pub data Ear {}
 
@@ -35,10 +38,32 @@ pub fn prompt(tab: BrowserTab) -> Text { tab.texts(css(".prompt h2, .prompt p"))
 
 pub fn score(tab: BrowserTab) -> List<Text> { tab.texts(css("#coins, #boats, #target")) }
 
-// Plays evening 1 as the harbormaster does, up to the last turn. That takes 95 coins from 15 boats.
+// Evening 1 as the harbormaster plays it, up to the last turn. That takes 95 coins from 15 boats.
 // The last boat pays 6 for Whale, and whatever is put on Tern.
+pub const eleven_moves: List<Move> = [
+  Move { face: 4, buoy: :whale },
+  Move { face: 3, buoy: :puffin },
+  Move { face: 3, buoy: :seal },
+  Move { face: 6, buoy: :gull },
+  Move { face: 2, buoy: :tern },
+  Move { face: 6, buoy: :whale },
+  Move { face: 1, buoy: :puffin },
+  Move { face: 4, buoy: :gull },
+  Move { face: 4, buoy: :seal },
+  Move { face: 6, buoy: :whale },
+  Move { face: 6, buoy: :puffin },
+]
+
 pub fn play_eleven_turns(tab: BrowserTab) {
-  faces = [4, 3, 3, 6, 2, 6, 1, 4, 4, 6, 6]
-  buoys = "whale puffin seal gull tern whale puffin gull seal whale puffin".words().list()
-  for i, face in faces { place(tab, face, buoys[i]) }
+  for move in eleven_moves { place(tab, move.face, move.buoy.name) }
+}
+
+// This gets to the same place as `play_eleven_turns` more quickly, by way of a saved game.
+pub fn open_at_last_turn() -> BrowserTab {
+  var book = Logbook {}
+  book.entries[1] = Entry { moves: eleven_moves }
+  tab = open_tab("/?evening=1")
+  tab.store(:local, "logbook", json.encode(book))
+  tab.reload()
+  tab
 }

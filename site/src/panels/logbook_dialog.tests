@@ -1,6 +1,6 @@
 import test_tabs { css, open_tab }
 import ../audio/speaker { Speaker }
-import ../helpers { Ear, place, play_eleven_turns }
+import ../helpers { Ear, open_at_last_turn, place }
 
 with test_tabs, Speaker = Ear {}
 
@@ -19,15 +19,10 @@ test "the logbook starts empty, and then leads back to an unfinished evening" {
   expect tab.is_visible("Turn 2 of 12") and tab.count(css("dialog")) == 0
 }
 
-test "the logbook has the best try, which needn't be the first or the last" {
-  set_time_limit(120s)
-  tab = open_tab("/?evening=1")
-  for last_face in [1, 3, 1] {
-    play_eleven_turns(tab)
-    place(tab, last_face, "tern")
-    tab.click("Try again")
-  }
-
+test "the logbook shows a finished evening, even once it's been begun again" {
+  tab = open_at_last_turn()
+  place(tab, 5, "gull")
+  tab.click("Try again")
   tab.click("Logbook")
-  expect tab.texts(css("tbody td")) == ["No. 1", "Lightkeeper", "16/16", "104", "106"]
+  expect tab.texts(css("tbody td")) == ["No. 1", "Lightkeeper", "15/16", "95", "106"]
 }

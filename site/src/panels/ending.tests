@@ -1,0 +1,45 @@
+import test_tabs { wait }
+import ../audio/speaker { Speaker }
+import ../helpers { Ear, open_at_last_turn, place, play_eleven_turns, prompt, score, swells_with }
+
+with test_tabs, Speaker = Ear {}
+
+test "the harbormaster's dice can be compared with the player's" {
+  tab = open_at_last_turn()
+  place(tab, 5, "gull")
+  tab.click("Harbormaster's dice")
+  expect swells_with(tab, "#lane-tern .dot").last() == 34 and score(tab)[0] == "106"
+  expect prompt(tab) == "Lightkeeper You took 95 coins, 11 fewer than the harbormaster."
+  tab.click("Harbormaster's dice")
+  expect swells_with(tab, "#lane-tern .dot").last() == 23 and score(tab)[0] == "95"
+}
+
+test "trying again in the middle of the chimes gives a silent harbor and the same dice" {
+  tab = open_at_last_turn()
+  place(tab, 5, "gull")
+  tab.click("Harbormaster's dice")
+  wait(5s)
+  tab.click("Try again")
+  played = Speaker.play.calls.size
+  wait(20s)
+  expect Speaker.play.calls.size == played and swells_with(tab, ".dot").is_empty()
+  play_eleven_turns(tab)
+  place(tab, 3, "tern")
+  expect score(tab) == ["104", "16/16", "106"]
+}
+
+test "the copied result is the player's own, even while the harbormaster's dice are showing" {
+  tab = open_at_last_turn()
+  place(tab, 5, "gull")
+  tab.click("Harbormaster's dice")
+  tab.click("Copy result")
+  wait(100ms)
+  copied = tab.copied() else ""
+  lines = copied.lines()
+  expect lines[..3] == [
+    "Dice for Bell Buoys, evening 1",
+    "🔔".repeat(15) + "🌊",
+    "Lightkeeper: 95 coins to the harbormaster's 106",
+  ]
+  expect lines[3].starts_with("http") and lines[3].ends_with("/?evening=1")
+}

@@ -1,0 +1,31 @@
+import test_tabs { css, open_tab, wait }
+import ../audio/speaker { Speaker }
+import ../helpers { Ear, place, swells_with }
+
+with test_tabs, Speaker = Ear {}
+
+test "a house lights up as each boat is served" {
+  tab = open_tab("/?evening=1")
+  expect tab.count(css(".house")) == 16 and tab.count(css(".house.lit")) == 0
+  place(tab, 4, "whale")
+  expect tab.count(css(".house.lit")) == 1
+  place(tab, 3, "tern")
+  place(tab, 3, "gull")
+  expect tab.count(css(".house.lit")) == 2
+}
+
+test "a die can be put on a buoy in the picture, which holds it until it expires" {
+  tab = open_tab("/?evening=1")
+  tab.click("Pick up the 4")
+  tab.click(css("#buoy-whale .reach"))
+  expect tab.texts(css(".payment")) == ["+4"]
+  expect swells_with(tab, ".vessel:has(.lantern.lit)") == [1, 5]
+  wait(2s)
+  place(tab, 3, "puffin")
+  place(tab, 3, "seal")
+  expect swells_with(tab, "#buoy-whale .ripple") == [5, 9]
+  expect swells_with(tab, ".vessel.paid") == [1, 5, 7]
+  expect tab.count(css("#buoy-whale .pip")) == 4
+  place(tab, 6, "gull")
+  expect tab.count(css("#buoy-whale .pip")) == 0
+}

@@ -1,0 +1,64 @@
+import test_tabs { css, open_tab, wait }
+import ../audio/speaker { Speaker }
+import ../helpers { Ear, begin_turn, open_at_last_turn, place, prompt, score, swells_with }
+
+with test_tabs, Speaker = Ear {}
+
+test "a reload in the middle of a turn keeps the die that was placed" {
+  tab = open_tab("/?evening=1")
+  place(tab, 4, "whale")
+  begin_turn(tab, 3, "puffin")
+  tab.reload()
+  expect tab.is_visible("Turn 3 of 12") and score(tab) == ["8", "2/16", "106"]
+  expect swells_with(tab, "#lane-puffin .dot") == [4, 7, 10, 13]
+}
+
+test "each day has the next evening, which also stands in for a broken link" {
+  tab = open_tab("/")
+  today = tab.texts(css("#evening"))[0].words().list()[1].to_int() else panic("no number")
+  expect tab.texts(css("#evening")) == ["Evening {today} · tonight's harbor"]
+  wait(24h)
+  tab.visit("/?evening={each("0", "1000000", "gull")}")
+  expect tab.texts(css("#evening"))
+    == ["Evening {today + 1} · tonight's harbor, since the link's evening doesn't exist"]
+}
+
+test "another evening starts silent, and Back returns to the finished one" {
+  tab = open_at_last_turn()
+  place(tab, 5, "tern")
+  wait(5s)
+  tab.click("Another evening")
+  played = Speaker.play.calls.size
+  wait(5s)
+  expect Speaker.play.calls.size == played and tab.is_visible("Turn 1 of 12")
+  tab.back()
+  expect score(tab) == ["106", "16/16", "106"]
+}
+
+test "two tabs play one game, and a die held in one is dropped when the other moves" {
+  (first, second) = (open_tab("/?evening=1"), open_tab("/?evening=1"))
+  second.click("Pick up the 1")
+  begin_turn(first, 4, "whale")
+  wait(100ms)
+  second.click(css("#lane-gull"))
+  expect prompt(second) == "Pick a die first. Then put it on Gull."
+  place(second, 3, "puffin")
+  expect first.is_visible("Turn 3 of 12") and score(first) == ["8", "2/16", "106"]
+}
+
+test "the game goes on when it can't be saved" {
+  tab = open_tab("/?evening=1")
+  tab.set_storage_full(true)
+  place(tab, 4, "whale")
+  place(tab, 3, "puffin")
+  expect score(tab) == ["8", "2/16", "106"]
+}
+
+test "a damaged save, or one with a die that wasn't rolled, gives a fresh game" {
+  tab = open_tab("/?evening=1")
+  place(tab, 4, "whale")
+  text = tab.stored(:local, "logbook") else panic("nothing was saved")
+  tab.store(:local, "logbook", text.replace(`"face":4`, each(`"face":6`, `"face":0`, "]")))
+  tab.reload()
+  expect tab.is_visible("Turn 1 of 12")
+}
