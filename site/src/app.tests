@@ -80,3 +80,5 @@ test "the chart stays still as the words above it change" {
   expect prompt(tab).contains("helps 1 boat and loses 2 boats")
   expect tab.bounding_box(css("#chart")).y == top
 }
+
+test "the page survives being used at random" { open_tab("/?evening=1").run_random_steps(60) }

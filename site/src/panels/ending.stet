@@ -4,6 +4,7 @@ import icons { Icon }
 import widgets/toasts
 import ../rules/rank { rank_for }
 import ../rules/swells { last_swell }
+import ../state/hand
 import ../state/session
 import ../state/tide
 import ../words
@@ -23,7 +24,7 @@ pub view Ending() {
       <button class="small" on.click={session.open_another()}>
         <Icon name={icons.sailboat}/>"Another evening"
       </button>
-      <button class="small" on.click={try_again()}>
+      <button class="small" on.click={hand.start_over()}>
         <Icon name={icons.rotate_ccw}/>"Try again"
       </button>
       <button
@@ -51,11 +52,6 @@ view PlayButton() {
   >
     <Icon name={if tide.is_playing_back { icons.square } else { icons.play }}/>
   </button>
-}
-
-fn try_again() {
-  tide.stop()
-  session.start_again()
 }
 
 fn copy_result() {

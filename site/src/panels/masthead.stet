@@ -1,4 +1,6 @@
 import icons { Icon }
+import widgets/dialog
+import ../state/hand
 import ../state/session
 import ../state/volume
 import ./help { HelpDialog }
@@ -7,6 +9,7 @@ import ./logbook_dialog { LogbookDialog }
 pub view Masthead() {
   var shows_help = false
   var shows_logbook = false
+  live is_under_way = session.current.swells_played() > 0 and not session.current.is_over()
 
   <header>
     <hgroup>
@@ -16,6 +19,9 @@ pub view Masthead() {
         if session.number == session.tonight { " · tonight's harbor" }
         if session.is_link_broken { ", since the link's evening doesn't exist" }
       </p>
+      if @is_under_way {
+        <button class="link start-over" on.click={await ask_to_start_over()}>"Start over"</button>
+      }
     </hgroup>
     <div class="tools">
       <button class="ghost help" aria-label="How to play" on.click={@shows_help = true}>
@@ -43,4 +49,11 @@ pub view Masthead() {
   </header>
   if @shows_help { <HelpDialog on.close={@shows_help = false}/> }
   if @shows_logbook { <LogbookDialog on.close={@shows_logbook = false}/> }
+}
+
+fn ask_to_start_over() {
+  detail = "Your dice come off the buoys. The boats and the rolls will be the same."
+  if await dialog.confirm("Start this evening over?", detail: detail, accept: "Clear the harbor") {
+    hand.start_over()
+  }
 }

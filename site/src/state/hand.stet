@@ -66,3 +66,9 @@ pub fn press(buoy: Buoy) {
 }
 
 pub fn put_down() { (@held, @aimed, @pressed) = (none, none, none) }
+
+pub fn start_over() {
+  put_down()
+  tide.stop()
+  session.start_again()
+}
