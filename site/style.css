@@ -11,6 +11,7 @@
   --ivory: #f6efdf;
   --gold: #f5c86b;
   --alarm: #ff8b84;
+  --lane-height: clamp(2.5rem, 5.4vh, 3.4rem);
   --page-width: 84rem;
   --gutter: clamp(0.6rem, 2vw, 1.5rem);
   --font-heading: "Iowan Old Style", "Palatino Linotype", Palatino, Georgia, "Liberation Serif", serif;
@@ -19,7 +20,17 @@
   --tray-height: 5.2rem;
 }
 
-:root, body, main { background: var(--night); color: var(--ivory) }
+/* It's always dusk here, so the look's grays give way to blues. */
+:root, .dark {
+  --background: light-dark(white, #0a1226);
+  --card: light-dark(white, #111c36);
+  --popover: light-dark(white, #172446);
+  --muted: light-dark(#f6f7fa, #172446);
+  --secondary: light-dark(#eff1f6, #1b284b);
+  --accent: light-dark(#e5e8f0, #202e54);
+}
+
+main { color: var(--ivory) }
 
 /* A buoy has the same color wherever it's drawn. */
 .buoy-tern { --bell: #86d6ff }
@@ -29,7 +40,11 @@
 .buoy-whale { --bell: #b4a6ff }
 
 /* The picture gets whatever height the dice and the chart leave over. */
-.window { position: relative; height: clamp(13.5rem, 100svh - 21.3rem - var(--tray-height), 32vw) }
+.window {
+  --spare-height: calc(100svh - 7.6rem - var(--tray-height) - 5 * var(--lane-height));
+  position: relative;
+  height: clamp(13.5rem, var(--spare-height), 30vw);
+}
 
 .deck {
   display: grid;
@@ -56,6 +71,7 @@ dialog h2 { font: 600 1.6rem var(--font-heading) }
 }
 
 @media (max-width: 900px) {
+  .window { height: clamp(13.5rem, var(--spare-height) - 4.5rem, 52vw) }
   .deck { grid-template-columns: minmax(0, 1fr) }
 }
 

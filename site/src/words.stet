@@ -40,6 +40,17 @@ pub fn rhythm(face: Face, placed: Swell) -> Text {
 expect rhythm(1, 4) == "on every swell from 4 to 15"
 expect rhythm(5, 34) == "on swell 34"
 
+pub fn time_left(afloat: Die?, turn: Int) -> Text {
+  die = afloat else return "free"
+  if die.gone_by() > last_turn {
+    "all night"
+  } else {
+    (die.gone_by() - turn).with_noun("turn", "turns")
+  }
+}
+
+expect time_left(Die { buoy: :gull, face: 2, placed: 31 }, 12) == "all night"
+
 pub fn about_expiry(die: Die) -> Text {
   if die.gone_by() > last_turn { return "That die stays for the rest of the evening." }
   "It will be free again in turn {die.gone_by()}."

@@ -1,7 +1,6 @@
 #chart {
   --head-width: 8.75rem;
   --boats-height: 3.9rem;
-  --lane-height: clamp(2.5rem, 5.4vh, 3.4rem);
   grid-column: 1 / -1;
   overflow-x: auto;
   scroll-behavior: smooth;

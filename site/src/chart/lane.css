@@ -8,10 +8,11 @@
 
 .socket { flex: none; width: 1.7rem; height: 1.7rem; border-radius: 20% }
 .socket.vacant { border: 1.5px dashed var(--bell); opacity: 0.7 }
-.open .socket { animation: beckon 0.8s ease-in-out infinite alternate }
+.open .socket { box-shadow: 0 0 12px var(--bell); animation: beckon 0.8s ease-in-out infinite alternate }
 
 @keyframes beckon {
-  to { opacity: 1; box-shadow: 0 0 12px var(--bell) }
+  from { opacity: 0.4 }
+  to { opacity: 1 }
 }
 
 .label { display: grid; text-align: left }

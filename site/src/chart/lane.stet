@@ -9,6 +9,7 @@ import ../rules/preview { outlook }
 import ../rules/swells { Swell, last_swell, turn_of }
 import ../state/hand
 import ../state/tide
+import ../words
 
 pub view Lane(buoy: Buoy, harbor: Harbor, boats: List<Boat>, now: Swell) {
   live is_open = hand.can_place_on(buoy)
@@ -45,13 +46,7 @@ view Head(buoy: Buoy, afloat: Die?, now: Swell) {
     </span>
     <span class="label">
       <b>{buoy.title}</b>
-      <small>
-        if afloat is some(die) {
-          {(die.gone_by() - turn_of(now)).with_noun("turn", "turns")}
-        } else {
-          "free"
-        }
-      </small>
+      <small>{words.time_left(afloat, turn_of(now))}</small>
     </span>
   </span>
 }

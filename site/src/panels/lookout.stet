@@ -8,7 +8,7 @@ pub view Lookout(game: Game, swell: Swell) {
     boat => boat.swell <= swell and turn_of(boat.swell) == turn_of(swell)
   )
 
-  <div class="prompt lookout">
+  <div class="prompt lookout" role="status">
     <small class="eyebrow">"Swell {swell}"</small>
     <h2>
       if @latest is some(boat) {

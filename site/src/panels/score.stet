@@ -8,7 +8,7 @@ pub view Score() {
   <dl>
     <div>
       <dt class="eyebrow">
-        if session.shows_harbormaster { "Theirs" } else { "Coins" }
+        if session.shows_harbormaster { "Hers" } else { "Coins" }
       </dt>
       <dd id="coins">{@taken.coins}</dd>
     </div>
