@@ -1,4 +1,5 @@
 import ./buoy { Buoy }
+import ./die { counts_to }
 import ./harbor { Harbor }
 import ./swells { Swell }
 
@@ -22,6 +23,10 @@ pub fn Boat.rig(self) -> Rig {
 
 // Whether all of the boat's bells ring as it passes. Other bells don't matter to it.
 pub fn is_served(harbor: Harbor, boat: Boat) -> Bool {
+  claim result == every buoy in boat.bells {
+    any die in harbor.dice { die.buoy == buoy and counts_to(die, boat.swell) }
+  }
+
   boat.bells.all(buoy => harbor.rings(buoy, boat.swell))
 }
 

@@ -3,6 +3,7 @@ import ./buoy { Buoy }
 import ./die { Face }
 import ./evening { Evening, is_played_from }
 import ./harbor { Harbor }
+import ./preview { leads_to }
 import ./swells { swells_per_turn }
 
 pub data Move { face: Face, buoy: Buoy }
@@ -33,6 +34,12 @@ pub fn Game.roll(self) -> List<Face> { @evening.rolls.get(@harbor.dice.size) els
 pub fn Game.play(edit self, move: Move) -> Bool {
   claim result == ((old self).roll().has(move.face) and (old @harbor).is_free(move.buoy))
   claim if not result { identical(self, old self) }
+  claim if result {
+    @harbor.dice.last() is some(die) and die.face == move.face and die.buoy == move.buoy
+  }
+
+  // A move keeps the earlier dice and the timetable, so the preview's promises hold all game.
+  claim leads_to(old @harbor, @harbor) and identical(@evening, old @evening)
 
   @roll().has(move.face) and @harbor.place(move.face, move.buoy)
 }

@@ -31,7 +31,7 @@ fn silent_bells(harbor: Harbor, boat: Boat) -> Int {
 fn turns_left(harbor: Harbor, boat: Boat) -> Int { turn_of(boat.swell) - harbor.dice.size }
 
 // Whether playing on from `now` can give `later`.
-spec fn leads_to(now: Harbor, later: Harbor) -> Bool {
+pub spec fn leads_to(now: Harbor, later: Harbor) -> Bool {
   now.dice.size <= later.dice.size and every i, die in now.dice { later.dice[i] == die }
 }
 
