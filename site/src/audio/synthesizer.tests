@@ -1,0 +1,12 @@
+import test_tabs { open_tab, role }
+import ../helpers { place, score }
+
+// The other page tests fake the speaker. Here, a mistake that made Web Audio throw would panic.
+test "the real synthesizer plays, and starts again after being muted" with test_tabs {
+  tab = open_tab("/?evening=1")
+  place(tab, 4, "whale")
+  tab.click("Mute")
+  tab.click("Mute")
+  place(tab, 3, "puffin")
+  expect tab.count(role(:alert)) == 0 and score(tab) == ["8", "2/16", "106"]
+}
