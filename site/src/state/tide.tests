@@ -77,3 +77,14 @@ test "the chimes can be stopped, and start again from the first swell" {
   wait(100ms)
   expect swells_with(tab, ".playhead") == [1]
 }
+
+test "the chimes are those of whichever dice are showing" {
+  tab = open_at_last_turn()
+  place(tab, 5, "gull")
+  wait(20s)
+  tab.click("Harbormaster's dice")
+  tab.click("Play the chimes")
+  wait(20s)
+  chimes = Speaker.play.calls.map(call => notation(call.args.chime))
+  expect chimes.filter(text => text.starts_with("34")) == ["34GW", "34GW", "34TW!"]
+}
