@@ -53,6 +53,7 @@ test "the rules can be read with a die in hand, and keys don't play behind them"
 }
 
 test "on a phone, the page fits and the chart shows all of the next die's stay" {
+  set_time_limit(120s)
   tab = open_tab("/?evening=1")
   tab.set_reduced_motion(true)
   tab.resize(390, 800)

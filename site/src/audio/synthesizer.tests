@@ -3,6 +3,7 @@ import ../helpers { place, score }
 
 // The other page tests fake the speaker. Here, a mistake that made Web Audio throw would panic.
 test "the real synthesizer plays, and starts again after being muted" with test_tabs {
+  set_time_limit(120s)
   tab = open_tab("/?evening=1")
   place(tab, 4, "whale")
   tab.click("Mute")

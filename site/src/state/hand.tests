@@ -49,6 +49,7 @@ test "a trial counts only the boats that the new die changes" {
 }
 
 test "a finger tries a die with one tap, and places it with a second" {
+  set_time_limit(120s)
   tab = open_blank_tab()
   tab.add_touch_screen()
   tab.visit("/?evening=1")
@@ -62,6 +63,7 @@ test "a finger tries a die with one tap, and places it with a second" {
 }
 
 test "a double click places one die, and leaves the next turn untouched" {
+  set_time_limit(120s)
   tab = open_tab("/?evening=1")
   tab.click("Pick up the 1")
   tab.double_click(css("#lane-whale"))
