@@ -41,6 +41,7 @@ These hold for the code in site/src/rules, on every input.
 
 - That a boat's pay is the sum of its pips, and the totals and ranks.
 - The trial of a die that's still in your hand, and how soon a boat is marked out of reach. One with a "?" may still need dice that you won't roll.
+- That a buoy is free again as soon as its die expires.
 - That rolls have three different dice, and that one or two boats pass in each turn.
 - All that the page does with the rules: the chart, the picture, the controls, saving, links, and which chimes it sends to the speaker.
 - The synthesizer is tested only for running without an error. Its levels and timing were measured once in Chromium, but nobody has listened to it.
