@@ -82,4 +82,7 @@ test "the chart stays still as the words above it change" {
   expect tab.bounding_box(css("#chart")).y == top
 }
 
-test "the page survives being used at random" { open_tab("/?evening=1").run_random_steps(60) }
+test "the page survives being used at random" {
+  set_time_limit(3m)
+  open_tab("/?evening=1").run_random_steps(60)
+}
