@@ -28,7 +28,11 @@ pub fn Game.of_harbormaster(evening: Evening) -> Game {
 }
 
 // This turn's dice. There are none once the evening is over.
-pub fn Game.roll(self) -> List<Face> { @evening.rolls.get(@harbor.dice.size) else [] }
+pub fn Game.roll(self) -> List<Face> {
+  claim if @is_over() { result.is_empty() } else { result == @evening.rolls[@harbor.dice.size] }
+
+  @evening.rolls.get(@harbor.dice.size) else []
+}
 
 // Returns false if the move isn't allowed.
 pub fn Game.play(edit self, move: Move) -> Bool {
@@ -37,6 +41,8 @@ pub fn Game.play(edit self, move: Move) -> Bool {
   claim if result {
     @harbor.dice.last() is some(die) and die.face == move.face and die.buoy == move.buoy
   }
+
+  claim if result { @harbor.dice.size == old @harbor.dice.size + 1 }
 
   // A move keeps the earlier dice and the timetable, so the preview's promises hold all game.
   claim leads_to(old @harbor, @harbor) and identical(@evening, old @evening)
@@ -48,7 +54,11 @@ pub fn Game.moves(self) -> List<Move> {
   @harbor.dice.map(die => Move { face: die.face, buoy: die.buoy })
 }
 
-pub fn Game.is_over(self) -> Bool { @harbor.turn() is none }
+pub fn Game.is_over(self) -> Bool {
+  claim result == (@harbor.dice.size == 12)
+
+  @harbor.turn() is none
+}
 
 pub fn Game.swells_played(self) -> Int { @harbor.dice.size * swells_per_turn }
 

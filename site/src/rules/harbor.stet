@@ -40,10 +40,18 @@ pub fn Harbor.chord(self, swell: Swell) -> List<Buoy> {
 
 // Whether the buoy can take a die this turn.
 pub fn Harbor.is_free(self, buoy: Buoy) -> Bool {
+  // A die stays for four turns, so only the last three can be in the way.
+  claim result
+    == (@dice.size < 12 and not any i, die in @dice { i >= @dice.size - 3 and die.buoy == buoy })
+
   @turn() is some(turn) and @die_on(buoy, first_swell_of(turn)) is none
 }
 
-pub fn Harbor.free_buoys(self) -> List<Buoy> { Buoy.all.filter(buoy => @is_free(buoy)) }
+pub fn Harbor.free_buoys(self) -> List<Buoy> {
+  claim every buoy: Buoy { result.has(buoy) == @is_free(buoy) }
+
+  Buoy.all.filter(buoy => @is_free(buoy))
+}
 
 // Plays a turn. Returns false if the buoy isn't free.
 pub fn Harbor.place(edit self, face: Face, buoy: Buoy) -> Bool {
