@@ -1,5 +1,5 @@
 import ./buoy { Buoy }
-import ./die { counts_to }
+import ./die { Die, counts_to }
 import ./harbor { Harbor }
 import ./swells { Swell }
 
@@ -30,11 +30,26 @@ pub fn is_served(harbor: Harbor, boat: Boat) -> Bool {
   boat.bells.all(buoy => harbor.rings(buoy, boat.swell))
 }
 
+// The pips on every placed die that rings one of the boat's bells as it passes.
+spec fn pips_heard(dice: [Die], boat: Boat) -> Int {
+  dice.sum(die => if boat.bells.has(die.buoy) and counts_to(die, boat.swell) {
+    die.face
+  } else {
+    0
+  })
+}
+
 // A boat that's served pays a coin for each pip on the dice that it listens for.
 pub fn pay(harbor: Harbor, boat: Boat) -> Int {
   claim if result != 0 { is_served(harbor, boat) }
+  claim if is_served(harbor, boat) { result == pips_heard(harbor.dice, boat) }
+
+  // No boat takes coins away, and none hears its bells for nothing.
+  claim result >= 0
+  claim if is_served(harbor, boat) and not boat.bells.is_empty() { result > 0 }
 
   if not is_served(harbor, boat) { return 0 }
+  proof pips_add_up_by_buoy(harbor, boat, harbor.dice.size)
   Buoy.all.sum(buoy => if boat.bells.has(buoy) { pips_on(harbor, buoy, boat.swell) } else { 0 })
 }
 
@@ -42,9 +57,31 @@ fn pips_on(harbor: Harbor, buoy: Buoy, swell: Swell) -> Int {
   harbor.die_on(buoy, swell)?.face else 0
 }
 
+// `pay` adds up the buoys, and its claim adds up the dice. They agree on the first `count` dice,
+// since no buoy holds two at once.
+proof fn pips_add_up_by_buoy(harbor: Harbor, boat: Boat, count: Int) {
+  require 0 <= count <= harbor.dice.size
+  claim pips_heard(harbor.dice[..count], boat) == Buoy.all.sum(buoy => {
+    is_rung = any i, die in harbor.dice {
+      i < count and die.buoy == buoy and counts_to(die, boat.swell)
+    }
+
+    if boat.bells.has(buoy) and is_rung { pips_on(harbor, buoy, boat.swell) } else { 0 }
+  })
+
+  if count > 0 {
+    pips_add_up_by_buoy(harbor, boat, count - 1)
+    die = harbor.dice[count - 1]
+    prove if counts_to(die, boat.swell) { pips_on(harbor, die.buoy, boat.swell) == die.face }
+  }
+}
+
 pub data Takings { boats: Int, coins: Int }
 
 pub fn takings(harbor: Harbor, boats: [Boat]) -> Takings {
+  claim result.boats == boats.count(boat => is_served(harbor, boat))
+  claim result.coins == boats.sum(boat => pay(harbor, boat))
+
   Takings {
     boats: boats.count(boat => is_served(harbor, boat)),
     coins: boats.sum(boat => pay(harbor, boat)),

@@ -13,6 +13,19 @@ pub fn chime_on(game: Game, swell: Swell) -> Chime {
       == any die in game.harbor.dice { die.buoy == buoy and counts_to(die, swell) }
   }
 
+  claim result.has_horn
+    == any boat in game.evening.boats { boat.swell == swell and is_served(game.harbor, boat) }
+
+  // No horn answers a bell that the player didn't hear, and no bell is struck twice.
+  claim if result.has_horn {
+    any boat in game.evening.boats {
+      boat.swell == swell and every buoy in boat.bells { result.bells.has(buoy) }
+    }
+  }
+
+  claim every buoy: Buoy { result.bells.count_of(buoy) <= 1 }
+  claim result.swell == swell
+
   Chime {
     swell,
     bells: game.harbor.chord(swell),

@@ -1,4 +1,4 @@
-import ./boat { Takings, takings }
+import ./boat { Takings, is_served, pay, takings }
 import ./buoy { Buoy }
 import ./die { Face }
 import ./evening { Evening, is_played_from }
@@ -64,5 +64,10 @@ pub fn Game.swells_played(self) -> Int { @harbor.dice.size * swells_per_turn }
 
 // What the boats have paid by the end of a swell.
 pub fn Game.takings_by(self, swell: Int) -> Takings {
+  claim result.boats
+    == @evening.boats.count(boat => boat.swell <= swell and is_served(@harbor, boat))
+  claim result.coins
+    == @evening.boats.sum(boat => if boat.swell <= swell { pay(@harbor, boat) } else { 0 })
+
   takings(@harbor, @evening.boats.filter(boat => boat.swell <= swell))
 }
