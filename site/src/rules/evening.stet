@@ -31,6 +31,8 @@ pub spec fn is_played_from(harbor: Harbor, rolls: [List<Face>]) -> Bool {
 }
 
 pub fn Evening.new(number: Number) -> Evening {
+  claim result.number == number
+
   var rng = random.new(number)
   rolls = List.filled_by(last_turn, _ => rng.sample(faces, dice_per_roll).sorted())
   var best = draft(number, rolls, edit rng)

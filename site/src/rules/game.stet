@@ -15,6 +15,12 @@ pub type Game { pub readonly evening: Evening, pub readonly harbor: Harbor }
 
 // The game after these moves, as far as the first one that isn't allowed.
 pub fn Game.new(take evening: Evening, moves: [Move]) -> Game {
+  claim identical(result.evening, evening)
+  claim moves.starts_with(result.moves())
+  claim if moves.get(result.harbor.dice.size) is some(refused) {
+    not (result.roll().has(refused.face) and result.harbor.is_free(refused.buoy))
+  }
+
   var game = Game { evening, harbor: Harbor() }
   for move in moves {
     if not game.play(move) { break }
@@ -70,4 +76,9 @@ pub fn Game.takings_by(self, swell: Int) -> Takings {
     == @evening.boats.sum(boat => if boat.swell <= swell { pay(@harbor, boat) } else { 0 })
 
   takings(@harbor, @evening.boats.filter(boat => boat.swell <= swell))
+}
+
+// A save holds only moves, and loses nothing by that.
+pub proof fn its_moves_give_the_same_game(game: Game) {
+  claim identical(Game(game.evening, game.moves()), game)
 }

@@ -3,7 +3,7 @@
 import json { Json }
 import ./boat { Takings }
 import ./evening { Number }
-import ./game { Game, Move }
+import ./game { Game, Move, its_moves_give_the_same_game }
 import ./swells { last_swell }
 
 pub data Outcome { taken: Takings, target: Takings }
@@ -26,6 +26,20 @@ pub fn Logbook.record(edit self, game: Game) {
     }
   }
 
+  // What's read back is the game that was recorded, and the other evenings are left alone.
+  claim identical(Game(game.evening, @moves_in(game.evening.number)), game)
+  claim every number: Number {
+    number == game.evening.number or identical(@entries.get(number), (old @entries).get(number))
+  }
+
+  // A try becomes the best if it's finished, and no earlier one took more.
+  spec earlier = (old @entries).get(game.evening.number)?.best
+  spec outcome = Outcome { taken: game.takings_by(36), target: game.evening.target() }
+  spec is_beaten = earlier is some(was) and was.taken.coins > outcome.taken.coins
+  claim @entries.get(game.evening.number)?.best
+    == if game.is_over() and not is_beaten { some(outcome) } else { earlier }
+
+  proof its_moves_give_the_same_game(game)
   taken = game.takings_by(last_swell)
   edit entry = @entries.get_or_insert(game.evening.number, Entry {})
   entry.moves = game.moves()

@@ -12,3 +12,7 @@ test "the logbook keeps the best try, which needn't be the first or the last" {
   expect book.entries.get(1)?.best?.taken == Takings { boats: 16, coins: 104 }
   expect book.moves_in(1) == moves and book.moves_in(2).is_empty()
 }
+
+test "a logbook reads back as it was written" (book: Logbook) {
+  expect json.decode<Logbook>(json.encode(book)) == book
+}
