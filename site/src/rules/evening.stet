@@ -4,8 +4,8 @@ import random { Rng }
 import ./boat { Boat, Takings, is_served, takings }
 import ./die { Face }
 import ./harbor { Harbor }
-import ./swells { first_swell_of, last_turn, turn_of }
-import ./timetable { timetable_for }
+import ./swells { Turn, first_swell_of, last_turn, turn_of }
+import ./timetable { boats_in, is_timetable, timetable_for }
 
 const faces: List<Face> = [1, 2, 3, 4, 5, 6]
 const dice_per_roll = 3
@@ -22,9 +22,16 @@ pub type Evening {
   pub readonly harbormaster: Harbor,
 }
   claim @rolls.size == last_turn
+  claim every roll in @rolls { is_three_different_dice(roll) }
+  claim is_timetable(@boats)
+  claim every turn: Turn { 1 <= boats_in(@boats, turn) <= 2 }
   // Every evening can be played perfectly: the harbormaster serves every boat with the same dice.
   claim is_played_from(@harbormaster, @rolls) and @harbormaster.dice.size == last_turn
   claim every boat in @boats { is_served(@harbormaster, boat) }
+
+spec fn is_three_different_dice(roll: [Face]) -> Bool {
+  roll.size == 3 and roll[0] < roll[1] < roll[2]
+}
 
 pub spec fn is_played_from(harbor: Harbor, rolls: [List<Face>]) -> Bool {
   every i, die in harbor.dice { i < rolls.size and rolls[i].has(die.face) }
@@ -49,6 +56,7 @@ pub fn Evening.target(self) -> Takings { takings(@harbormaster, @boats) }
 
 fn draft(number: Number, rolls: List<List<Face>>, edit rng: Rng) -> Evening {
   proved require rolls.size == last_turn
+  proved require every roll in rolls { is_three_different_dice(roll) }
 
   harbormaster = play_at_random(rolls, edit rng)
   Evening { number, rolls, boats: timetable_for(harbormaster, edit rng), harbormaster }
