@@ -13,6 +13,17 @@ pub fn outlook(harbor: Harbor, boat: Boat) -> Outlook {
     any die in harbor.dice { die.buoy == buoy and counts_to(die, boat.swell) }
   }
 
+  // A boat isn't left with a "?" once its turn is over, or once one of its buoys will be holding a
+  // die that skips it.
+  claim if result is :waiting { boat.swell > 3 * harbor.dice.size }
+  claim if result is :waiting {
+    every die in harbor.dice {
+      if boat.bells.has(die.buoy) and die.placed <= boat.swell < die.placed + 12 {
+        counts_to(die, boat.swell)
+      }
+    }
+  }
+
   if is_served(harbor, boat) { return :served(pay(harbor, boat)) }
   if boat.bells.any(buoy => is_off_beat(harbor, buoy, boat.swell)) { return :lost }
   if silent_bells(harbor, boat) > turns_left(harbor, boat) { :lost } else { :waiting }
@@ -52,6 +63,21 @@ pub proof fn a_lost_boat_is_never_served(now: Harbor, later: Harbor, boat: Boat)
 
   dice_stay(now, later, boat.swell)
   if is_served(later, boat) { each_new_bell_takes_a_turn(now, later, boat) }
+}
+
+// No move takes the cross off a boat again.
+pub proof fn a_lost_boat_stays_lost(now: Harbor, next: Harbor, boat: Boat) {
+  require leads_to(now, next) and next.dice.size == now.dice.size + 1
+  claim if outlook(now, boat) is :lost { outlook(next, boat) is :lost }
+
+  dice_stay(now, next, boat.swell)
+  a_lost_boat_is_never_served(now, next, boat)
+  prove every buoy: Buoy {
+    buoy == next.dice[now.dice.size].buoy
+      or next.rings(buoy, boat.swell) == now.rings(buoy, boat.swell)
+  }
+
+  prove silent_bells(next, boat) >= silent_bells(now, boat) - 1
 }
 
 proof fn dice_stay(now: Harbor, later: Harbor, swell: Swell) {
