@@ -1,3 +1,5 @@
+import crc
+
 test "a roll is three different dice, in order" (number: Number) {
   for roll in Evening(number).rolls { expect roll.size == 3 and roll[0] < roll[1] < roll[2] }
 }
@@ -24,4 +26,36 @@ test "evening 1 is always the same" {
     "33 seal", "34 tern whale",
   ]
   expect evening.target() == Takings { boats: 16, coins: 106 }
+}
+
+// All that's dealt: the rolls, the boats and the harbormaster's dice. A buoy goes by its initial.
+fn written_out(number: Number) -> Text {
+  evening = Evening(number)
+  rolls = evening.rolls.map(roll => roll.map(face => "{face}").join(""))
+  boats = evening.boats.map(
+    boat => "{boat.swell}{boat.buoys().map(it => "{it.title.first_bytes(1)}").join("")}"
+  )
+  dice = evening.harbormaster.dice.map(die => "{die.face}{die.buoy.title.first_bytes(1)}")
+  [rolls.join(" "), boats.join(" "), dice.join(" ")].join("\n")
+}
+
+test "the last evening is always the same" {
+  expect written_out(999_999).lines() == [
+    "126 125 135 135 123 246 126 246 126 146 124 123",
+    "3G 5G 7GP 9TG 12P 15GS 17GP 19GW 20TS 24TP 25SW 26PS 28TPS 30PS 31SW 33SW 34GS 35SW",
+    "2G 5T 5P 5S 2G 4T 6W 2P 1S 4T 2W 2G",
+  ]
+}
+
+fn fingerprint(first: Number, step: Int, count: Size) -> Text {
+  evenings = List.filled_by(count, i => written_out(first + i * step))
+  crc.crc32(0, evenings.join("\n")).hex(8)
+}
+
+// These were taken from the first version of the game. If one changes, so have people's saved
+// games and links, so mend the dealing and leave the fingerprint alone.
+test "three years' evenings are always the same, and so are others all through the range" {
+  set_time_limit(120s)
+  expect fingerprint(1, 1, 1096) == "2f197fbf"
+  expect fingerprint(2000, 997, 1000) == "07f15fe1"
 }

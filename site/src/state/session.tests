@@ -1,4 +1,4 @@
-import test_tabs { css, open_tab, wait }
+import test_tabs { css, open_blank_tab, open_tab, wait }
 import ../audio/speaker { Speaker }
 import ../helpers { Ear, begin_turn, open_at_last_turn, place, prompt, score, swells_with }
 
@@ -61,4 +61,22 @@ test "a damaged save, or one with a die that wasn't rolled, gives a fresh game" 
   tab.store(:local, "logbook", text.replace(`"face":4`, each(`"face":6`, `"face":0`, "]")))
   tab.reload()
   expect tab.is_visible("Turn 1 of 12")
+}
+
+// The rules' tests run as native code, so this also shows that the page deals as they do.
+test "a save from the first version, and a link to the last evening, still mean the same" {
+  tab = open_blank_tab()
+  moves = `[{"face":2,"buoy":"gull"},{"face":5,"buoy":"tern"},{"face":5,"buoy":"puffin"}]`
+  best = `{"taken":{"boats":9,"coins":60},"target":{"boats":18,"coins":100}}`
+  tab.store(:local, "logbook", `{"entries":[[999999,{"moves":` + moves + `,"best":` + best + "}]]}")
+  tab.visit("/?evening=999999")
+  expect swells_with(tab, ".passage")
+    == [3, 5, 7, 9, 12, 15, 17, 19, 20, 24, 25, 26, 28, 30, 31, 33, 34, 35]
+  expect tab.is_visible("Turn 4 of 12") and score(tab)[..2] == ["18", "4/18"]
+  for face in 1..=6 {
+    expect tab.is_visible("Pick up the {face}") == (face is 1 | 3 | 5)
+  }
+
+  tab.click("Logbook")
+  expect tab.texts(css("tbody td")) == ["No. 999999", "Pilot", "9/18", "60", "100"]
 }
