@@ -1,4 +1,4 @@
-import test_tabs { css, open_blank_tab, open_tab, wait }
+import test_tabs { BrowserTab, css, open_blank_tab, open_tab, wait }
 import ../audio/speaker { Speaker }
 import ../helpers { Ear, begin_turn, open_at_last_turn, place, prompt, score, swells_with }
 
@@ -21,6 +21,42 @@ test "each day has the next evening, which also stands in for a broken link" {
   tab.visit("/?evening={each("0", "1000000", "gull")}")
   expect tab.texts(css("#evening"))
     == ["Evening {today + 1} · tonight's harbor, since the link's evening doesn't exist"]
+}
+
+fn open_in(zone: Str) -> BrowserTab {
+  tab = open_blank_tab()
+  tab.set_time_zone(zone)
+  tab.visit("/")
+  tab
+}
+
+// A test starts just after 09:00 UTC on March 1, 2027, which is the 60th day of the year. In these
+// two places it's then just after 23:00, on February 28 and on March 1.
+const late_evenings: List<(Text, Int)> = [("Pacific/Honolulu", 59), ("Pacific/Kiritimati", 60)]
+
+test "tonight's evening follows the player's own date, and changes at their midnight" {
+  (zone, today) = each(late_evenings)
+  tab = open_in(zone)
+  wait(58m)
+  tab.reload()
+  expect tab.texts(css("#evening")) == ["Evening {today} · tonight's harbor"]
+  wait(3m)
+  tab.reload()
+  expect tab.texts(css("#evening")) == ["Evening {today + 1} · tonight's harbor"]
+}
+
+test "midnight doesn't interrupt a game, and the logbook then leads to the new evening" {
+  (zone, today) = each(late_evenings)
+  tab = open_in(zone)
+  rolls = Evening(today).rolls
+  place(tab, rolls[0][0], "gull")
+  wait(61m)
+  place(tab, rolls[1][0], "seal")
+  expect tab.is_visible("Turn 3 of 12") and tab.has_text(css("#evening"), "Evening {today}")
+  tab.click("Logbook")
+  tab.click("Play tonight's")
+  expect tab.texts(css("#evening")) == ["Evening {today + 1} · tonight's harbor"]
+  expect tab.is_visible("Turn 1 of 12")
 }
 
 test "another evening starts silent, and Back returns to the finished one" {
