@@ -1,6 +1,7 @@
 // The passing of the swells. A move is made at once, and the page then catches up with it, a swell
 // at a time.
 import ../rules/chime { Chime, chime_on }
+import ../rules/pace { rest_after }
 import ../rules/swells { Swell, Turn, first_swell_of, last_swell, last_swell_of, last_turn }
 import ./session
 import ./volume
@@ -58,9 +59,10 @@ fn pass(first: Swell, last: Swell, pace: Duration) {
     @passing = swell
     sound(chime_on(session.shown, swell))
 
-    // After a long gap, as when a laptop sleeps, catching up would ring every bell at once.
-    due = max(due, Clock.monotonic() - pace / 4) + pace
-    await sleep(due - Clock.monotonic())
+    sounded = Clock.monotonic()
+    rest = Duration.from_ms(rest_after((sounded - due).ms(), pace.ms()))
+    due = sounded + rest
+    await sleep(rest)
   }
 
   @passing = none

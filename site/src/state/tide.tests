@@ -88,3 +88,21 @@ test "the chimes are those of whichever dice are showing" {
   chimes = Speaker.play.calls.map(call => notation(call.args.chime))
   expect chimes.filter(text => text.starts_with("34")) == ["34GW", "34GW", "34TW!"]
 }
+
+// Expects one more chime just after this much time, and none just before it.
+fn expect_chime_in(time: Duration) {
+  played = Speaker.play.calls.size
+  wait(time - 10ms)
+  expect Speaker.play.calls.size == played
+  wait(10ms)
+  expect Speaker.play.calls.size == played + 1
+}
+
+test "the swells keep an even beat, which is quicker in the playback" {
+  tab = open_at_last_turn()
+  begin_turn(tab, 5, "tern")
+  wait(5ms)
+  for _ in 35..=36 { expect_chime_in(600ms) }
+  expect_chime_in(600ms + 2s)
+  for _ in 2..=36 { expect_chime_in(400ms) }
+}
