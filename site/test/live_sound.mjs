@@ -1,0 +1,79 @@
+#!/usr/bin/env node
+// Listens to the built page in real time. A recording can't be muted or suspended, and a page
+// test's clock never misses a timer.
+import assert from "node:assert/strict";
+import { test } from "node:test";
+import { withPage } from "./support/browser.mjs";
+
+// This runs in the page. It puts a meter in front of the speakers, and notes when chimes start.
+function attachMeter() {
+  const meters = [];
+  window.AudioContext = class extends AudioContext {
+    #meter = new AnalyserNode(this, { fftSize: 32_768 });
+
+    constructor(options) {
+      super(options);
+      this.#meter.connect(super.destination);
+      meters.push(this.#meter);
+    }
+
+    get destination() {
+      return this.#meter;
+    }
+  };
+
+  window.isSounding = () => meters.some((meter) => {
+    const samples = new Float32Array(meter.fftSize);
+    meter.getFloatTimeDomainData(samples);
+    return meter.context.state === "running" && samples.some((sample) => sample > 0.02);
+  });
+  window.isRunning = () => meters.some((meter) => meter.context.state === "running");
+  window.lockPhone = () => meters.at(-1).context.suspend();
+
+  // Each chime has one wash of water, which is the only sound that comes from a buffer.
+  window.chimeTimes = [];
+  window.AudioBufferSourceNode = class extends AudioBufferSourceNode {
+    start(when) {
+      window.chimeTimes.push(performance.now());
+      window.dispatchEvent(new Event("chime"));
+      super.start(when);
+    }
+  };
+}
+
+test("the sound stops when it's muted or a phone is locked, and comes back", () =>
+  withPage(async (page) => {
+    const hearTurn = (face, buoy) => Promise.all([
+      page.place(face, buoy), page.until(`the sound of ${buoy}`, () => window.isSounding()),
+    ]);
+
+    await hearTurn(1, "whale");
+    await page.click("[aria-label='Mute']");
+    await page.until("the sound to be cut off", () => !window.isRunning());
+    await page.place(1, "seal");
+    assert.equal(await page.run(() => window.isRunning()), false);
+
+    await page.click("[aria-label='Mute']");
+    await hearTurn(1, "puffin");
+
+    await page.run(() => window.lockPhone());
+    assert.equal(await page.run(() => window.isRunning()), false);
+    await hearTurn(2, "gull");
+  }, attachMeter));
+
+test("the swells that were due during a long gap don't all sound at once", () =>
+  withPage(async (page) => {
+    await page.run(() => {
+      const freeze = () => {
+        const end = performance.now() + 2500;
+        while (performance.now() < end);
+      };
+      window.addEventListener("chime", () => setTimeout(freeze), { once: true });
+    });
+    await page.place(1, "whale");
+
+    // The shortest rest is 450 ms. A slow machine can only make it longer.
+    const [first, second, third] = await page.run(() => window.chimeTimes);
+    assert.ok(second - first >= 2500, "The gap should come after the first swell.");
+    assert.ok(third - second >= 440, `The last two swells were ${third - second} ms apart.`);
+  }, attachMeter));
