@@ -1,6 +1,12 @@
-import test_tabs { BrowserTab, css, open_tab }
+import json
+import random
+import test_tabs { BrowserTab, css, open_blank_tab, open_tab }
 import ../audio/speaker { Speaker }
-import ../helpers { Ear, place, swells_with }
+import ../helpers { Ear, place, score, swells_with }
+import ../rules/evening { Evening, Number }
+import ../rules/game { Move }
+import ../rules/logbook { Entry, Logbook }
+import ../rules/swells { Turn }
 
 with test_tabs, Speaker = Ear {}
 
@@ -47,4 +53,65 @@ test "each boat says what has become of it, and a lost one's hoops are grayed" {
   place(tab, 3, "seal")
   expect fate(tab, 7) == "It was missed." and fate(tab, 10) == "It's out of reach."
   expect swells_with(tab, "#lane-seal .hoop.lost") == [7, 10, 13]
+}
+
+fn random_moves(dealt: Evening, turns: Turn, seed: Int) -> List<Move> {
+  var rng = random.new(seed), moves = List<Move>()
+  for turn, roll in dealt.rolls[..turns] {
+    free = Buoy.all.filter(buoy => moves[max(turn - 3, 0)..].all(move => move.buoy != buoy))
+
+    // Moves that are all random would serve few boats.
+    hers = dealt.harbormaster.dice[turn]
+    if free.has(hers.buoy) and rng.below(4) > 0 {
+      moves.push(Move { face: hers.face, buoy: hers.buoy })
+    } else {
+      moves.push(Move { face: roll[rng.below(3)], buoy: free[rng.below(free.size)] })
+    }
+  }
+
+  moves
+}
+
+// The pips that ring on each buoy and swell, worked out from README.md without the game's code.
+fn rings_by_hand(moves: [Move]) -> Map<(Buoy, Int), Int> {
+  var rings = Map<(Buoy, Int), Int>()
+  for turn, move in moves {
+    var swell = 3 * turn + 1
+    while swell <= min(3 * turn + 12, 36) {
+      rings[(move.buoy, swell)] = move.face
+      swell += move.face
+    }
+  }
+
+  rings
+}
+
+test "the chart and the score agree with a plain model, in any turn of any evening" (
+  number: Number,
+  turns: Turn,
+  seed: Int,
+) {
+  set_time_limit(3m)
+  dealt = Evening(number)
+  moves = random_moves(dealt, turns, seed)
+  var book = Logbook {}
+  book.entries[number] = Entry { moves }
+  tab = open_blank_tab()
+  tab.store(:local, "logbook", json.encode(book))
+  tab.visit("/?evening={number}")
+
+  rings = rings_by_hand(moves)
+  for buoy in Buoy.all {
+    rung = rings.keys().filter(ring => ring.0 == buoy)
+    expect swells_with(tab, "#lane-{buoy.name} .dot") == rung.map(ring => ring.1)
+    expect tab.texts(css("#lane-{buoy.name} .dot")) == rung.map(ring => "{rings.get(ring) else 0}")
+  }
+
+  served = dealt.boats.filter(boat => boat.bells.all(buoy => rings.has((buoy, boat.swell))))
+  fares = served.map(boat => boat.buoys().sum(buoy => rings.get((buoy, boat.swell)) else 0))
+  expect swells_with(tab, ".passage.served") == served.map(boat => Int(boat.swell))
+  expect tab.texts(css(".served .fare")) == fares.map(coins => "{coins}")
+
+  passed = served.count(boat => boat.swell <= 3 * turns)
+  expect score(tab)[..2] == ["{fares[..passed].sum()}", "{passed}/{dealt.boats.size}"]
 }
