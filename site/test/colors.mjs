@@ -114,3 +114,20 @@ test("a lane shows a dot on just the swells that a placed die rings", () => with
   await page.place(3, "puffin");
   assert.deepEqual(await dotsOf(page, "puffin"), [4, 7, 10, 13]);
 }));
+
+// The sunset behind these boats is gold too, so this asks how each sail is painted.
+test("a boat in the picture turns gold only as it pays", () => withPage(async (page) => {
+  const goldSails = async () => {
+    const fills = await page.run((swells) => swells.map((swell) =>
+      getComputedStyle(document.querySelector(`.vessel[data-swell='${swell}'] .sail`)).fill), boats);
+    return boats.filter((_, i) => nameOf(fills[i].match(/\d+/g).map(Number)) === "gold");
+  };
+
+  await page.place(4, "whale");
+  assert.deepEqual(await goldSails(), [1]);
+
+  // The boat on swell 7 is missed.
+  await page.place(3, "tern");
+  await page.place(3, "gull");
+  assert.deepEqual(await goldSails(), [1, 5]);
+}));
