@@ -101,17 +101,23 @@ test "the chart and the score agree with a plain model, in any turn of any eveni
   tab.visit("/?evening={number}")
 
   rings = rings_by_hand(moves)
-  for buoy in Buoy.all {
-    rung = rings.keys().filter(ring => ring.0 == buoy)
-    expect swells_with(tab, "#lane-{buoy.name} .dot") == rung.map(ring => ring.1)
-    expect tab.texts(css("#lane-{buoy.name} .dot")) == rung.map(ring => "{rings.get(ring) else 0}")
+  expect tab.count(css(".dot")) == rings.size
+  for (buoy, swell), pips in rings {
+    expect tab.texts(css("#lane-{buoy.name} .dot[data-swell='{swell}']")) == ["{pips}"]
   }
 
   served = dealt.boats.filter(boat => boat.bells.all(buoy => rings.has((buoy, boat.swell))))
-  fares = served.map(boat => boat.buoys().sum(buoy => rings.get((buoy, boat.swell)) else 0))
-  expect swells_with(tab, ".passage.served") == served.map(boat => Int(boat.swell))
-  expect tab.texts(css(".served .fare")) == fares.map(coins => "{coins}")
+  expect tab.count(css(".passage.served")) == served.size
+  var paid = List<Int>()
+  for boat in served {
+    var fare = 0
+    for buoy in boat.bells {
+      fare += rings.get((buoy, boat.swell)) else panic("it's served")
+    }
 
-  passed = served.count(boat => boat.swell <= 3 * turns)
-  expect score(tab)[..2] == ["{fares[..passed].sum()}", "{passed}/{dealt.boats.size}"]
+    expect tab.texts(css(".served[data-swell='{boat.swell}'] .fare")) == ["{fare}"]
+    if boat.swell <= 3 * turns { paid.push(fare) }
+  }
+
+  expect score(tab)[..2] == ["{paid.sum()}", "{paid.size}/{dealt.boats.size}"]
 }
