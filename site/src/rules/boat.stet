@@ -44,8 +44,8 @@ pub fn pay(harbor: Harbor, boat: Boat) -> Int {
   claim if result != 0 { is_served(harbor, boat) }
   claim if is_served(harbor, boat) { result == pips_heard(harbor.dice, boat) }
 
-  // No boat takes coins away, and none hears its bells for nothing.
-  claim result >= 0
+  // No boat takes coins away or pays more than five sixes, and none hears its bells for nothing.
+  claim 0 <= result <= 30
   claim if is_served(harbor, boat) and not boat.bells.is_empty() { result > 0 }
 
   if not is_served(harbor, boat) { return 0 }

@@ -9,6 +9,13 @@ pub table Rank | title: Str {
 
 // The target is what the harbormaster takes.
 pub fn rank_for(coins: Int, target: Int) -> Rank {
+  // Each mark that's reached is one step up, and so is beating her.
+  claim if target > 0 {
+    Int(result)
+      == [35, 60, 85, 100].count(percent => 100 * coins >= percent * target)
+        + (if coins > target { 1 } else { 0 })
+  }
+
   if coins > target { return :legend }
   if coins == target { return :harbormaster }
   if coins * 100 >= target * 85 { return :lightkeeper }
