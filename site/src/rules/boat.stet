@@ -31,7 +31,7 @@ pub fn is_served(harbor: Harbor, boat: Boat) -> Bool {
 }
 
 // The pips on every placed die that rings one of the boat's bells as it passes.
-spec fn pips_heard(dice: [Die], boat: Boat) -> Int {
+pub spec fn pips_heard(dice: [Die], boat: Boat) -> Int {
   dice.sum(die => if boat.bells.has(die.buoy) and counts_to(die, boat.swell) {
     die.face
   } else {

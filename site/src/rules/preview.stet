@@ -1,5 +1,5 @@
 // What the dice that have been placed so far mean for each boat.
-import ./boat { Boat, is_served, pay }
+import ./boat { Boat, is_served, pay, pips_heard }
 import ./buoy { Buoy }
 import ./die { counts_to }
 import ./harbor { Harbor }
@@ -54,6 +54,7 @@ pub proof fn a_marked_boat_pays(now: Harbor, later: Harbor, boat: Boat) {
   }
 
   dice_stay(now, later, boat.swell)
+  if is_served(now, boat) { later_dice_add_no_pips(now, later, boat) }
 }
 
 // A player who gives up on a lost boat never misses one that they could have served.
@@ -85,6 +86,20 @@ proof fn dice_stay(now: Harbor, later: Harbor, swell: Swell) {
   claim every buoy: Buoy {
     if now.die_on(buoy, swell) is some(die) { later.die_on(buoy, swell) == die }
   }
+}
+
+// A served boat's buoys are all taken as it passes, so it hears none of the dice that come after.
+proof fn later_dice_add_no_pips(now: Harbor, later: Harbor, boat: Boat) {
+  require leads_to(now, later) and is_served(now, boat)
+  claim pips_heard(later.dice, boat) == pips_heard(now.dice, boat)
+
+  added = later.dice[now.dice.size..]
+  prove every die in added {
+    not (boat.bells.has(die.buoy) and counts_to(die, boat.swell))
+  }
+
+  prove pips_heard(added, boat) == 0
+  prove later.dice == now.dice + added
 }
 
 proof fn each_new_bell_takes_a_turn(now: Harbor, later: Harbor, boat: Boat) {
