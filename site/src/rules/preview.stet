@@ -53,7 +53,6 @@ pub proof fn a_marked_boat_pays(now: Harbor, later: Harbor, boat: Boat) {
     is_served(later, boat) and pay(later, boat) == coins
   }
 
-  dice_stay(now, later, boat.swell)
   if is_served(now, boat) { later_dice_add_no_pips(now, later, boat) }
 }
 
@@ -94,12 +93,7 @@ proof fn later_dice_add_no_pips(now: Harbor, later: Harbor, boat: Boat) {
   claim pips_heard(later.dice, boat) == pips_heard(now.dice, boat)
 
   added = later.dice[now.dice.size..]
-  prove every die in added {
-    not (boat.bells.has(die.buoy) and counts_to(die, boat.swell))
-  }
-
   prove pips_heard(added, boat) == 0
-  prove later.dice == now.dice + added
 }
 
 proof fn each_new_bell_takes_a_turn(now: Harbor, later: Harbor, boat: Boat) {

@@ -33,6 +33,7 @@ pub fn timetable_for(harbor: Harbor, edit rng: Rng) -> List<Boat> {
 
   var boats = List<Boat>()
   for turn in 1..=last_turn {
+    // The earlier turns have their boats, and the rest have none yet.
     invariant is_timetable(boats) and every boat in boats { turn_of(boat.swell) < turn }
     invariant every other: Turn {
       if other < turn { 1 <= boats_in(boats, other) <= 2 } else { boats_in(boats, other) == 0 }
@@ -80,8 +81,6 @@ fn busy_swells(harbor: Harbor, turn: Turn) -> List<Swell> {
   prove harbor.chord(first_swell_of(turn)).has(harbor.dice[turn - 1].buoy)
   var busy = List<Swell>(), last_ring = first_swell_of(turn)
   for swell in first_swell_of(turn)..=last_swell_of(turn) {
-    invariant turn_of(last_ring) == turn and not harbor.chord(last_ring).is_empty()
-
     bells = harbor.chord(swell).size
     if bells >= 1 { last_ring = swell }
     if bells >= 2 { busy.push(swell) }
