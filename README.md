@@ -3,7 +3,7 @@
 A dice game of rhythms, in a web page that synthesizes its own sound. You have five silent buoys, a timetable of boats, and twelve turns before night falls. Each die sets how often a buoy rings, and boats pay when the right bells coincide. The finished evening plays back as chimes.
 
     stet run --watch    # serves it at http://127.0.0.1:8080
-    stet test
+    stet test           # add --scripts to look at and listen to the built site in Chromium
     stet prove
 
 It's written in Stet, whose pages are experimental. It has been tried only in Chromium.
@@ -26,25 +26,40 @@ In the chart, a hoop is a bell that a boat listens for, and a dot is a ring. Try
 
 ## What's proved
 
-These hold for the code in site/src/rules, on every input.
+These hold for the code in site/src/rules, on every input. The proofs stop there, so they say nothing about what the page draws, plays or stores, or about a call that panics.
 
-- A buoy rings on exactly the swells that its die counts from where it was placed, until that die expires. A swell's chime has exactly those bells.
+- A buoy rings on exactly the swells that its die counts from where it was placed, until that die expires.
+- A swell's chime has exactly those bells, once each. It has a horn exactly when a served boat passes.
 - The preview marks a boat as served exactly when placed dice ring all of its bells before they expire.
-- A marked boat pays just what the preview said, whatever you play afterward. One that's marked out of reach can never be served.
-- No boat pays unless all of its bells ring.
-- A move is accepted exactly when its die was rolled that turn and its buoy is free. It places that die on that buoy, and leaves the earlier ones alone.
-- A buoy never holds two dice, and in every turn some buoy is free.
-- In every evening that's dealt, some choice among the rolls serves every boat.
-- Recording a game never lowers or removes a best score.
+- A served boat pays the sum of the pips on those dice, and any other boat pays nothing. The score adds up the boats that have passed, and the ranks change at the marks above.
+- A marked boat pays just what the preview said, whatever you play afterward. One that's marked out of reach stays so, and can never be served.
+- A boat isn't left waiting once it has passed, or once one of its buoys will be holding a die that skips it.
+- The trial of a die in your hand lists exactly the boats that placing it would serve, help or lose, and what the served ones would pay. There's a trial exactly when the move is allowed.
+- A move is accepted exactly when its die was rolled that turn and its buoy is free. It places that one die on that buoy, and leaves the earlier ones alone. The evening ends after twelve.
+- Until then, a buoy is free exactly when none of the last three dice is on it. A buoy never holds two dice, and in every turn some buoy is free.
+- In every evening that's dealt, each roll has three different dice, and one or two boats pass in each turn. No two pass together, and each listens for some bell. The harbormaster serves them all with the same rolls.
+- A recorded game's moves, played again, give the same game. A list of moves is followed up to the first that isn't allowed.
+- A try becomes the best exactly when it's finished and no earlier one took more. Recording it never lowers or removes a best score, and leaves the other evenings alone.
+- The rest that's worked out after a swell is at least three quarters of the usual one, however late that swell was. A delay of up to a quarter is made up exactly.
+
+## What's checked as it runs
+
+- The dealing panics if one of the harbormaster's moves is refused.
+- A save or a link is checked as it's read. A save that can't be read gives a fresh logbook, and a broken link gives tonight's evening.
 
 ## What's only tested
 
-- That a boat's pay is the sum of its pips, and the totals and ranks.
-- The trial of a die that's still in your hand, and how soon a boat is marked out of reach. One with a "?" may still need dice that you won't roll.
-- That a buoy is free again as soon as its die expires.
-- That rolls have three different dice, and that one or two boats pass in each turn.
-- All that the page does with the rules: the chart, the picture, the controls, saving, links, and which chimes it sends to the speaker.
-- The synthesizer is tested only for running without an error. Its levels and timing were measured once in Chromium, but nobody has listened to it.
+- That an evening's number still deals what it did in the first version, which saves and links rely on. The tests pin evenings 1 to 1,096, which last through 2029, and 1,001 more across the range.
+- That a save's text reads back, and that tonight's evening follows the player's own date.
+- That the target is the harbormaster's score.
+- That a boat is marked out of reach once it needs more dice than there are turns left. One with a "?" may still need dice that you won't roll.
+- All that the page does with the rules: the chart, the picture, the controls, saving, links, and which chimes it sends to the speaker, and when. The chart's dots, served boats and score are compared with a plain model on generated games.
+
+The scripts in site/test drive the built site in Chromium, for what those tests can't see or hear. After `stet build`, each can be run by itself.
+
+- colors.mjs reads the chart's boats and dots from screenshots at one window size, and checks the color of the sails in the picture.
+- chimes.mjs records six turns at the output, and finds each bell and horn by its pitch. Whether it sounds good isn't tested, and nobody has listened to it.
+- live_sound.mjs checks that the sound stops and comes back after muting or being suspended, and that the swells don't bunch up after the page has been frozen.
 
 ## The code
 
