@@ -77,3 +77,46 @@ test("the swells that were due during a long gap don't all sound at once", () =>
     assert.ok(second - first >= 2500, "The gap should come after the first swell.");
     assert.ok(third - second >= 440, `The last two swells were ${third - second} ms apart.`);
   }, attachMeter));
+
+// This runs in the page. During a call a phone suspends the sound, and puts off resuming it.
+function addPhone() {
+  let context, call;
+  window.AudioContext = class extends AudioContext {
+    constructor(options) {
+      super(options);
+      context = this;
+    }
+
+    async resume() {
+      await call?.promise;
+      return super.resume();
+    }
+  };
+
+  window.takeCall = () => {
+    call = Promise.withResolvers();
+    return context.suspend();
+  };
+  window.hangUp = () => call.resolve();
+
+  // When each chime is to start, by the sound's own clock, which stops while it's suspended.
+  window.chimes = [];
+  window.AudioBufferSourceNode = class extends AudioBufferSourceNode {
+    start(when) {
+      window.chimes.push({ when });
+      super.start(when);
+    }
+  };
+}
+
+test("the swells that pass during a phone call don't all sound at once after it", () =>
+  withPage(async (page) => {
+    await page.place(1, "whale");
+    await page.run(() => window.takeCall());
+    await page.place(1, "seal");
+    await page.run(() => window.hangUp());
+    await page.place(1, "puffin");
+
+    const starts = await page.run(() => window.chimes.map((chime) => chime.when));
+    assert.deepEqual(starts, [...new Set(starts)]);
+  }, addPhone));
