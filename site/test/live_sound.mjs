@@ -3,6 +3,7 @@
 // test's clock never misses a timer.
 import assert from "node:assert/strict";
 import { test } from "node:test";
+import { setTimeout as sleep } from "node:timers/promises";
 import { withPage } from "./support/browser.mjs";
 
 // This runs in the page. It puts a meter in front of the speakers, and notes when chimes start.
@@ -85,6 +86,11 @@ function addPhone() {
     constructor(options) {
       super(options);
       context = this;
+      if (call) this.suspend();
+    }
+
+    get state() {
+      return call ? "interrupted" : super.state;
     }
 
     async resume() {
@@ -93,17 +99,22 @@ function addPhone() {
     }
   };
 
+  window.lockPhone = () => context?.suspend();
   window.takeCall = () => {
     call = Promise.withResolvers();
-    return context.suspend();
+    return window.lockPhone();
   };
-  window.hangUp = () => call.resolve();
+  window.hangUp = () => {
+    call.resolve();
+    call = null;
+    return context.resume();
+  };
 
   // When each chime is to start, by the sound's own clock, which stops while it's suspended.
   window.chimes = [];
   window.AudioBufferSourceNode = class extends AudioBufferSourceNode {
     start(when) {
-      window.chimes.push({ when });
+      window.chimes.push({ when, state: this.context.state });
       super.start(when);
     }
   };
@@ -119,4 +130,35 @@ test("the swells that pass during a phone call don't all sound at once after it"
 
     const starts = await page.run(() => window.chimes.map((chime) => chime.when));
     assert.deepEqual(starts, [...new Set(starts)]);
+  }, addPhone));
+
+test("a chime is played in its own swell or not at all, whenever the sound is held back", () =>
+  withPage(async (page) => {
+    const newChimes = () => page.run(() => window.chimes.splice(0).map((chime) => chime.state));
+    const muteAndUnmute = async () => {
+      for (const _ of [1, 2]) await page.click("[aria-label='Mute']");
+    };
+
+    // The call comes before there's any sound, after there has been, and as it's started afresh.
+    const calls = [
+      { during: [1, "whale"], after: [1, "seal"] },
+      { during: [1, "puffin"], after: [2, "gull"] },
+      { first: muteAndUnmute, during: [2, "tern"], after: [2, "whale"] },
+    ];
+    for (const { first, during, after } of calls) {
+      await page.run(() => window.takeCall());
+      await first?.();
+      await page.place(...during);
+      await sleep(500);
+      await page.run(() => window.hangUp());
+      assert.deepEqual(await newChimes(), []);
+
+      await page.place(...after);
+      assert.deepEqual(await newChimes(), ["running", "running", "running"]);
+    }
+
+    // Sound that resumes as soon as it's asked to loses no chime.
+    await page.run(() => window.lockPhone());
+    await page.place(1, "seal");
+    assert.deepEqual(await newChimes(), ["running", "running", "running"]);
   }, addPhone));
