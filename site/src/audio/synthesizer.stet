@@ -9,6 +9,9 @@ const echo_seconds = 2.0
 // A sound is asked for slightly ahead, so that its attack isn't clipped.
 const lead_seconds = 0.02
 
+// A chime that has waited this long for the sound to start has missed its swell.
+const longest_wait = 600ms
+
 data Studio { context: AudioContext, input: AudioNode, noise: AudioBuffer }
 
 // A browser allows sound only after a click or a key press, so this is made for the first chime.
@@ -17,33 +20,40 @@ var studio: Studio? = none
 pub data Synthesizer {}
 
 pub Synthesizer is Speaker {
-  fn play(self, chime: Chime) {
-    open = open_studio() else return
-    cue = Cue {
-      context: open.context,
-      output: open.input,
-      time: open.context.current_time + lead_seconds,
-    }
+  fn play(self, chime: Chime) { play_once_awake(chime) }
 
-    voices.wash(cue, open.noise)
-    for buoy in chime.bells { voices.ring_bell(cue, buoy) }
-    if chime.has_horn { voices.blow_horn(cue, chime.swell) }
+  fn hush(self) {
+    play_once_awake.stop()
+    close_studio()
+  }
+}
+
+// A phone suspends a page's sound when it's locked or takes a call. The sound's clock stops too, so
+// chimes that were booked meanwhile would all sound together. The game goes on silently instead.
+action play_once_awake(chime: Chime) {
+  restart if running
+
+  open = open_studio() else return
+  if open.context.state is not :running {
+    asked = Clock.monotonic()
+    await open.context.resume() catch _ { return }
+    if Clock.monotonic() - asked > longest_wait { return }
   }
 
-  fn hush(self) { close_studio() }
+  cue = Cue {
+    context: open.context,
+    output: open.input,
+    time: open.context.current_time + lead_seconds,
+  }
+
+  voices.wash(cue, open.noise)
+  for buoy in chime.bells { voices.ring_bell(cue, buoy) }
+  if chime.has_horn { voices.blow_horn(cue, chime.swell) }
 }
 
 fn open_studio() -> Studio? {
   if @studio is none and window.supports("AudioContext") { @studio = build_studio() }
-  if @studio is some(open) and open.context.state is not :running { wake(open.context) }
   @studio
-}
-
-// A phone suspends a page's sound when it's locked. If it won't resume, the game goes on silently.
-action wake(context: AudioContext) {
-  overlap if running
-
-  await context.resume() catch _ {}
 }
 
 action close_studio() {
