@@ -1,6 +1,10 @@
+import json
 import test_tabs { BrowserTab, css, open_blank_tab, open_tab, wait }
 import ../audio/speaker { Speaker }
-import ../helpers { Ear, begin_turn, open_at_last_turn, place, prompt, score, swells_with }
+import ../helpers {
+  Ear, begin_turn, eleven_moves, open_at_last_turn, place, prompt, score, swells_with,
+}
+import ../rules/logbook { Entry }
 
 with test_tabs, Speaker = Ear {}
 
@@ -115,4 +119,23 @@ test "a save from the first version, and a link to the last evening, still mean 
 
   tab.click("Logbook")
   expect tab.texts(css("tbody td")) == ["No. 999999", "Pilot", "9/18", "60", "100"]
+}
+
+test "a tab that slept through another's moves catches up, and doesn't save over them" {
+  tab = open_tab("/?evening=1")
+  place(tab, 4, "whale")
+  var book = Logbook {}
+  book.entries[1] = Entry { moves: eleven_moves }
+  tab.store(:local, "logbook", json.encode(book), is_heard: false)
+  if each(true, false) {
+    place(tab, 1, "gull")
+  } else {
+    tab.click("Start over")
+    tab.click("Clear the harbor")
+  }
+
+  expect tab.is_visible("Turn 12 of 12") and prompt(tab).starts_with("Pick a die. It sets")
+  expect tab.stored(:local, "logbook") == json.encode(book)
+  place(tab, 5, "tern")
+  expect score(tab) == ["106", "16/16", "106"]
 }
