@@ -16,7 +16,13 @@ pub Logbook is Json
 
 pub fn Logbook.moves_in(self, number: Number) -> List<Move> { @entries.get(number)?.moves else [] }
 
-pub fn Logbook.record(edit self, game: Game) {
+// Records a game in place of the one that the player was looking at, whose moves were `seen`.
+// Returns false if the logbook has moved on from that, as it may have in another tab.
+pub fn Logbook.record(edit self, game: Game, seen: [Move]) -> Bool {
+  // Nobody loses moves that they haven't seen.
+  claim result == (Game(game.evening, (old self).moves_in(game.evening.number)).moves() == seen)
+  claim if not result { identical(self, old self) }
+
   // Trying an evening again can't cost anyone a best score, on that evening or any other.
   claim every number, before in old @entries {
     if before.best is some(was) {
@@ -27,7 +33,10 @@ pub fn Logbook.record(edit self, game: Game) {
   }
 
   // What's read back is the game that was recorded, and the other evenings are left alone.
-  claim identical(Game(game.evening, @moves_in(game.evening.number)), game)
+  claim if result {
+    identical(Game(game.evening, @moves_in(game.evening.number)), game)
+  }
+
   claim every number: Number {
     number == game.evening.number or identical(@entries.get(number), (old @entries).get(number))
   }
@@ -37,13 +46,14 @@ pub fn Logbook.record(edit self, game: Game) {
   spec outcome = Outcome { taken: game.takings_by(36), target: game.evening.target() }
   spec is_beaten = earlier is some(was) and was.taken.coins > outcome.taken.coins
   claim @entries.get(game.evening.number)?.best
-    == if game.is_over() and not is_beaten { some(outcome) } else { earlier }
+    == if result and game.is_over() and not is_beaten { some(outcome) } else { earlier }
 
   proof its_moves_give_the_same_game(game)
   taken = game.takings_by(last_swell)
   edit entry = @entries.get_or_insert(game.evening.number, Entry {})
   entry.moves = game.moves()
-  if not game.is_over() { return }
-  if entry.best is some(best) and best.taken.coins > taken.coins { return }
+  if not game.is_over() { return true }
+  if entry.best is some(best) and best.taken.coins > taken.coins { return true }
   entry.best = Outcome { taken, target: game.evening.target() }
+  true
 }

@@ -6,7 +6,8 @@ test "the logbook keeps the best try, which needn't be the first or the last" {
   // The harbormaster's last die is a 5, which one boat hears.
   for last_face in [1, 3, 1] {
     moves[11].face = last_face
-    book.record(Game(Evening(1), moves))
+    seen = book.moves_in(1)
+    expect book.record(Game(Evening(1), moves), seen)
   }
 
   expect book.entries.get(1)?.best?.taken == Takings { boats: 16, coins: 104 }

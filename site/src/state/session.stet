@@ -45,7 +45,8 @@ pub fn start_again() { save(Game(@dealt, [])) }
 
 fn save(played: Game) {
   @wants_harbormaster = false
-  @saved.change(book => book.record(played))
+  seen = @current.moves()
+  _ = @saved.change(book => book.record(played, seen))
 }
 
 pub fn toggle_harbormaster() { @wants_harbormaster = not @wants_harbormaster }
