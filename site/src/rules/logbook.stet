@@ -48,6 +48,8 @@ pub fn Logbook.record(edit self, game: Game, seen: [Move]) -> Bool {
   claim @entries.get(game.evening.number)?.best
     == if result and game.is_over() and not is_beaten { some(outcome) } else { earlier }
 
+  if Game(game.evening, @moves_in(game.evening.number)).moves() != seen { return false }
+
   proof its_moves_give_the_same_game(game)
   taken = game.takings_by(last_swell)
   edit entry = @entries.get_or_insert(game.evening.number, Entry {})

@@ -33,20 +33,19 @@ pub live shown: Game = if @shows_harbormaster {
   @current
 }
 
-// Returns false if the move isn't allowed.
+// Returns false if the move isn't allowed, or another tab has moved first.
 pub fn play(move: Move) -> Bool {
   var next = copy @current
-  if not next.play(move) { return false }
-  save(next)
-  true
+  next.play(move) and save(next)
 }
 
-pub fn start_again() { save(Game(@dealt, [])) }
+pub fn start_again() { _ = save(Game(@dealt, [])) }
 
-fn save(played: Game) {
+// If this tab turns out to be behind the logbook, it saves nothing, and catches up instead.
+fn save(played: Game) -> Bool {
   @wants_harbormaster = false
   seen = @current.moves()
-  _ = @saved.change(book => book.record(played, seen))
+  @saved.change(book => book.record(played, seen))
 }
 
 pub fn toggle_harbormaster() { @wants_harbormaster = not @wants_harbormaster }
