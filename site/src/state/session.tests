@@ -139,3 +139,11 @@ test "a tab that slept through another's moves catches up, and doesn't save over
   place(tab, 5, "tern")
   expect score(tab) == ["106", "16/16", "106"]
 }
+
+test "the chimes play on while another evening is played in another tab" {
+  (tab, other) = (open_at_last_turn(), open_tab("/?evening=999999"))
+  place(tab, 5, "tern")
+  wait(3s)
+  place(other, 2, "gull")
+  expect tab.is_visible("Stop the chimes")
+}
