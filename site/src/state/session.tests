@@ -2,7 +2,7 @@ import json
 import test_tabs { BrowserTab, css, open_blank_tab, open_tab, wait }
 import ../audio/speaker { Speaker }
 import ../helpers {
-  Ear, begin_turn, eleven_moves, open_at_last_turn, place, prompt, score, swells_with,
+  Ear, begin_turn, eleven_moves, notation, open_at_last_turn, place, prompt, score, swells_with,
 }
 import ../rules/logbook { Entry }
 
@@ -146,4 +146,49 @@ test "the chimes play on while another evening is played in another tab" {
   wait(3s)
   place(other, 2, "gull")
   expect tab.is_visible("Stop the chimes")
+}
+
+type Stage = trying_a_die | passing_swells | about_to_play_back | playing_back | showing_her_dice
+
+fn play_last_turn_to(tab: BrowserTab, stage: Stage) {
+  for key in ["5", "down", "down"] { tab.press(key) }
+  if stage is not :trying_a_die { tab.press("enter") }
+  match stage {
+    :trying_a_die | :passing_swells => {}
+    :about_to_play_back => wait(2s)
+    :playing_back => wait(4s)
+    :showing_her_dice => {
+      wait(4s)
+      tab.click("Harbormaster's dice")
+    }
+  }
+}
+
+// All that's shown and heard in the three seconds after `meanwhile`.
+fn what_follows(stage: Stage, meanwhile: fn(BrowserTab)) -> List<Text> {
+  tab = open_at_last_turn()
+  play_last_turn_to(tab, stage)
+  played = Speaker.play.calls.size
+  meanwhile(tab)
+  var noticed = List<Text>()
+  for pause in [100ms, 2800ms] {
+    wait(pause)
+    noticed.push(tab.screen())
+  }
+
+  tab.close()
+  noticed + Speaker.play.calls[played..].map(call => notation(call.args.chime))
+}
+
+// Saves these moves as another tab would.
+fn save_elsewhere(tab: BrowserTab, evening: Number, moves: [Move]) {
+  var book = json.decode<Logbook>(tab.stored(:local, "logbook") else panic("nothing was saved"))
+  book.entries[evening] = Entry { moves }
+  tab.store(:local, "logbook", json.encode(book))
+}
+
+test "what's saved for another evening changes nothing that's shown or heard in this one" {
+  stage = each(Stage.all)
+  expect what_follows(stage, tab => save_elsewhere(tab, 999_999, [Move { face: 2, buoy: :gull }]))
+    == what_follows(stage, _ => {})
 }
