@@ -14,9 +14,14 @@ live linked: Number? = Number.of(router.query("evening")?.to_int() else 0)
 pub live number: Number = @linked else @tonight
 pub live is_link_broken = router.query("evening") is not none and @linked is none
 
-pub var outside_changes = 0
-live saved = storage.slot("logbook", Logbook {}, on.outside_change: @outside_changes += 1)
+live saved = storage.slot("logbook", Logbook {}, on.outside_change: notice_outside_change())
 pub live entries = @saved.value.entries
+
+// How often another tab has changed the game that this one was showing.
+pub var outside_changes = 0
+
+// The logbook as this tab last saved it or heard of it.
+var known = @saved.value
 
 live dealt = Evening(@number)
 pub live current = Game(@dealt, @saved.value.moves_in(@number))
@@ -45,7 +50,14 @@ pub fn start_again() { _ = save(Game(@dealt, [])) }
 fn save(played: Game) -> Bool {
   @wants_harbormaster = false
   seen = @current.moves()
-  @saved.change(book => book.record(played, seen))
+  if not @saved.change(book => book.record(played, seen)) { return false }
+  @known = @saved.value
+  true
+}
+
+fn notice_outside_change() {
+  if @saved.value.moves_in(@number) != @known.moves_in(@number) { @outside_changes += 1 }
+  @known = @saved.value
 }
 
 pub fn toggle_harbormaster() { @wants_harbormaster = not @wants_harbormaster }
