@@ -192,3 +192,15 @@ test "what's saved for another evening changes nothing that's shown or heard in 
   expect what_follows(stage, tab => save_elsewhere(tab, 999_999, [Move { face: 2, buoy: :gull }]))
     == what_follows(stage, _ => {})
 }
+
+fn finished_moves(evening: Number) -> List<Move> { Game.of_harbormaster(Evening(evening)).moves() }
+
+test "a finished evening opens with the player's own dice, even after hers were showing" {
+  tab = open_at_last_turn()
+  save_elsewhere(tab, 2, finished_moves(2))
+  play_last_turn_to(tab, :showing_her_dice)
+  expect tab.is_visible("Hers")
+  tab.click("Logbook")
+  tab.click("No. 2")
+  expect not tab.is_visible("Hers")
+}
