@@ -204,3 +204,32 @@ test "a finished evening opens with the player's own dice, even after hers were 
   tab.click("No. 2")
   expect not tab.is_visible("Hers")
 }
+
+type Arrival = by_logbook | by_going_back | from_another_tab
+
+test "however another game arrives, and at whatever stage, nothing of the last one is left" {
+  set_time_limit(120s)
+  (stage, arrival) = (each(Stage.all), each(Arrival.all))
+
+  // A die in hand would show only in an unfinished game, and her dice only in a finished one.
+  turns = if stage is :trying_a_die { 1 } else { 12 }
+  tab = open_at_last_turn()
+  save_elsewhere(tab, 2, finished_moves(2)[..turns])
+  if arrival is :by_going_back {
+    tab.visit("/?evening=2")
+    for label in ["Logbook", "No. 1"] { tab.click(label) }
+  }
+
+  play_last_turn_to(tab, stage)
+  match arrival {
+    :by_logbook => for label in ["Logbook", "No. 2"] { tab.click(label) }
+    :by_going_back => tab.back()
+    :from_another_tab => save_elsewhere(tab, 1, finished_moves(1)[..turns])
+  }
+
+  played = Speaker.play.calls.size
+  wait(100ms)
+  expect tab.screen() == open_tab(tab.address()).screen()
+  wait(3s)
+  expect Speaker.play.calls.size == played
+}
