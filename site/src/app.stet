@@ -26,6 +26,7 @@ task begin_afresh {
 
   tide.stop()
   hand.put_down()
+  session.hide_harbormaster()
 }
 
 view Page() {

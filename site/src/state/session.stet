@@ -48,7 +48,7 @@ pub fn start_again() { _ = save(Game(@dealt, [])) }
 
 // If this tab turns out to be behind the logbook, it saves nothing, and catches up instead.
 fn save(played: Game) -> Bool {
-  @wants_harbormaster = false
+  hide_harbormaster()
   seen = @current.moves()
   if not @saved.change(book => book.record(played, seen)) { return false }
   @known = @saved.value
@@ -61,6 +61,8 @@ fn notice_outside_change() {
 }
 
 pub fn toggle_harbormaster() { @wants_harbormaster = not @wants_harbormaster }
+
+pub fn hide_harbormaster() { @wants_harbormaster = false }
 
 pub fn open_another() { router.push("?evening={Random.below(last_number) + 1}") }
 
