@@ -1,6 +1,6 @@
 import test_tabs { css, open_tab, wait }
 import ../audio/speaker { Speaker }
-import ../helpers { Ear, place, swells_with }
+import ../helpers { Ear, open_at_last_turn, place, swells_with }
 
 with test_tabs, Speaker = Ear {}
 
@@ -28,4 +28,15 @@ test "a die can be put on a buoy in the picture, which holds it until it expires
   expect tab.count(css("#buoy-whale .pip")) == 4
   place(tab, 6, "gull")
   expect tab.count(css("#buoy-whale .pip")) == 0
+}
+
+test "a boat that the player missed shows no payment, even just after it paid the harbormaster" {
+  tab = open_at_last_turn()
+  place(tab, 5, "gull")
+  tab.click("Harbormaster's dice")
+  wait(15200ms)
+  payment = css(".vessel[data-swell='34'] .payment")
+  expect tab.texts(payment) == ["+11"]
+  tab.click("Harbormaster's dice")
+  expect tab.texts(payment) == []
 }
