@@ -17,6 +17,9 @@ pub var passing: Swell? = none
 // The latest chimes, which the picture is still showing.
 pub var echoes: List<Chime> = []
 
+// The picture never rings a buoy or pays a boat that the dice in it wouldn't.
+tested claim every chime in @echoes { chime == chime_on(session.shown, chime.swell) }
+
 // How many swells the player has seen and heard.
 pub live heard: Int = @passing else session.current.swells_played()
 
