@@ -20,6 +20,12 @@ pub var echoes: List<Chime> = []
 // The picture never rings a buoy or pays a boat that the dice in it wouldn't.
 tested claim every chime in @echoes { chime == chime_on(session.shown, chime.swell) }
 
+task forget_echoes {
+  restart on session.shows_harbormaster
+
+  @echoes.clear()
+}
+
 // How many swells the player has seen and heard.
 pub live heard: Int = @passing else session.current.swells_played()
 
