@@ -1,4 +1,4 @@
-import test_tabs { open_tab, wait }
+import test_tabs { css, open_tab, wait }
 import ../audio/speaker { Speaker }
 import ../helpers { Ear, place, prompt, swells_with }
 
@@ -28,4 +28,13 @@ test "Escape puts the die down, and M mutes" {
   tab = open_tab("/?evening=1")
   for key in ["5", "down", "escape", "m"] { tab.press(key) }
   expect prompt(tab).starts_with("Pick a die.") and tab.attribute("Mute", "aria-pressed") == "true"
+}
+
+test "the prompt doesn't say that Enter places a die while the focus is in the tray" {
+  tab = open_tab("/?evening=1")
+  tab.press_in(css("#lane-whale"), "enter")
+  tab.press_in("Pick up the 4", "enter")
+  expect prompt(tab).ends_with("Choose Whale again to place the 4.")
+  tab.press_in(css("#lane-whale"), "enter")
+  expect swells_with(tab, "#lane-whale .dot") == [1, 5, 9]
 }
