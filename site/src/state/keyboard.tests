@@ -38,3 +38,27 @@ test "the prompt doesn't say that Enter places a die while the focus is in the t
   tab.press_in(css("#lane-whale"), "enter")
   expect swells_with(tab, "#lane-whale .dot") == [1, 5, 9]
 }
+
+type Gesture = digit | arrow | tab_key | click_die | enter_in_lane | click_picture
+
+test "the prompt offers Enter exactly when that would place the die that's being tried" {
+  set_time_limit(120s)
+  tab = open_tab("/?evening=1")
+  for gesture in [each(Gesture.all), each(Gesture.all), each(Gesture.digit, Gesture.tab_key)] {
+    if not tab.is_visible("Turn 1 of 12") { return }
+    match gesture {
+      :digit => tab.press("4")
+      :arrow => tab.press("down")
+      :tab_key => tab.press("tab")
+      :click_die => tab.click("Pick up the 5")
+      :enter_in_lane => tab.press_in(css("#lane-seal"), "enter")
+      :click_picture => tab.click(css("#buoy-whale .reach"))
+    }
+  }
+
+  if tab.count(css(".lane.aimed")) == 0 { return }
+  lane = tab.attribute(css(".lane.aimed"), "id") else panic("each lane has an id")
+  (tried, offers_enter) = (tab.texts(css(".aimed .ghost-dot")), prompt(tab).contains("Enter"))
+  tab.press("enter")
+  expect offers_enter == (tab.texts(css("#{lane} .dot")) == tried)
+}
