@@ -22,6 +22,8 @@ pub view Lane(buoy: Buoy, harbor: Harbor, boats: List<Boat>, now: Swell) {
     on.click={hand.press(buoy)}
     on.pointermove={hand.hover(buoy, event)}
     on.pointerleave={hand.hover(none, event)}
+    on.focus={hand.note_focus(buoy)}
+    on.blur={hand.note_focus(none)}
   >
     <Head buoy={buoy} afloat={harbor.die_on(buoy, now)} now={now}/>
     <span class="chart-track" aria-hidden="true">

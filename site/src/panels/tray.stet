@@ -63,9 +63,14 @@ fn holding(face: Face, turn: Turn) -> Prompt {
 
 fn trying(tried: Trial, turn: Turn) -> Prompt {
   (face, title) = (tried.move.face, tried.move.buoy.title)
-  how = if hand.pressed is none { "Click" } else { "Tap again or press Enter" }
+  how = how_to_place(tried.move.buoy)
   Prompt {
     headline: words.about_trial(tried),
     detail: "{title} would ring {words.rhythm(face, first_swell_of(turn))}. {how} to place the {face}.",
   }
+}
+
+fn how_to_place(buoy: Buoy) -> Text {
+  if hand.pressed is none { return "Click" }
+  if hand.focused == buoy { "Tap again or press Enter" } else { "Choose {buoy.title} again" }
 }

@@ -16,6 +16,9 @@ var aimed: Buoy? = none
 // The buoy that was last pressed without taking a die, so that the tray can say why.
 pub var pressed: Buoy? = none
 
+// The buoy whose lane has the focus, and so would be pressed by Enter.
+pub var focused: Buoy? = none
+
 pub live trying: Trial? = if @held is some(face) and @aimed is some(buoy) {
   try_move(session.current, Move { face, buoy })
 } else {
@@ -37,6 +40,8 @@ pub fn hover(buoy: Buoy?, event: PointerEvent) {
   if event.touch or event.pen { return }
   if @aimed != buoy { (@aimed, @pressed) = (buoy, none) }
 }
+
+pub fn note_focus(buoy: Buoy?) { @focused = buoy }
 
 // Moves the aim down or up to the next free buoy, going round at the ends.
 pub fn aim_along(step: Int) -> Buoy? {
