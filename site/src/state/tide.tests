@@ -106,3 +106,11 @@ test "the swells keep an even beat, which is quicker in the playback" {
   expect_chime_in(600ms + 2s)
   for _ in 2..=36 { expect_chime_in(400ms) }
 }
+
+test "muting in one tab cuts off the bells that are ringing in another" {
+  (ringing, other) = (open_tab("/?evening=1"), open_tab("/?evening=2"))
+  begin_turn(ringing, 1, "whale")
+  other.click("Mute")
+  wait(2s)
+  expect Speaker.play.calls.size == 1 and Speaker.hush.calls.size == 2
+}
