@@ -1,4 +1,4 @@
-import test_tabs { css, open_tab }
+import test_tabs { BrowserTab, css, open_blank_tab, open_tab }
 import ../audio/speaker { Speaker }
 import ../helpers { Ear, open_at_last_turn, place }
 
@@ -25,4 +25,35 @@ test "the logbook shows a finished evening, even once it's been begun again" {
   tab.click("Try again")
   tab.click("Logbook")
   expect tab.texts(css("tbody td")) == ["No. 1", "Lightkeeper", "15/16", "95", "106"]
+}
+
+const sound_entry = `{"moves":[{"face":4,"buoy":"whale"}],"best":{"taken":{"boats":9,"coins":70},"target":{"boats":16,"coins":106}}}`
+
+// Opens evening 1 with these entries saved, for the evenings from 1 on.
+fn open_with(entries: [Text]) -> BrowserTab {
+  pairs = List.filled_by(entries.size, i => "[{i + 1},{entries[i]}]")
+  tab = open_blank_tab()
+  tab.store(:local, "logbook", `{"entries":[` + pairs.reversed().join(",") + "]}")
+  tab.visit("/?evening=1")
+  tab
+}
+
+fn expect_evening_1_is_kept(tab: BrowserTab) {
+  expect tab.is_visible("Turn 2 of 12")
+  place(tab, 3, "puffin")
+  tab.reload()
+  expect tab.is_visible("Turn 3 of 12")
+  tab.click("Logbook")
+  expect tab.texts(css("tbody td"))[..5] == ["No. 1", "Pilot", "9/16", "70", "106"]
+}
+
+test "an impossible die or score in one evening doesn't cost the others" {
+  (sound, damaged) = each((`"face":4`, `"face":0`), ("106", "900000000000000000"))
+  expect_evening_1_is_kept(open_with([sound_entry, sound_entry.replace(sound, damaged)]))
+}
+
+test "the player is told if any of the logbook can't be read" {
+  entry = each(sound_entry, `{"moves":7}`, "]")
+  expect open_with([sound_entry, entry]).is_visible("Some of your saved evenings couldn't be read.")
+    == (entry != sound_entry)
 }
