@@ -57,3 +57,14 @@ test "the player is told if any of the logbook can't be read" {
   expect open_with([sound_entry, entry]).is_visible("Some of your saved evenings couldn't be read.")
     == (entry != sound_entry)
 }
+
+test "whichever part of other evenings is damaged, and however, a sound one is kept" {
+  parts = [
+    sound_entry, `[{"face":4,"buoy":"whale"}]`, `{"face":4,"buoy":"whale"}`, "4", `"whale"`,
+    `{"boats":9,"coins":70}`, "9", "70", `{"boats":16,"coins":106}`, "16", "106",
+  ]
+  junk =
+    each("null", "0", "-9223372036854775808", "9223372036854775807", "1.5", `"eel"`, "[]", `{}`)
+  damaged = parts.map(part => sound_entry.replace(part, junk))
+  expect_evening_1_is_kept(open_with([sound_entry] + damaged))
+}

@@ -9,6 +9,9 @@ pub table Rank | title: Str {
 
 // The target is what the harbormaster takes.
 pub fn rank_for(coins: Int, target: Int) -> Rank {
+  // The logbook's scores are read from a save, so they could be any numbers.
+  claim never panics
+
   // Each mark that's reached is one step up, and so is beating her.
   claim if target > 0 {
     Int(result)
