@@ -10,9 +10,20 @@ pub data Outcome { taken: Takings, target: Takings }
 
 // The moves are those of the latest try, and the outcome is that of the best finished one.
 pub data Entry { moves: List<Move> = [], best: Outcome? = none }
+Entry is Json
 
 pub data Logbook { entries: Map<Number, Entry> = Map() }
 pub Logbook is Json
+
+// A saved logbook, with each evening's number and entry still to be read.
+data Pages is Json { entries: List<json.RawJson> = [] }
+
+// Evenings are read one at a time, so that a damaged one doesn't cost the others.
+pub fn read_logbook(text: Str) -> Logbook? {
+  pages = try json.try_decode<Pages>(text)
+  readable = pages.entries.filter_map(page => json.try_decode<(Number, Entry)>(page.text()))
+  Logbook { entries: Map.of(readable, pair => pair) }
+}
 
 pub fn Logbook.moves_in(self, number: Number) -> List<Move> { @entries.get(number)?.moves else [] }
 

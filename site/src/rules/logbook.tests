@@ -17,3 +17,7 @@ test "the logbook keeps the best try, which needn't be the first or the last" {
 test "a logbook reads back as it was written" (book: Logbook) {
   expect json.decode<Logbook>(json.encode(book)) == book
 }
+
+test "reading a logbook an evening at a time keeps them all, in order" (book: Logbook) {
+  expect read_logbook(json.encode(book)).map(it => json.encode(it)) == json.encode(book)
+}

@@ -21,9 +21,13 @@ pub fn rank_for(coins: Int, target: Int) -> Rank {
 
   if coins > target { return :legend }
   if coins == target { return :harbormaster }
-  if coins * 100 >= target * 85 { return :lightkeeper }
-  if coins * 100 >= target * 60 { return :pilot }
-  if coins * 100 >= target * 35 { :bell_ringer } else { :deckhand }
+  if reaches(coins, 85, target) { return :lightkeeper }
+  if reaches(coins, 60, target) { return :pilot }
+  if reaches(coins, 35, target) { :bell_ringer } else { :deckhand }
+}
+
+fn reaches(coins: Int, percent: u8, target: Int) -> Bool {
+  i128(coins) * 100 >= i128(target) * percent
 }
 
 expect rank_for(each(0, 69), 200) == :deckhand

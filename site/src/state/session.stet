@@ -1,20 +1,30 @@
 // The game that's being played. The address says which evening it is, and the logbook has its
 // moves.
+import json
 import locale
 import router
 import storage
 import time
+import widgets/toasts
 import ../rules/calendar { evening_of }
 import ../rules/evening { Evening, Number, last_number }
 import ../rules/game { Game, Move }
-import ../rules/logbook { Logbook }
+import ../rules/logbook { Logbook, read_logbook }
 
 pub var tonight: Number = tonights_number()
 live linked: Number? = Number.of(router.query("evening")?.to_int() else 0)
 pub live number: Number = @linked else @tonight
 pub live is_link_broken = router.query("evening") is not none and @linked is none
 
-live saved = storage.slot("logbook", Logbook {}, on.outside_change: notice_outside_change())
+const saved_key = "logbook"
+
+live saved = storage.slot(
+  saved_key,
+  Logbook {},
+  from_text: read_logbook,
+  on.outside_change: notice_outside_change(),
+)
+
 pub live entries = @saved.value.entries
 
 // How often another tab has changed the game that this one was showing.
@@ -22,6 +32,12 @@ pub var outside_changes = 0
 
 // The logbook as this tab last saved it or heard of it.
 var known = @saved.value
+
+task report_damage {
+  if Storage.get(:local, saved_key) is some(text) and json.try_decode<Logbook>(text) is none {
+    toasts.show("Some of your saved evenings couldn't be read.", kind: :warning, duration: 10s)
+  }
+}
 
 live dealt = Evening(@number)
 pub live current = Game(@dealt, @saved.value.moves_in(@number))
