@@ -7,7 +7,11 @@ import ./swells { Swell }
 pub data Boat { key swell: Swell, bells: Set<Buoy> }
 
 // The boat's bells, from the highest to the lowest.
-pub fn Boat.buoys(self) -> List<Buoy> { Buoy.all.filter(buoy => @bells.has(buoy)) }
+pub fn Boat.buoys(self) -> List<Buoy> {
+  claim every buoy: Buoy { result.has(buoy) == @bells.has(buoy) }
+
+  Buoy.all.filter(buoy => @bells.has(buoy))
+}
 
 pub type Rig = skiff | sloop | trawler | schooner
 

@@ -1,7 +1,7 @@
 // An evening is a timetable and twelve rolls, all of which follow from its number. Saved games and
 // shared links hold only that number, so a change to the dealing changes what they mean.
 import random { Rng }
-import ./boat { Boat, Takings, is_served, takings }
+import ./boat { Boat, Takings, is_served, pay, takings }
 import ./die { Face }
 import ./harbor { Harbor }
 import ./swells { Turn, first_swell_of, last_turn, turn_of }
@@ -52,7 +52,15 @@ pub fn Evening.new(number: Number) -> Evening {
 }
 
 // What the harbormaster takes. Other dice may serve the same boats for more, so it can be beaten.
-pub fn Evening.target(self) -> Takings { takings(@harbormaster, @boats) }
+pub fn Evening.target(self) -> Takings {
+  claim result.boats == @boats.size
+  claim result.coins == @boats.sum(boat => pay(@harbormaster, boat))
+
+  // A rank is a share of the target, so it means nothing unless there's something to share.
+  claim result.coins > 0
+
+  takings(@harbormaster, @boats)
+}
 
 fn draft(number: Number, rolls: List<List<Face>>, edit rng: Rng) -> Evening {
   proved require rolls.size == last_turn

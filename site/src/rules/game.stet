@@ -4,7 +4,7 @@ import ./die { Face }
 import ./evening { Evening, is_played_from }
 import ./harbor { Harbor }
 import ./preview { leads_to }
-import ./swells { swells_per_turn }
+import ./swells { Swell, swells_per_turn, turn_of }
 
 pub data Move { face: Face, buoy: Buoy }
 
@@ -30,6 +30,11 @@ pub fn Game.new(take evening: Evening, moves: [Move]) -> Game {
 }
 
 pub fn Game.of_harbormaster(evening: Evening) -> Game {
+  // The target can always be reached: this is a whole game of the same evening, and takes that
+  // much.
+  claim identical(result.evening, evening) and result.is_over()
+  claim result.takings_by(36) == evening.target()
+
   Game { evening, harbor: evening.harbormaster }
 }
 
@@ -66,7 +71,12 @@ pub fn Game.is_over(self) -> Bool {
   @harbor.turn() is none
 }
 
-pub fn Game.swells_played(self) -> Int { @harbor.dice.size * swells_per_turn }
+pub fn Game.swells_played(self) -> Int {
+  // The score counts each turn that's been played, and none of the next.
+  claim every swell: Swell { (swell <= result) == (turn_of(swell) <= @harbor.dice.size) }
+
+  @harbor.dice.size * swells_per_turn
+}
 
 // What the boats have paid by the end of a swell.
 pub fn Game.takings_by(self, swell: Int) -> Takings {

@@ -22,6 +22,12 @@ pub fn Harbor.new() -> Harbor { Harbor { dice: [] } }
 pub fn Harbor.turn(self) -> Turn? { Turn.of(@dice.size + 1) }
 
 pub fn Harbor.die_on(self, buoy: Buoy, swell: Swell) -> Die? {
+  // The die that's shown on a buoy is the one that's there, for its twelve swells and no others.
+  claim if result is some(found) { @dice.has(found) }
+  claim every die in @dice {
+    (result == die) == (die.buoy == buoy and die.placed <= swell < die.placed + 12)
+  }
+
   @dice.first_where(die => die.buoy == buoy and die.is_afloat(swell))
 }
 
@@ -71,5 +77,12 @@ pub fn Harbor.place(edit self, face: Face, buoy: Buoy) -> Bool {
 pub proof fn a_buoy_is_always_free(harbor: Harbor) {
   claim if harbor.turn() is not none {
     any buoy: Buoy { harbor.is_free(buoy) }
+  }
+}
+
+// A buoy is free again in just the turn that the player was told.
+pub proof fn a_buoy_is_free_once_its_dice_are_gone(harbor: Harbor, buoy: Buoy) {
+  claim if harbor.turn() is some(turn) {
+    harbor.is_free(buoy) == every die in harbor.dice { die.buoy != buoy or die.gone_by() <= turn }
   }
 }

@@ -24,6 +24,10 @@ pub fn outlook(harbor: Harbor, boat: Boat) -> Outlook {
     }
   }
 
+  // Nor is one that needs more dice than there are turns in which to place them.
+  spec needed = Buoy.all.count(buoy => boat.bells.has(buoy) and not harbor.rings(buoy, boat.swell))
+  claim if result is :waiting { 3 * (harbor.dice.size + needed - 1) < boat.swell }
+
   if is_served(harbor, boat) { return :served(pay(harbor, boat)) }
   if boat.bells.any(buoy => is_off_beat(harbor, buoy, boat.swell)) { return :lost }
   if silent_bells(harbor, boat) > turns_left(harbor, boat) { :lost } else { :waiting }
