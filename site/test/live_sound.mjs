@@ -79,6 +79,24 @@ test("the swells that were due during a long gap don't all sound at once", () =>
     assert.ok(third - second >= 440, `The last two swells were ${third - second} ms apart.`);
   }, attachMeter));
 
+test("a swell that's slightly late is made up for, so the beat doesn't drift", () =>
+  withPage(async (page) => {
+    await page.run(() => {
+      const onTime = window.setTimeout;
+      window.rests = [];
+      window.setTimeout = (wake, ms, ...args) => {
+        const isRest = 100 < ms && ms <= 600;
+        if (isRest) window.rests.push(ms);
+        return onTime(wake, isRest ? ms + 80 : ms, ...args);
+      };
+    });
+    await page.place(1, "whale");
+
+    // A slow machine can only make a swell later, and so the rest after it shorter.
+    const rests = await page.run(() => window.rests.slice(-2));
+    assert.ok(rests.length === 2 && rests.every((ms) => ms <= 525), `The rests were ${rests} ms.`);
+  }));
+
 // This runs in the page. During a call a phone suspends the sound, and puts off resuming it.
 function addPhone() {
   let context, call;
