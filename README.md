@@ -8,6 +8,15 @@ A dice game of rhythms, in a web page that synthesizes its own sound. You have f
 
 It's written in Stet, whose pages are experimental. It has been tried only in Chromium.
 
+## Open questions for the owner
+
+The spec doesn't settle these.
+
+- **Should a save outlast a killed browser?** Now a kill can undo up to a minute of moves, and a best score with them. Stet's `:unsent` storage would keep them, but it has another key, so old saves would have to be moved, and an older build wouldn't see the new ones.
+- **Should the best try's dice be kept?** "Try again" clears a finished evening without asking. Its score is kept, but its chimes can't be played again. The logbook could keep those moves too.
+- **Should a boat be crossed off if the coming rolls can't serve it?** It keeps its "?", and a trial may say that a die helps it. In random play that's about one "?" in 25. Crossing it off would give away something about the rolls.
+- **Should a reload after midnight return to an unfinished game?** With no evening in the address, it opens the new date's, and the old game waits in the logbook.
+
 ## Playing
 
 Pick a die, point at a buoy's lane to see what it would do there, and click to place it. A finger taps once to try and again to place. The keys are 1 to 6, ↑ and ↓, and Enter, and M mutes.
@@ -23,6 +32,8 @@ In the chart, a hoop is a bell that a boat listens for, and a dot is a ring. Try
 - The target is what the harbormaster takes. She has the same rolls and serves every boat, though not always for the most coins. The ranks are at 35%, 60%, 85% and 100% of her score, and above it.
 - Each date has its own evening, and `?evening=N` opens any from 1 to 999,999. An evening always has the same boats and rolls, so you can try it again or send it to a friend.
 - The browser keeps your latest moves and your best score for each evening.
+- Tabs with the same evening share one game. If one has missed another's moves, its next move is dropped and it catches up. Tabs with different evenings share only the logbook and the mute.
+- While the browser holds the sound back, as during a phone call, the game goes on silently. Those chimes aren't played later.
 
 ## What's proved
 
@@ -33,33 +44,32 @@ These hold for the code in site/src/rules, on every input. The proofs stop there
 - The preview marks a boat as served exactly when placed dice ring all of its bells before they expire.
 - A served boat pays the sum of the pips on those dice, and any other boat pays nothing. The score adds up the boats that have passed, and the ranks change at the marks above.
 - A marked boat pays just what the preview said, whatever you play afterward. One that's marked out of reach stays so, and can never be served.
-- A boat isn't left waiting once it has passed, or once one of its buoys will be holding a die that skips it.
+- A boat isn't left waiting once it has passed, once one of its buoys will be holding a die that skips it, or once it needs more dice than there are turns left.
 - The trial of a die in your hand lists exactly the boats that placing it would serve, help or lose, and what the served ones would pay. There's a trial exactly when the move is allowed.
 - A move is accepted exactly when its die was rolled that turn and its buoy is free. It places that one die on that buoy, and leaves the earlier ones alone. The evening ends after twelve.
-- Until then, a buoy is free exactly when none of the last three dice is on it. A buoy never holds two dice, and in every turn some buoy is free.
-- In every evening that's dealt, each roll has three different dice, and one or two boats pass in each turn. No two pass together, and each listens for some bell. The harbormaster serves them all with the same rolls.
+- Until then, a buoy is free exactly when none of the last three dice is on it, which is from the turn that's worked out for its last die to go. A buoy never holds two dice, and in every turn some buoy is free.
+- In every evening that's dealt, each roll has three different dice, and one or two boats pass in each turn. No two pass together, and each listens for some bell. The harbormaster serves them all with the same rolls. The target is her score, and is never 0.
 - A recorded game's moves, played again, give the same game. A list of moves is followed up to the first that isn't allowed.
-- A try becomes the best exactly when it's finished and no earlier one took more. Recording it never lowers or removes a best score, and leaves the other evenings alone.
+- A game is recorded exactly when the logbook still has the moves that the player is said to have seen. Otherwise nothing changes. Passing it what's on the screen is only tested.
+- A recorded try becomes the best exactly when it's finished and no earlier one took more. Recording it never lowers or removes a best score, and leaves the other evenings alone.
 - The rest that's worked out after a swell is at least three quarters of the usual one, however late that swell was. A delay of up to a quarter is made up exactly.
 
 ## What's checked as it runs
 
 - The dealing panics if one of the harbormaster's moves is refused.
-- A save or a link is checked as it's read. A save that can't be read gives a fresh logbook, and a broken link gives tonight's evening.
+- A save or a link is checked as it's read. An evening that can't be read is left out, and a save that can't be split into evenings gives a fresh logbook. The player is told of either as the page opens. A broken link gives tonight's evening.
 
 ## What's only tested
 
 - That an evening's number still deals what it did in the first version, which saves and links rely on. The tests pin evenings 1 to 1,096, which last through 2029, and 1,001 more across the range.
 - That a save's text reads back, and that tonight's evening follows the player's own date.
-- That the target is the harbormaster's score.
-- That a boat is marked out of reach once it needs more dice than there are turns left. One with a "?" may still need dice that you won't roll.
 - All that the page does with the rules: the chart, the picture, the controls, saving, links, and which chimes it sends to the speaker, and when. The chart's dots, served boats and score are compared with a plain model on generated games.
 
 The scripts in site/test drive the built site in Chromium, for what those tests can't see or hear. After `stet build`, each can be run by itself.
 
 - colors.mjs reads the chart's boats and dots from screenshots at one window size, and checks the color of the sails in the picture.
 - chimes.mjs records six turns at the output, and finds each bell and horn by its pitch. Whether it sounds good isn't tested, and nobody has listened to it.
-- live_sound.mjs checks that the sound stops and comes back after muting or being suspended, and that the swells don't bunch up after the page has been frozen.
+- live_sound.mjs checks that the sound stops and comes back after muting or being suspended, that the swells don't bunch up after a phone call or a frozen page, and that the beat doesn't drift. The phone is simulated.
 
 ## The code
 
