@@ -193,6 +193,17 @@ test "what's saved for another evening changes nothing that's shown or heard in 
     == what_follows(stage, _ => {})
 }
 
+test "a move is heard in full, even if saving it brings news of another evening" {
+  tab = open_tab("/?evening=1")
+  var book = Logbook {}
+  book.entries[999_999] = Entry { moves: [Move { face: 2, buoy: :gull }] }
+  tab.store(:local, "logbook", json.encode(book), is_heard: false)
+  place(tab, 4, "whale")
+  expect Speaker.play.calls.size == 3
+  tab.click("Logbook")
+  expect tab.texts(css("tbody a")) == ["No. 1", "No. 999999"]
+}
+
 fn finished_moves(evening: Number) -> List<Move> { Game.of_harbormaster(Evening(evening)).moves() }
 
 test "a finished evening opens with the player's own dice, even after hers were showing" {
