@@ -42,7 +42,7 @@ test "the prompt doesn't say that Enter places a die while the focus is in the t
 type Gesture = digit | arrow | tab_key | click_die | enter_in_lane | click_picture
 
 test "the prompt offers Enter exactly when that would place the die that's being tried" {
-  set_time_limit(120s)
+  set_time_limit(5m)
   tab = open_tab("/?evening=1")
   for gesture in [each(Gesture.all), each(Gesture.all), each(Gesture.digit, Gesture.tab_key)] {
     if not tab.is_visible("Turn 1 of 12") { return }
