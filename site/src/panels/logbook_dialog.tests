@@ -68,3 +68,11 @@ test "whichever part of other evenings is damaged, and however, a sound one is k
   damaged = parts.map(part => sound_entry.replace(part, junk))
   expect_evening_1_is_kept(open_with([sound_entry] + damaged))
 }
+
+test "a saved move that isn't allowed doesn't count as a turn" {
+  tab = open_with([`{"moves":[{"face":4,"buoy":"whale"},{"face":3,"buoy":"whale"}]}`])
+  expect tab.is_visible("Turn 2 of 12")
+  tab.visit("/?evening={each(1, 2)}")
+  tab.click("Logbook")
+  expect tab.texts(css("tbody td"))[..2] == ["No. 1", "Still on turn 2"]
+}
