@@ -1,6 +1,9 @@
-import test_tabs { BrowserTab, css, open_blank_tab, open_tab }
+import json
+import test_tabs { BrowserTab, css, in_row, open_blank_tab, open_tab }
 import ../audio/speaker { Speaker }
 import ../helpers { Ear, open_at_last_turn, place }
+import ../rules/evening { Evening }
+import ../rules/game { Game, Move }
 
 with test_tabs, Speaker = Ear {}
 
@@ -75,4 +78,38 @@ test "a saved move that isn't allowed doesn't count as a turn" {
   tab.visit("/?evening={each(1, 2)}")
   tab.click("Logbook")
   expect tab.texts(css("tbody td"))[..2] == ["No. 1", "Still on turn 2"]
+}
+
+type Flaw = no_flaw | die_not_rolled | buoy_not_free
+
+// The harbormaster's first moves, with a flaw halfway through them. After twelve they start again.
+fn moves_with(flaw: Flaw, dealt: Evening, count: Int) -> List<Move> {
+  hers = Game.of_harbormaster(dealt).moves()
+  var moves = List.filled_by(count, i => hers[i % 12])
+  at = count / 2
+  match flaw {
+    :no_flaw => {}
+    :die_not_rolled => while dealt.rolls[at].has(moves[at].face) {
+      moves[at].face = moves[at].face % 6 + 1
+    }
+    :buoy_not_free => moves[at].buoy = moves[at - 1].buoy
+  }
+
+  moves
+}
+
+test "whatever moves are saved, the logbook names the turn on which the evening opens" {
+  set_time_limit(120s)
+  (flaw, counts) = (each(Flaw.all), [2, 11, 12, 13])
+  tab = open_with(List.filled_by(counts.size, i => {
+    json.encode(Entry { moves: moves_with(flaw, Evening(i + 1), counts[i]) })
+  }))
+
+  for number in 1..=counts.size {
+    tab.click("Logbook")
+    said = tab.texts(in_row("No. {number}", css("td")))[1]
+    tab.click("No. {number}")
+    opened = tab.texts(css(".tray .eyebrow")).first()
+    expect said == (opened.map(it => "Still on turn {it.words().list()[1]}") else "Finished")
+  }
 }
