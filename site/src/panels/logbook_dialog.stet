@@ -1,15 +1,23 @@
 import fields
 import extra/data_table
 import widgets/dialog
+import ../rules/evening { Evening, Number }
 import ../rules/logbook { Entry }
 import ../rules/rank { rank_for }
 import ../state/session
 
-data Line { evening: Int, rank: Text, boats: Text = "", coins: Int? = none, target: Int? = none }
+data Line {
+  evening: Number,
+  rank: Text? = none,
+  boats: Text = "",
+  coins: Int? = none,
+  target: Int? = none,
+}
+
 Line is fields.Fields
 
-fn line_for(evening: Int, entry: Entry) -> Line {
-  best = entry.best else return Line { evening, rank: "Still on turn {entry.moves.size + 1}" }
+fn line_for(evening: Number, entry: Entry) -> Line {
+  best = entry.best else return Line { evening }
   Line {
     evening,
     rank: rank_for(best.taken.coins, best.target.coins).title,
@@ -19,8 +27,14 @@ fn line_for(evening: Int, entry: Entry) -> Line {
   }
 }
 
+// Dealing an evening is slow, so this is worked out only for the lines that are drawn.
+fn progress_in(evening: Number) -> Text {
+  turn = session.kept.latest_try(Evening(evening)).harbor.turn() else return "Finished"
+  "Still on turn {turn}"
+}
+
 pub view LogbookDialog(on.close) {
-  live lines = session.entries.map((number, entry) => line_for(number, entry)).reversed()
+  live lines = session.kept.entries.map((number, entry) => line_for(number, entry)).reversed()
   live columns = [
     data_table.column("evening", "Evening"),
     data_table.column("rank", "Rank", sortable: false),
@@ -42,6 +56,7 @@ pub view LogbookDialog(on.close) {
             "evening" => <a href="?evening={line.evening}" on.click={on.close()}>
               "No. {line.evening}"
             </a>
+            "rank" => "{line.rank else progress_in(line.evening)}"
             else => "{@table.cell_text(line, field)}"
           }
         }

@@ -2,7 +2,7 @@
 // into the harbor only by being played again under the rules.
 import json { Json }
 import ./boat { Takings }
-import ./evening { Number }
+import ./evening { Evening, Number }
 import ./game { Game, Move, its_moves_give_the_same_game }
 import ./swells { last_swell }
 
@@ -26,6 +26,11 @@ pub fn read_logbook(text: Str) -> Logbook? {
 }
 
 pub fn Logbook.moves_in(self, number: Number) -> List<Move> { @entries.get(number)?.moves else [] }
+
+// The game that an evening opens with.
+pub fn Logbook.latest_try(self, evening: Evening) -> Game {
+  Game(evening, @moves_in(evening.number))
+}
 
 // Records a game in place of the one that the player was looking at, whose moves were `seen`.
 // Returns false if the logbook has moved on from that, as it may have in another tab.
@@ -59,7 +64,7 @@ pub fn Logbook.record(edit self, game: Game, seen: [Move]) -> Bool {
   claim @entries.get(game.evening.number)?.best
     == if result and game.is_over() and not is_beaten { some(outcome) } else { earlier }
 
-  if Game(game.evening, @moves_in(game.evening.number)).moves() != seen { return false }
+  if @latest_try(game.evening).moves() != seen { return false }
 
   proof its_moves_give_the_same_game(game)
   taken = game.takings_by(last_swell)

@@ -25,7 +25,7 @@ live saved = storage.slot(
   on.outside_change: notice_outside_change(),
 )
 
-pub live entries = @saved.value.entries
+pub live kept = @saved.value
 
 // How often another tab has changed the game that this one was showing.
 pub var outside_changes = 0
@@ -40,7 +40,7 @@ task report_damage {
 }
 
 live dealt = Evening(@number)
-pub live current = Game(@dealt, @saved.value.moves_in(@number))
+pub live current = @kept.latest_try(@dealt)
 
 var wants_harbormaster = false
 
