@@ -8,15 +8,6 @@ A dice game of rhythms, in a web page that synthesizes its own sound. You have f
 
 It's written in Stet, whose pages are experimental. It has been tried only in Chromium.
 
-## Open questions for the owner
-
-The spec doesn't settle these.
-
-- **Should a save outlast a killed browser?** Now a kill can undo up to a minute of moves, and a best score with them. Stet's `:unsent` storage would keep them, but it has another key, so old saves would have to be moved, and an older build wouldn't see the new ones.
-- **Should the best try's dice be kept?** "Try again" clears a finished evening without asking. Its score is kept, but its chimes can't be played again. The logbook could keep those moves too.
-- **Should a boat be crossed off if the coming rolls can't serve it?** It keeps its "?", and a trial may say that a die helps it. In random play that's about one "?" in 25. Crossing it off would give away something about the rolls.
-- **Should a reload after midnight return to an unfinished game?** With no evening in the address, it opens the new date's, and the old game waits in the logbook.
-
 ## Playing
 
 Pick a die, point at a buoy's lane to see what it would do there, and click to place it. A finger taps once to try and again to place. The keys are 1 to 6, ↑ and ↓, and Enter, and M mutes.
@@ -29,11 +20,23 @@ In the chart, a hoop is a bell that a boat listens for, and a dot is a ring. Try
 - The buoy rings at once, and then every that many swells. The die stays for four turns, and can't be moved or replaced.
 - A boat pays if all of its bells ring as it passes, whatever the others do. It pays the pips on those dice.
 - A boat is gold only if dice that are already placed will serve it. What the die in your hand would do is dashed, and never gold.
+- The rolls to come are hidden, and no mark gives them away. So a boat keeps its "?" even if the die that it needs won't be rolled.
 - The target is what the harbormaster takes. She has the same rolls and serves every boat, though not always for the most coins. The ranks are at 35%, 60%, 85% and 100% of her score, and above it.
 - Each date has its own evening, and `?evening=N` opens any from 1 to 999,999. An evening always has the same boats and rolls, so you can try it again or send it to a friend.
-- The browser keeps your latest moves and your best score for each evening.
+- With no evening in the address, a reload returns to the tab's game if that has a die placed and isn't finished, however much later. Once the date has changed, it isn't called tonight's harbor. Otherwise a reload opens tonight's evening, as a new tab and "Play tonight's" always do.
+- The browser keeps your latest moves and your best score for each evening. Until there's a best score, the logbook names the turn on which that evening would open.
+- The logbook keeps the dice of each evening's best try, so "Try again" doesn't ask. A finished try becomes the best unless an earlier one took more, and a tie goes to the later.
+- A best try can be shown and played from its line of the logbook. No die can be placed meanwhile, and nothing that's saved changes. Going back or reloading gives that evening's latest try.
+- A move or a best score that was made five seconds or more before the browser was killed is there when the page is next opened. It may come back a moment after the page appears, silently.
+- An older version's logbook is carried over, with every evening's moves and best score, and never replaces newer play. An older build doesn't see the new saves.
+- An old best score has no dice, unless the saved moves are a finished game with just those coins and boats. Without dice, its line keeps its score and rank, and offers no chimes until a try equals or beats it.
 - Tabs with the same evening share one game. If one has missed another's moves, its next move is dropped and it catches up. Tabs with different evenings share only the logbook and the mute.
 - While the browser holds the sound back, as during a phone call, the game goes on silently. Those chimes aren't played later.
+
+These must always hold:
+
+- The dice that are played as a best try take exactly the coins and boats that the logbook shows for it.
+- Neither carrying over an old logbook nor playing a best try loses a move or lowers a best score.
 
 ## What's proved
 
