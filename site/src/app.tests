@@ -52,6 +52,12 @@ test "the rules can be read with a die in hand, and keys don't play behind them"
   expect prompt(tab).starts_with("Put the 5 on a free buoy.")
 }
 
+test "the rules say that a waiting boat may never get its die" {
+  tab = open_tab("/?evening=1")
+  tab.click("How to play")
+  expect tab.has_text(css("dialog"), `A "?" is no promise that the right die will be rolled.`)
+}
+
 test "on a phone, the page fits and the chart shows all of the next die's stay" {
   set_time_limit(120s)
   tab = open_tab("/?evening=1")

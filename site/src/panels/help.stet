@@ -31,7 +31,8 @@ pub view HelpDialog(on.close) {
       </li>
       <li>
         <b>"A gold boat is certain to pay, "</b>
-        "from dice that you've already placed. One with a × is out of reach."
+        "from dice that you've already placed. One with a × is out of reach. "
+        `A "?" is no promise that the right die will be rolled.`
       </li>
       <li>
         <b>"The target is the harbormaster's score. "</b>
