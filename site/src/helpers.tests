@@ -63,7 +63,7 @@ pub fn open_at_last_turn() -> BrowserTab {
   var book = Logbook {}
   book.entries[1] = Entry { moves: eleven_moves }
   tab = open_tab("/?evening=1")
-  tab.store(:local, "logbook", json.encode(book))
+  tab.store(:unsent, "logbook", json.encode(book))
   tab.reload()
   tab
 }

@@ -60,13 +60,15 @@ pub fn aim_along(step: Int) -> Buoy? {
 
 // A move can't be taken back, so it's made only once its trial is showing. A mouse has shown that
 // by hovering, and a finger or a key presses twice.
-pub fn press(buoy: Buoy) {
+pub action press(buoy: Buoy) {
+  skip if running
+
   turn = @open_turn else return
-  if @aimed == buoy and @held is some(face) and session.play(Move { face, buoy }) {
+  was_aimed = @aimed == buoy
+  (@aimed, @pressed) = (buoy, buoy)
+  if was_aimed and @held is some(face) and await session.play(Move { face, buoy }) {
     put_down()
     tide.run_turn(turn)
-  } else {
-    (@aimed, @pressed) = (buoy, buoy)
   }
 }
 

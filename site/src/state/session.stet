@@ -18,10 +18,15 @@ pub live is_link_broken = router.query("evening") is not none and @linked is non
 
 const saved_key = "logbook"
 
+// Earlier versions kept the logbook in :local, where a killed browser can lose a minute of saves.
+// Theirs stands in until this version has one, and is never changed.
+var inherited: Logbook? = logbook_to_carry_over()
+
 live saved = storage.slot(
   saved_key,
-  Logbook {},
+  @inherited else Logbook {},
   from_text: read_logbook,
+  area: :unsent,
   on.outside_change: notice_outside_change(),
 )
 
@@ -33,8 +38,26 @@ pub var outside_changes = 0
 // The logbook as this tab last saved it or heard of it.
 var known = @saved.value
 
-task report_damage {
-  if Storage.get(:local, saved_key) is some(text) and json.try_decode<Logbook>(text) is none {
+// What a kill took comes back a moment after the page opens, unless something has been saved over
+// it by then. So nothing is saved until this is true.
+var has_recovered = false
+
+task recover {
+  // There's no such file, but files are answered only once :unsent has been put back.
+  _ = await Storage.get_file(saved_key)
+  report_damage()
+  if logbook_to_carry_over() is some(older) { @saved.set(older) }
+  @has_recovered = true
+}
+
+fn logbook_to_carry_over() -> Logbook? {
+  if Storage.get(:unsent, saved_key) is not none { return none }
+  read_logbook(try Storage.get(:local, saved_key))
+}
+
+fn report_damage() {
+  text = Storage.get(:unsent, saved_key) else Storage.get(:local, saved_key) else return
+  if json.try_decode<Logbook>(text) is none {
     toasts.show("Some of your saved evenings couldn't be read.", kind: :warning, duration: 10s)
   }
 }
@@ -57,15 +80,21 @@ pub live shown: Game = if @shows_harbormaster {
 // Returns false if the move isn't allowed, or another tab has moved first.
 pub fn play(move: Move) -> Bool {
   var next = copy @current
-  next.play(move) and save(next)
+  next.play(move) and await save(next)
 }
 
-pub fn start_again() { _ = save(Game(@dealt, [])) }
+pub action start_again() {
+  skip if running
+
+  _ = await save(Game(@dealt, []))
+}
 
 // If this tab turns out to be behind the logbook, it saves nothing, and catches up instead.
 fn save(played: Game) -> Bool {
   hide_harbormaster()
   seen = @current.moves()
+  await until @has_recovered
+  if played.evening.number != @number { return false }
   if not @saved.change(book => book.record(played, seen)) { return false }
   @known = @saved.value
   true

@@ -97,8 +97,8 @@ test "the game goes on when it can't be saved" {
 test "a damaged save, or one with a die that wasn't rolled, gives a fresh game" {
   tab = open_tab("/?evening=1")
   place(tab, 4, "whale")
-  text = tab.stored(:local, "logbook") else panic("nothing was saved")
-  tab.store(:local, "logbook", text.replace(`"face":4`, each(`"face":6`, `"face":0`, "]")))
+  text = tab.stored(:unsent, "logbook") else panic("nothing was saved")
+  tab.store(:unsent, "logbook", text.replace(`"face":4`, each(`"face":6`, `"face":0`, "]")))
   tab.reload()
   expect tab.is_visible("Turn 1 of 12")
 }
@@ -126,7 +126,7 @@ test "a tab that slept through another's moves catches up, and doesn't save over
   place(tab, 4, "whale")
   var book = Logbook {}
   book.entries[1] = Entry { moves: eleven_moves }
-  tab.store(:local, "logbook", json.encode(book), is_heard: false)
+  tab.store(:unsent, "logbook", json.encode(book), is_heard: false)
   if each(true, false) {
     place(tab, 1, "gull")
   } else {
@@ -135,7 +135,7 @@ test "a tab that slept through another's moves catches up, and doesn't save over
   }
 
   expect tab.is_visible("Turn 12 of 12") and prompt(tab).starts_with("Pick a die. It sets")
-  expect tab.stored(:local, "logbook") == json.encode(book)
+  expect tab.stored(:unsent, "logbook") == json.encode(book)
   place(tab, 5, "tern")
   expect score(tab) == ["106", "16/16", "106"]
 }
@@ -182,9 +182,9 @@ fn what_follows(stage: Stage, meanwhile: fn(BrowserTab)) -> List<Text> {
 
 // Saves these moves as another tab would.
 fn save_elsewhere(tab: BrowserTab, evening: Number, moves: [Move]) {
-  var book = json.decode<Logbook>(tab.stored(:local, "logbook") else panic("nothing was saved"))
+  var book = json.decode<Logbook>(tab.stored(:unsent, "logbook") else panic("nothing was saved"))
   book.entries[evening] = Entry { moves }
-  tab.store(:local, "logbook", json.encode(book))
+  tab.store(:unsent, "logbook", json.encode(book))
 }
 
 test "what's saved for another evening changes nothing that's shown or heard in this one" {
@@ -197,7 +197,7 @@ test "a move is heard in full, even if saving it brings news of another evening"
   tab = open_tab("/?evening=1")
   var book = Logbook {}
   book.entries[999_999] = Entry { moves: [Move { face: 2, buoy: :gull }] }
-  tab.store(:local, "logbook", json.encode(book), is_heard: false)
+  tab.store(:unsent, "logbook", json.encode(book), is_heard: false)
   place(tab, 4, "whale")
   expect Speaker.play.calls.size == 3
   tab.click("Logbook")
@@ -243,4 +243,50 @@ test "however another game arrives, and at whatever stage, nothing of the last o
   expect tab.screen() == open_tab(tab.address()).screen()
   wait(3s)
   expect Speaker.play.calls.size == played
+}
+
+// Opens evening 1 in a browser where an earlier version saved this text.
+fn open_after_upgrade(text: Str) -> BrowserTab {
+  tab = open_blank_tab()
+  tab.store(:local, "logbook", text)
+  tab.visit("/?evening=1")
+  tab
+}
+
+const old_save = `{"entries":[[1,{"moves":[{"face":4,"buoy":"whale"}]}]]}`
+
+test "an old logbook is carried over whole, and is left as it was" (book: Logbook) {
+  set_time_limit(3m)
+  text = json.encode(book)
+  tab = open_after_upgrade(text)
+  expect tab.stored(:unsent, "logbook") == text and tab.stored(:local, "logbook") == text
+}
+
+test "an old logbook doesn't replace newer play, even if an older build saves again" {
+  tab = open_after_upgrade(old_save)
+  place(tab, 3, "puffin")
+  tab.store(:local, "logbook", each(old_save, old_save.replace("whale", "gull"), "]"))
+  tab.reload()
+  expect tab.is_visible("Turn 3 of 12") and score(tab) == ["8", "2/16", "106"]
+  expect not tab.is_visible("Some of your saved evenings couldn't be read.")
+}
+
+test "damage to the new logbook is reported, and doesn't bring the old one back" {
+  tab = open_after_upgrade(old_save)
+  tab.store(:unsent, "logbook", each(old_save.replace("whale", "eel"), "]"))
+  tab.reload()
+  expect tab.is_visible("Some of your saved evenings couldn't be read.")
+  expect tab.is_visible("Turn 1 of 12")
+}
+
+test "an old logbook that there's no room to carry over is played on, and saved later" {
+  tab = open_blank_tab()
+  tab.store(:local, "logbook", old_save)
+  tab.set_storage_full(true)
+  tab.visit("/?evening=1")
+  place(tab, 3, "puffin")
+  tab.set_storage_full(false)
+  place(tab, 3, "seal")
+  tab.reload()
+  expect tab.is_visible("Turn 4 of 12")
 }

@@ -12,9 +12,25 @@ const lifetimeMs = 300_000;
 const types = { ".html": "text/html", ".js": "text/javascript", ".css": "text/css" };
 
 // Runs `steps` on evening 1 in a new browser. `prepare` runs in the page, before the page's script.
-export async function withPage(steps, prepare = () => {}) {
+export function withPage(steps, prepare) {
+  return withProfile((visit) => visit(steps, prepare));
+}
+
+// Gives `visits` a function like `withPage`, whose browsers share what's on the disk.
+export async function withProfile(visits) {
   const server = await serve(process.env.SITE ?? join(import.meta.dirname, "../../tmp/site"));
+  const url = `http://127.0.0.1:${server.address().port}/?evening=1`;
   const profile = await mkdtemp(join(tmpdir(), "buoys-"));
+  try {
+    await visits((steps, prepare) => visit(url, profile, steps, prepare));
+  } finally {
+    server.close();
+    await rm(profile, { recursive: true, force: true, maxRetries: 10 });
+  }
+}
+
+// Unless `steps` quits the browser, all of its processes are then killed, with no chance to save.
+async function visit(url, profile, steps, prepare = () => {}) {
   const chromium = launch(profile);
   const exited = once(chromium, "exit");
   try {
@@ -22,13 +38,12 @@ export async function withPage(steps, prepare = () => {}) {
     const { targetId } = await send("Target.createTarget", { url: "about:blank" });
     const { sessionId } = await send("Target.attachToTarget", { targetId, flatten: true });
     const page = new Page((method, params) => send(method, params, sessionId));
-    await page.open(`http://127.0.0.1:${server.address().port}/?evening=1`, prepare);
-    await steps(page);
+    await page.open(url, prepare);
+    await steps(page, { quit: () => Promise.allSettled([send("Browser.close"), exited]) });
   } finally {
-    chromium.kill();
+    const isRunning = chromium.exitCode === null && chromium.signalCode === null;
+    if (isRunning) process.kill(-chromium.pid, "SIGKILL");
     await exited;
-    server.close();
-    await rm(profile, { recursive: true, force: true, maxRetries: 10 });
   }
 }
 
@@ -49,7 +64,7 @@ class Page {
       features: [{ name: "prefers-reduced-motion", value: "reduce" }],
     });
     await this.send("Page.navigate", { url });
-    await this.waitFor("[aria-label='Your dice']");
+    await this.waitFor("[aria-label='Your dice'], .ending");
   }
 
   // Calls a function inside the page, so it can use nothing from here but its arguments.
@@ -71,6 +86,14 @@ class Page {
 
   waitFor(selector) {
     return this.until(selector, (it) => document.querySelector(it) !== null, selector);
+  }
+
+  waitForText(text) {
+    return this.until(text, (it) => document.body.textContent.includes(it), text);
+  }
+
+  texts(selector) {
+    return this.run((it) => [...document.querySelectorAll(it)].map((e) => e.textContent), selector);
   }
 
   async box(selector) {
@@ -100,8 +123,8 @@ class Page {
     const turn = await this.run(() => Number(document.body.textContent.match(/Turn (\d+) of/)[1]));
     await this.pickUp(face);
     await this.click(`#lane-${buoy}`);
-    const next = `Turn ${turn + 1} of`;
-    await this.until(next, (text) => document.body.textContent.includes(text), next);
+    const next = turn < 12 ? `Turn ${turn + 1} of` : "Your rank tonight";
+    await this.waitForText(next);
   }
 }
 
@@ -132,7 +155,7 @@ function launch(profile) {
   flags.push("--force-color-profile=srgb", "--disable-background-networking");
   if (process.env.STET_NO_BROWSER_SANDBOX === "1") flags.push("--no-sandbox");
   return spawn(program, [...flags, `--user-data-dir=${profile}`], {
-    stdio: ["ignore", "ignore", "ignore", "pipe", "pipe"], timeout: lifetimeMs,
+    stdio: ["ignore", "ignore", "ignore", "pipe", "pipe"], timeout: lifetimeMs, detached: true,
   });
 }
 

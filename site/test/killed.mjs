@@ -1,0 +1,106 @@
+#!/usr/bin/env node
+// Kills the browser at the end of each visit, and sees what the built page has at the next.
+import assert from "node:assert/strict";
+import { describe, test } from "node:test";
+import { setTimeout as sleep } from "node:timers/promises";
+import { withProfile } from "./support/browser.mjs";
+
+const afterTheFirstMove = [
+  [3, "puffin"], [3, "seal"], [6, "gull"], [2, "tern"], [6, "whale"], [1, "puffin"],
+  [4, "gull"], [4, "seal"], [6, "whale"], [6, "puffin"], [5, "tern"],
+];
+
+// Leaves what an earlier version saved after a 4 on Whale, safely on the disk.
+async function saveOldLogbook(page, browser) {
+  const text = `{"entries":[[1,{"moves":[{"face":4,"buoy":"whale"}]}]]}`;
+  await page.send("Page.navigate", { url: await page.run(() => `${location.origin}/policy.txt`) });
+  await page.until("the game to be left", () => location.pathname === "/policy.txt");
+  await page.run((it) => localStorage.setItem("logbook", it), text);
+  await browser.quit();
+}
+
+// This runs in the page, and notes whether it makes any sound.
+function listen() {
+  window.hasSounded = false;
+  window.AudioContext = class extends AudioContext {
+    constructor(options) {
+      super(options);
+      window.hasSounded = true;
+    }
+  };
+}
+
+// This runs in the page. What the kill took can't come back until the disk is woken.
+function stallDisk() {
+  const { promise, resolve } = Promise.withResolvers();
+  const open = IDBFactory.prototype.open;
+  window.wakeDisk = resolve;
+  IDBFactory.prototype.open = function (name, ...rest) {
+    const request = open.call(this, name, ...rest);
+    if (!name.includes("unsent")) return request;
+    request.addEventListener("success", (event) => {
+      event.stopImmediatePropagation();
+      promise.then(() => setTimeout(() => request.dispatchEvent(new Event("success"))));
+    }, { once: true });
+    return request;
+  };
+
+  // What a kill takes is a matter of timing. At worst it leaves only the old logbook.
+  for (const key of Object.keys(localStorage)) if (key !== "logbook") localStorage.removeItem(key);
+}
+
+async function begin(page, face, buoy) {
+  await page.pickUp(face);
+  await page.click(`#lane-${buoy}`);
+}
+
+describe("a killed browser", { concurrency: true }, () => {
+  test("has the evening that was finished five seconds before, and brings it back silently", () =>
+    withProfile(async (visit) => {
+      await visit(saveOldLogbook);
+      await visit(async (page) => {
+        for (const move of afterTheFirstMove.slice(0, -1)) await page.place(...move);
+        await begin(page, ...afterTheFirstMove.at(-1));
+        await sleep(5000);
+      });
+      await visit(async (page) => {
+        await page.waitForText("You took 106 coins");
+        await sleep(2500);
+        assert.deepEqual(await page.texts("#coins, #boats"), ["106", "16/16"]);
+        assert.equal(await page.run(() => window.hasSounded), false);
+        await page.click("[aria-label='Logbook']");
+        await page.waitFor("tbody td");
+        const line = await page.texts("tbody td");
+        assert.deepEqual(line, ["No. 1", "Harbormaster", "16/16", "106", "106"]);
+      }, listen);
+    }));
+
+  test("keeps newer play from the old logbook, and from a move that's made before it's back", () =>
+    withProfile(async (visit) => {
+      await visit(saveOldLogbook);
+
+      // Nothing is coming back this time, so the early move counts.
+      await visit(async (page) => {
+        await page.waitForText("Turn 2 of");
+        await begin(page, 3, "puffin");
+        await page.run(() => window.wakeDisk());
+        await page.waitForText("Turn 3 of");
+        await begin(page, 3, "seal");
+        await sleep(5000);
+      }, stallDisk);
+
+      const expectNewerPlay = async (page) => {
+        await page.waitForText("Turn 4 of");
+        assert.deepEqual(await page.texts("#lane-gull .dot"), []);
+        assert.deepEqual(await page.texts("#coins, #boats"), ["14", "3/16"]);
+      };
+      await visit(async (page) => {
+        await page.waitForText("Turn 2 of");
+        await begin(page, 1, "gull");
+        await sleep(1000);
+        await page.run(() => window.wakeDisk());
+        await expectNewerPlay(page);
+      }, stallDisk);
+      await visit(expectNewerPlay);
+    }));
+});
