@@ -5,7 +5,7 @@ import widgets/tooltips
 import ./audio/speaker { Speaker }
 import ./audio/synthesizer { Synthesizer }
 import ./chart/chart { Chart }
-import ./panels/ending { Ending }
+import ./panels/ending { BestTry, Ending }
 import ./panels/lookout { Lookout }
 import ./panels/masthead { Masthead }
 import ./panels/score { Score }
@@ -22,7 +22,7 @@ with Speaker = Synthesizer {}
 
 // What was under way belongs to the game that was showing, so it ends if another takes its place.
 task begin_afresh {
-  restart on session.number, session.outside_changes
+  restart on session.number, session.shows_best, session.outside_changes
 
   tide.stop()
   hand.put_down()
@@ -36,7 +36,9 @@ view Page() {
       <Masthead/>
     </div>
     <div class="deck">
-      if tide.is_turn_running and tide.passing is some(swell) {
+      if session.best_try is some(game) {
+        <BestTry game={game}/>
+      } else if tide.is_turn_running and tide.passing is some(swell) {
         <Lookout game={session.current} swell={swell}/>
       } else if hand.open_turn is some(turn) {
         <Tray turn={turn}/>

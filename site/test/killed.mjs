@@ -71,7 +71,10 @@ describe("a killed browser", { concurrency: true }, () => {
         await page.click("[aria-label='Logbook']");
         await page.waitFor("tbody td");
         const line = await page.texts("tbody td");
-        assert.deepEqual(line, ["No. 1", "Harbormaster", "16/16", "106", "106"]);
+        assert.deepEqual(line, ["No. 1", "Harbormaster", "16/16", "106", "106", ""]);
+
+        await page.click("[aria-label='Play your best try at evening 1']");
+        await page.until("the best try's chimes", () => window.hasSounded);
       }, listen);
     }));
 

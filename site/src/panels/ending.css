@@ -19,6 +19,6 @@
 .play :global(svg) { width: 1.4rem; height: 1.4rem; fill: currentColor }
 
 @media (max-width: 700px) {
-  .choices { flex: 1 1 100% }
+  .choices, .way-back { flex: 1 1 100% }
   .choices button { min-height: 2.5rem }
 }

@@ -1,7 +1,8 @@
-// What takes the tray's place once the evening is over.
+// What takes the tray's place once the evening is over, or while its best try is showing.
 import browser
 import icons { Icon }
 import widgets/toasts
+import ../rules/game { Game }
 import ../rules/rank { rank_for }
 import ../rules/swells { last_swell }
 import ../state/hand
@@ -38,6 +39,23 @@ pub view Ending() {
         <Icon name={icons.share_2}/>"Copy result"
       </button>
     </div>
+  </div>
+}
+
+pub view BestTry(game: Game) {
+  live taken = game.takings_by(last_swell)
+  live boats = game.evening.boats.size
+
+  <div class="ending">
+    <PlayButton/>
+    <div class="prompt" role="status">
+      <small class="eyebrow">"From your logbook"</small>
+      <h2>"Your best try"</h2>
+      <p>"It took {@taken.coins.with_noun("coin", "coins")} from {@taken.boats}/{@boats} boats."</p>
+    </div>
+    <button class="way-back" on.click={session.show_latest()}>
+      <Icon name={icons.arrow_left}/>"Back to your latest try"
+    </button>
   </div>
 }
 

@@ -1,10 +1,12 @@
 import fields
+import icons { Icon }
 import extra/data_table
 import widgets/dialog
 import ../rules/evening { Evening, Number }
 import ../rules/logbook { Entry }
 import ../rules/rank { rank_for }
 import ../state/session
+import ../state/tide
 
 data Line {
   evening: Number,
@@ -27,11 +29,13 @@ fn line_for(evening: Number, entry: Entry) -> Line {
   }
 }
 
-// Dealing an evening is slow, so this is worked out only for the lines that are drawn.
+// Dealing an evening is slow, so these two are worked out only for the lines that are drawn.
 fn progress_in(evening: Number) -> Text {
   turn = session.kept.latest_try(Evening(evening)).harbor.turn() else return "Finished"
   "Still on turn {turn}"
 }
+
+fn has_chimes(evening: Number) -> Bool { session.kept.best_try(Evening(evening)) is not none }
 
 pub view LogbookDialog(on.close) {
   live lines = session.kept.entries.map((number, entry) => line_for(number, entry)).reversed()
@@ -41,6 +45,7 @@ pub view LogbookDialog(on.close) {
     data_table.column("boats", "Boats", sortable: false, numeric: true),
     data_table.column("coins", "Coins", numeric: true),
     data_table.column("target", "Target", numeric: true),
+    data_table.actions_column("Chimes"),
   ]
   live table = data_table.table(@lines, line => "{line.evening}", @columns)
 
@@ -57,6 +62,19 @@ pub view LogbookDialog(on.close) {
               "No. {line.evening}"
             </a>
             "rank" => "{line.rank else progress_in(line.evening)}"
+            "actions" => if has_chimes(line.evening) {
+              <button
+                class="icon"
+                aria-label="Play your best try at evening {line.evening}"
+                data-tip="Play your best try"
+                on.click={
+                  tide.play_best(line.evening)
+                  on.close()
+                }
+              >
+                <Icon name={icons.play}/>
+              </button>
+            }
             else => "{@table.cell_text(line, field)}"
           }
         }

@@ -27,7 +27,7 @@ test "the logbook shows a finished evening, even once it's been begun again" {
   place(tab, 5, "gull")
   tab.click("Try again")
   tab.click("Logbook")
-  expect tab.texts(css("tbody td")) == ["No. 1", "Lightkeeper", "15/16", "95", "106"]
+  expect tab.texts(css("tbody td")) == ["No. 1", "Lightkeeper", "15/16", "95", "106", ""]
 }
 
 const sound_entry = `{"moves":[{"face":4,"buoy":"whale"}],"best":{"taken":{"boats":9,"coins":70},"target":{"boats":16,"coins":106}}}`

@@ -19,7 +19,7 @@ pub view Masthead() {
         if session.number == session.tonight { " · tonight's harbor" }
         if session.is_link_broken { ", since the link's evening doesn't exist" }
       </p>
-      if @is_under_way {
+      if @is_under_way and not session.shows_best {
         <button class="link start-over" on.click={await ask_to_start_over()}>"Start over"</button>
       }
     </hgroup>

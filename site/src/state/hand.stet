@@ -8,7 +8,11 @@ import ./session
 import ./tide
 
 // The turn that's waiting for the player, if one is.
-pub live open_turn: Turn? = if tide.passing is none { session.current.harbor.turn() } else { none }
+pub live open_turn: Turn? = if tide.passing is none and not session.shows_best {
+  session.current.harbor.turn()
+} else {
+  none
+}
 
 pub var held: Face? = none
 var aimed: Buoy? = none

@@ -65,13 +65,26 @@ fn report_damage() {
 live dealt = Evening(@number)
 pub live current = @kept.latest_try(@dealt)
 
+// The best try has an address of its own, so that the browser's Back leaves it.
+live wants_best = router.fragment() == "best"
+
+// The evening's best try, while the player is looking at it.
+pub live best_try: Game? = if @wants_best { @kept.best_try(@dealt) } else { none }
+pub live shows_best = @best_try is not none
+
+task open_with_latest_try {
+  if @wants_best { router.replace(latest_address()) }
+}
+
 var wants_harbormaster = false
 
 // The harbormaster's dice would spoil the evening, so they're shown only once it's over.
 pub live shows_harbormaster = @wants_harbormaster and @current.is_over()
 
 // The game that the page draws and sounds.
-pub live shown: Game = if @shows_harbormaster {
+pub live shown: Game = if @best_try is some(game) {
+  game
+} else if @shows_harbormaster {
   Game.of_harbormaster(@current.evening)
 } else {
   @current
@@ -94,16 +107,33 @@ fn save(played: Game) -> Bool {
   hide_harbormaster()
   seen = @current.moves()
   await until @has_recovered
-  if played.evening.number != @number { return false }
+  if played.evening.number != @number or @shows_best { return false }
   if not @saved.change(book => book.record(played, seen)) { return false }
   @known = @saved.value
   true
 }
 
 fn notice_outside_change() {
-  if @saved.value.moves_in(@number) != @known.moves_in(@number) { @outside_changes += 1 }
+  if moves_shown(@saved.value) != moves_shown(@known) { @outside_changes += 1 }
   @known = @saved.value
 }
+
+fn moves_shown(book: Logbook) -> List<Move> {
+  if @wants_best and book.best_try(@dealt) is some(game) { return game.moves() }
+  book.moves_in(@number)
+}
+
+pub fn show_best(evening: Number) {
+  if evening != @number {
+    router.push("?evening={evening}#best")
+  } else if not @wants_best {
+    router.push("#best")
+  }
+}
+
+pub fn show_latest() { router.return_to(latest_address()) }
+
+fn latest_address() -> Href { router.with_current_query("?") }
 
 pub fn toggle_harbormaster() { @wants_harbormaster = not @wants_harbormaster }
 

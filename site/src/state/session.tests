@@ -118,7 +118,7 @@ test "a save from the first version, and a link to the last evening, still mean 
   }
 
   tab.click("Logbook")
-  expect tab.texts(css("tbody td")) == ["No. 999999", "Pilot", "9/18", "60", "100"]
+  expect tab.texts(css("tbody td")) == ["No. 999999", "Pilot", "9/18", "60", "100", ""]
 }
 
 test "a tab that slept through another's moves catches up, and doesn't save over them" {

@@ -1,6 +1,7 @@
 // The passing of the swells. A move is made at once, and the page then catches up with it, a swell
 // at a time.
 import ../rules/chime { Chime, chime_on }
+import ../rules/evening { Number }
 import ../rules/pace { rest_after }
 import ../rules/swells { Swell, Turn, first_swell_of, last_swell, last_swell_of, last_turn }
 import ./session
@@ -27,7 +28,7 @@ task forget_echoes {
 }
 
 // How many swells the player has seen and heard.
-pub live heard: Int = @passing else session.current.swells_played()
+pub live heard: Int = @passing else session.shown.swells_played()
 
 // The swell that's passing, or else the next to come.
 pub live now: Swell = @passing else min(@heard + 1, last_swell)
@@ -52,6 +53,16 @@ action play_back(pause: Duration) {
 
 pub fn toggle_playback() {
   if @is_playing_back { stop() } else { play_back(0s) }
+}
+
+pub action play_best(evening: Number) {
+  restart if running
+
+  session.show_best(evening)
+
+  // A change of game stops the swells, so that has to be over before these begin.
+  await next_draw()
+  play_back(0s)
 }
 
 pub fn stop() {

@@ -1,0 +1,213 @@
+// Playing an evening's best try from the logbook.
+import test_tabs { BrowserTab, css, open_blank_tab, open_tab, wait }
+import ./audio/speaker { Speaker }
+import ./helpers {
+  Ear, begin_turn, eleven_moves, notation, open_at_last_turn, place, play_eleven_turns, prompt,
+  score, swells_with,
+}
+
+with test_tabs, Speaker = Ear {}
+
+const play_best = "Play your best try at evening 1"
+const way_back = "Back to your latest try"
+
+fn show_best(tab: BrowserTab) {
+  tab.click("Logbook")
+  tab.click(play_best)
+  wait(100ms)
+}
+
+fn hear_best(tab: BrowserTab) -> List<Text> {
+  played = Speaker.play.calls.size
+  show_best(tab)
+  wait(20s)
+  Speaker.play.calls[played..].map(call => notation(call.args.chime))
+}
+
+// The best try should be the eleven moves and a 5 on Tern.
+fn expect_perfect_best(tab: BrowserTab) {
+  chimes = hear_best(tab)
+  expect chimes.size == 36 and chimes.count(chime => chime.ends_with("!")) == 16
+  expect chimes[0] == "1W!" and chimes[30..].join(" ") == "31P 32 33S! 34TW! 35 36"
+  expect prompt(tab) == "Your best try It took 106 coins from 16/16 boats."
+  expect score(tab) == ["106", "16/16", "106"] and tab.count(css(".vessel.paid")) == 16
+  expect swells_with(tab, "#lane-whale .dot") == [1, 5, 9, 16, 22, 28, 34]
+}
+
+// Evening 1 with a best of 106, and a new try that has a 1 on Gull.
+fn open_on_second_try() -> BrowserTab {
+  tab = open_at_last_turn()
+  place(tab, 5, "tern")
+  tab.click("Try again")
+  place(tab, 1, "gull")
+  tab
+}
+
+type Exit = by_button | by_going_back | by_reloading | by_logbook
+
+test "the best try is shown and played, and every way out leads to the latest try, unchanged" {
+  set_time_limit(120s)
+  tab = open_on_second_try()
+  saved = tab.stored(:unsent, "logbook")
+  expect_perfect_best(tab)
+  tab.click("Play the chimes")
+  wait(1s)
+  match each(Exit.all) {
+    :by_button => tab.click(way_back)
+    :by_going_back => tab.back()
+    :by_reloading => tab.reload()
+    :by_logbook => for label in ["Logbook", "No. 1"] { tab.click(label) }
+  }
+
+  played = Speaker.play.calls.size
+  wait(2s)
+  expect Speaker.play.calls.size == played and tab.address() == "/?evening=1"
+  expect tab.is_visible("Turn 2 of 12") and score(tab) == ["0", "0/16", "106"]
+  expect swells_with(tab, "#lane-gull .dot") == List.filled_by(12, i => i + 1)
+  expect tab.count(css(".dot")) == 12 and tab.stored(:unsent, "logbook") == saved
+}
+
+test "nothing can be placed or cleared while the best try is showing" {
+  set_time_limit(120s)
+  tab = open_on_second_try()
+  saved = tab.stored(:unsent, "logbook")
+  expect tab.is_visible("Start over")
+  tab.click("Pick up the 3")
+  show_best(tab)
+  tab.click("Stop the chimes")
+  for key in ["3", "down"] { tab.press(key) }
+  for target in ["#lane-seal", "#buoy-seal"] { tab.double_click(css(target)) }
+  for label in ["Pick up the 3", "Start over", "Try again"] { expect not tab.is_visible(label) }
+  expect tab.count(css(".ghost-dot")) == 0 and tab.stored(:unsent, "logbook") == saved
+}
+
+test "the best try plays from swell 1, whatever was sounding or showing" {
+  set_time_limit(120s)
+  tab = open_on_second_try()
+  begin_turn(tab, 3, "puffin")
+  expect_perfect_best(tab)
+  tab.click("Play the chimes")
+  wait(3s)
+  expect_perfect_best(tab)
+}
+
+test "another evening's best try leads back to that evening's latest" {
+  tab = open_on_second_try()
+  tab.visit(if each(true, false) { "/" } else { "/?evening=2" })
+  expect_perfect_best(tab)
+  tab.click(way_back)
+  expect tab.texts(css("#evening")) == ["Evening 1"] and tab.is_visible("Turn 2 of 12")
+}
+
+test "a worse try leaves the best one's chimes alone, and an equal one takes their place" {
+  set_time_limit(120s)
+  tab = open_at_last_turn()
+  place(tab, 5, "tern")
+  tab.click("Try again")
+  play_eleven_turns(tab)
+  place(tab, 5, "gull")
+  tab.click("Harbormaster's dice")
+  expect_perfect_best(tab)
+  tab.click(way_back)
+  expect score(tab)[0] == "95"
+
+  tab.click("Try again")
+  for move in eleven_moves[..10] { place(tab, move.face, move.buoy.name) }
+  place(tab, 4, "puffin")
+  place(tab, 5, "tern")
+  expect hear_best(tab)[30..].join(" ") == "31P 32 33S! 34TW! 35P 36"
+}
+
+test "another tab's moves don't disturb the best try, until they replace it" {
+  set_time_limit(120s)
+  (tab, other) = (open_at_last_turn(), open_tab("/?evening=1"))
+  place(tab, 3, "tern")
+  tab.click("Try again")
+  show_best(tab)
+  place(other, 4, "whale")
+  expect tab.is_visible("Stop the chimes")
+
+  for move in eleven_moves[1..] { place(other, move.face, move.buoy.name) }
+  tab.click("Play the chimes")
+  place(other, 5, "tern")
+  expect tab.is_visible("Play the chimes") and score(tab)[0] == "106"
+  expect prompt(tab) == "Your best try It took 106 coins from 16/16 boats."
+}
+
+// Opens what an earlier version saved: the eleven moves, a 5 on this buoy, and a best with no dice.
+fn open_old_save(last: Str, coins: Int) -> BrowserTab {
+  moves = eleven_moves.map(move => `{"face":` + "{move.face}" + `,"buoy":"` + move.buoy.name + `"}`)
+  text = `{"entries":[[1,{"moves":[ELEVEN,{"face":5,"buoy":"LAST"}],"best":{"taken":{"boats":16,"coins":COINS},"target":{"boats":16,"coins":106}}}]]}`
+  tab = open_blank_tab()
+  tab.store(
+    :local,
+    "logbook",
+    text.replace("ELEVEN", moves.join(",")).replace("LAST", last).replace("COINS", "{coins}"),
+  )
+  tab.visit("/?evening=1")
+  tab
+}
+
+test "an old save's finished game is its best try, even once it's been begun again" {
+  tab = open_old_save("tern", 106)
+  if each(true, false) {
+    tab.click("Try again")
+    tab.reload()
+    expect tab.is_visible("Turn 1 of 12")
+  }
+
+  expect_perfect_best(tab)
+}
+
+fn expect_104_without_chimes(tab: BrowserTab) {
+  tab.click("Logbook")
+  expect tab.texts(css("tbody td")) == ["No. 1", "Lightkeeper", "16/16", "104", "106", ""]
+  expect not tab.is_visible(play_best)
+  tab.click("Close")
+}
+
+test "an old best score with no dice has no chimes until a try equals it" {
+  set_time_limit(120s)
+  tab = open_old_save("gull", 104)
+  for last_face in [1, 3] {
+    expect_104_without_chimes(tab)
+    tab.click("Try again")
+    play_eleven_turns(tab)
+    place(tab, last_face, "tern")
+  }
+
+  expect hear_best(tab).size == 36 and score(tab) == ["104", "16/16", "106"]
+}
+
+test "the best try can be played and left by the keys alone" {
+  tab = open_on_second_try()
+  for label in ["Logbook", play_best, way_back] {
+    for _ in 0..20 {
+      if not tab.is_focused(label) { tab.press("tab") }
+    }
+
+    tab.press("enter")
+    wait(100ms)
+    expect tab.is_visible("Stop the chimes") == (label == play_best)
+  }
+
+  expect tab.is_visible("Turn 2 of 12")
+}
+
+test "on a phone that's 360 wide, the best try's controls fit and take a finger" {
+  set_time_limit(120s)
+  tab = open_old_save("tern", 106)
+  tab.resize(360, 740)
+  tab.set_reduced_motion(true)
+  tab.tap("Logbook")
+  expect not tab.overflows_horizontally(css("dialog"))
+  for label in [play_best, way_back] {
+    box = tab.bounding_box(label)
+    expect box.x >= 0.0 and box.x + box.width <= 360.0 and min(box.width, box.height) >= 32.0
+    expect not tab.overflows_horizontally(css("html"))
+    tab.tap(label)
+    wait(100ms)
+  }
+
+  expect tab.is_visible("Try again")
+}
