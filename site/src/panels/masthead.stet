@@ -9,7 +9,6 @@ import ./logbook_dialog { LogbookDialog }
 pub view Masthead() {
   var shows_help = false
   var shows_logbook = false
-  live is_under_way = session.current.swells_played() > 0 and not session.current.is_over()
 
   <header>
     <hgroup>
@@ -19,7 +18,7 @@ pub view Masthead() {
         if session.number == session.tonight { " · tonight's harbor" }
         if session.is_link_broken { ", since the link's evening doesn't exist" }
       </p>
-      if @is_under_way and not session.shows_best {
+      if session.current.is_under_way() and not session.shows_best {
         <button class="link start-over" on.click={await ask_to_start_over()}>"Start over"</button>
       }
     </hgroup>

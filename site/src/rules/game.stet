@@ -71,6 +71,12 @@ pub fn Game.is_over(self) -> Bool {
   @harbor.turn() is none
 }
 
+pub fn Game.is_under_way(self) -> Bool {
+  claim result == (1 <= @harbor.dice.size <= 11)
+
+  @swells_played() > 0 and not @is_over()
+}
+
 pub fn Game.swells_played(self) -> Int {
   // The score counts each turn that's been played, and none of the next.
   claim every swell: Swell { (swell <= result) == (turn_of(swell) <= @harbor.dice.size) }

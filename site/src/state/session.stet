@@ -13,7 +13,7 @@ import ../rules/logbook { Logbook, read_logbook }
 
 pub var tonight: Number = tonights_number()
 live linked: Number? = Number.of(router.query("evening")?.to_int() else 0)
-pub live number: Number = @linked else @tonight
+pub live number: Number = @linked else @unlinked
 pub live is_link_broken = router.query("evening") is not none and @linked is none
 
 const saved_key = "logbook"
@@ -47,6 +47,7 @@ task recover {
   _ = await Storage.get_file(saved_key)
   report_damage()
   if logbook_to_carry_over() is some(older) { @saved.set(older) }
+  @unlinked = evening_to_open()
   @has_recovered = true
 }
 
@@ -60,6 +61,24 @@ fn report_damage() {
   if json.try_decode<Logbook>(text) is none {
     toasts.show("Some of your saved evenings couldn't be read.", kind: :warning, duration: 10s)
   }
+}
+
+// The evening that this tab shows when the address names none.
+var unlinked: Number = evening_to_open()
+
+const unlinked_key = "evening"
+
+task remember_evening {
+  run while @has_recovered and @linked is none
+  restart on @unlinked
+
+  _ = Storage.set(:tab, unlinked_key, "{@unlinked}")
+}
+
+// Tonight's evening, unless this tab was in the middle of another.
+fn evening_to_open() -> Number {
+  earlier = Number.of(Storage.get(:tab, unlinked_key)?.to_int() else 0) else return @tonight
+  if @kept.latest_try(Evening(earlier)).is_under_way() { earlier } else { @tonight }
 }
 
 live dealt = Evening(@number)
@@ -144,6 +163,7 @@ pub fn open_another() { router.push("?evening={Random.below(last_number) + 1}") 
 // The page may have been open since before midnight.
 pub fn open_tonight() {
   @tonight = tonights_number()
+  @unlinked = evening_to_open()
   router.push("?evening={@tonight}")
 }
 

@@ -1,0 +1,114 @@
+// Which evening a tab opens once the date has changed, with none in its address.
+import clock { FakeClock }
+import json
+import test_tabs { BrowserTab, css, open_blank_tab, wait }
+import ./audio/speaker { Speaker }
+import ./helpers { Ear, place, score }
+import ./rules/evening { Evening }
+import ./rules/game { Game }
+import ./rules/logbook { Logbook }
+
+// 23:58 UTC on January 8, 2027.
+const two_minutes_to_midnight = 1_799_452_680_000
+
+with Clock = FakeClock { ms: two_minutes_to_midnight }, test_tabs, Speaker = Ear {}
+
+fn open_at(address: Str) -> BrowserTab {
+  tab = open_blank_tab()
+  tab.set_time_zone("UTC")
+  tab.visit(address)
+  tab
+}
+
+fn heading(tab: BrowserTab) -> Text { tab.texts(css("#evening"))[0] }
+
+fn begin_evening_8() -> BrowserTab {
+  tab = open_at("/")
+  expect heading(tab) == "Evening 8 · tonight's harbor"
+  place(tab, 5, "puffin")
+  place(tab, 3, "tern")
+  tab
+}
+
+fn expect_evening_9(tab: BrowserTab) {
+  expect heading(tab) == "Evening 9 · tonight's harbor" and tab.is_visible("Turn 1 of 12")
+}
+
+// Saves this many turns of evening 8, as another tab would.
+fn save_turns(tab: BrowserTab, turns: Int, is_heard: Bool = true) {
+  var book = Logbook {}
+  expect book.record(Game(Evening(8), Game.of_harbormaster(Evening(8)).moves()[..turns]), [])
+  tab.store(:unsent, "logbook", json.encode(book), is_heard: is_heard)
+}
+
+test "a reload returns to a game that's under way, however much later" {
+  tab = begin_evening_8()
+  for pause in [7m, 1s, 240h] {
+    wait(pause)
+    tab.reload()
+    expect heading(tab) == "Evening 8" and tab.is_visible("Turn 3 of 12") and score(tab)[0] == "10"
+  }
+}
+
+test "a new tab and the logbook lead to tonight's, and the game under way isn't lost" {
+  tab = begin_evening_8()
+  wait(7m)
+  expect_evening_9(open_at("/"))
+  tab.reload()
+  expect heading(tab) == "Evening 8"
+  for label in ["Logbook", "Play tonight's"] { tab.click(label) }
+  expect_evening_9(tab)
+  tab.reload()
+  expect_evening_9(tab)
+  tab.back()
+  expect heading(tab) == "Evening 8"
+}
+
+test "a reload returns just if a die is placed and the game isn't finished, whoever played it" {
+  tab = open_at("/")
+  turns = each(0, 1, 11, 12)
+  save_turns(tab, turns, is_heard: each(true, false))
+  wait(7m)
+  tab.reload()
+  if turns is 0 | 12 {
+    expect_evening_9(tab)
+  } else {
+    expect heading(tab) == "Evening 8" and tab.is_visible("Turn {turns + 1} of 12")
+  }
+}
+
+test "a game that was returned to gives way once it's finished or cleared" {
+  tab = open_at("/")
+  save_turns(tab, 11)
+  wait(7m)
+  tab.reload()
+  if each(true, false) {
+    last = Game.of_harbormaster(Evening(8)).moves()[11]
+    place(tab, last.face, last.buoy.name)
+  } else {
+    for label in ["Start over", "Clear the harbor"] { tab.click(label) }
+  }
+
+  expect heading(tab) == "Evening 8"
+  tab.reload()
+  expect_evening_9(tab)
+}
+
+test "looking at the best try doesn't tie a finished evening to the tab" {
+  tab = open_at("/")
+  save_turns(tab, 12)
+  for label in ["Logbook", "Play your best try at evening 8"] { tab.click(label) }
+  if each(true, false) { tab.click("Back to your latest try") }
+  wait(7m)
+  tab.reload()
+  expect_evening_9(tab)
+  expect tab.address() == "/"
+}
+
+test "a tab that showed only a linked evening doesn't take up another tab's game" {
+  _ = begin_evening_8()
+  tab = open_at("/?evening=1")
+  wait(7m)
+  tab.visit("/")
+  expect_evening_9(tab)
+}
