@@ -3,7 +3,7 @@
 A dice game of rhythms, in a web page that synthesizes its own sound. You have five silent buoys, a timetable of boats, and twelve turns before night falls. Each die sets how often a buoy rings, and boats pay when the right bells coincide. The finished evening plays back as chimes.
 
     stet run --watch    # serves it at http://127.0.0.1:8080
-    stet test           # add --scripts to look at and listen to the built site in Chromium
+    stet test           # add --scripts to try the built site in Chromium
     stet prove
 
 It's written in Stet, whose pages are experimental. It has been tried only in Chromium.
@@ -23,12 +23,12 @@ In the chart, a hoop is a bell that a boat listens for, and a dot is a ring. Try
 - The rolls to come are hidden, and no mark gives them away. So a boat keeps its "?" even if the die that it needs won't be rolled.
 - The target is what the harbormaster takes. She has the same rolls and serves every boat, though not always for the most coins. The ranks are at 35%, 60%, 85% and 100% of her score, and above it.
 - Each date has its own evening, and `?evening=N` opens any from 1 to 999,999. An evening always has the same boats and rolls, so you can try it again or send it to a friend.
-- With no evening in the address, a reload returns to the tab's game if that has a die placed and isn't finished, however much later. Once the date has changed, it isn't called tonight's harbor. Otherwise a reload opens tonight's evening, as a new tab and "Play tonight's" always do.
-- The browser keeps your latest moves and your best score for each evening. Until there's a best score, the logbook names the turn on which that evening would open.
+- With no evening in the address, a reload returns to the tab's game if that has a die placed and isn't finished, however much later. Once the date has changed, it isn't called tonight's harbor. Otherwise a reload opens tonight's evening, as a new tab and "Play tonight's" always do. Coming back to the page in the same tab, or duplicating the tab, counts as a reload.
+- The browser keeps your latest moves and your best score for each evening. Until there's a best score, the logbook names the turn on which that evening would open, or says that it's finished.
 - The logbook keeps the dice of each evening's best try, so "Try again" doesn't ask. A finished try becomes the best unless an earlier one took more, and a tie goes to the later.
-- A best try can be shown and played from its line of the logbook. No die can be placed meanwhile, and nothing that's saved changes. Going back or reloading gives that evening's latest try.
-- A move or a best score that was made five seconds or more before the browser was killed is there when the page is next opened. It may come back a moment after the page appears, silently.
-- An older version's logbook is carried over, with every evening's moves and best score, and never replaces newer play. An older build doesn't see the new saves.
+- A best try can be shown and played from its line of the logbook. No die can be placed meanwhile, and nothing that's saved changes. The page's button or a reload gives that evening's latest try, and the browser's Back gives whatever was showing before.
+- A move or a best score that was made five seconds or more before the browser was killed is there when the page is next opened. It may come back a moment after the page appears, silently. A move that's made in that moment waits, and is dropped if a different game comes back.
+- An older version's logbook is carried over, with every evening's moves and best score, and never replaces newer play. An older build doesn't see the new saves, and what it saves afterward isn't taken in. The old logbook is left in place, so one of over about 6,000 evenings leaves no room for its copy. It still opens, and the player is told that nothing can be saved.
 - An old best score has no dice, unless the saved moves are a finished game with just those coins and boats. Without dice, its line keeps its score and rank, and offers no chimes until a try equals or beats it.
 - Tabs with the same evening share one game. If one has missed another's moves, its next move is dropped and it catches up. Tabs with different evenings share only the logbook and the mute.
 - While the browser holds the sound back, as during a phone call, the game goes on silently. Those chimes aren't played later.
@@ -55,23 +55,28 @@ These hold for the code in site/src/rules, on every input. The proofs stop there
 - A recorded game's moves, played again, give the same game. A list of moves is followed up to the first that isn't allowed.
 - A game is recorded exactly when the logbook still has the moves that the player is said to have seen. Otherwise nothing changes. Passing it what's on the screen is only tested.
 - A recorded try becomes the best exactly when it's finished and no earlier one took more. Recording it never lowers or removes a best score, and leaves the other evenings alone.
+- Whatever was saved, the game that's found as a best try is a finished game of that evening, and takes exactly the coins and boats of its best score. An old save's moves are found as its best try exactly when they're such a game.
+- Once a try becomes the best, it's the game that's found. Recording any other try at that evening leaves the best try as it was, an old save's included.
 - The rest that's worked out after a swell is at least three quarters of the usual one, however late that swell was. A delay of up to a quarter is made up exactly.
 
 ## What's checked as it runs
 
 - The dealing panics if one of the harbormaster's moves is refused.
-- A save or a link is checked as it's read. An evening that can't be read is left out, and a save that can't be split into evenings gives a fresh logbook. The player is told of either as the page opens. A broken link gives tonight's evening.
+- A save or a link is checked as it's read. An evening that can't be read is left out, and a save that can't be split into evenings gives a fresh logbook. The player is told of either as the page opens. A broken link counts as an address with no evening.
 
 ## What's only tested
 
 - That an evening's number still deals what it did in the first version, which saves and links rely on. The tests pin evenings 1 to 1,096, which last through 2029, and 1,001 more across the range.
 - That a save's text reads back, and that tonight's evening follows the player's own date.
+- That an old logbook is carried over whole and never replaces newer play, and that playing a best try saves nothing. Waiting for what a kill took relies on Stet answering for files only once that's back. Its guides don't promise that, so killed.mjs checks it.
+- That the logbook's line shows the saved score and the right turn, and which evening a reload opens.
 - All that the page does with the rules: the chart, the picture, the controls, saving, links, and which chimes it sends to the speaker, and when. The chart's dots, served boats and score are compared with a plain model on generated games.
 
 The scripts in site/test drive the built site in Chromium, for what those tests can't see or hear. After `stet build`, each can be run by itself.
 
 - colors.mjs reads the chart's boats and dots from screenshots at one window size, and checks the color of the sails in the picture.
 - chimes.mjs records six turns at the output, and finds each bell and horn by its pitch. Whether it sounds good isn't tested, and nobody has listened to it.
+- killed.mjs kills the browser five seconds after a move, and opens it again. It also holds back what the kill took, and makes a move meanwhile.
 - live_sound.mjs checks that the sound stops and comes back after muting or being suspended, that the swells don't bunch up after a phone call or a frozen page, and that the beat doesn't drift. The phone is simulated.
 
 ## The code
