@@ -20,10 +20,10 @@ In the chart, a hoop is a bell that a boat listens for, and a dot is a ring. Try
 - The buoy rings at once, and then every that many swells. The die stays for four turns, and can't be moved or replaced.
 - A boat pays if all of its bells ring as it passes, whatever the others do. It pays the pips on those dice.
 - A boat is gold only if dice that are already placed will serve it. What the die in your hand would do is dashed, and never gold.
-- The rolls to come are hidden, and no mark gives them away. So a boat keeps its "?" even if the die that it needs won't be rolled.
+- An evening's rolls to come are hidden, and no mark gives them away. So a boat keeps its "?" even if the die that it needs won't be rolled.
 - The target is what the harbormaster takes. She has the same rolls and serves every boat, though not always for the most coins. The ranks are at 35%, 60%, 85% and 100% of her score, and above it.
 - Each date has its own evening, and `?evening=N` opens any from 1 to 999,999. An evening always has the same boats and rolls, so you can try it again or send it to a friend.
-- With no evening in the address, a reload returns to the tab's game if that has a die placed and isn't finished, however much later. Once the date has changed, it isn't called tonight's harbor. Otherwise a reload opens tonight's evening, as a new tab and "Play tonight's" always do. Coming back to the page in the same tab, or duplicating the tab, counts as a reload.
+- With no number in the address, a reload returns to the tab's game if that has a die placed and isn't finished, however much later. Once the date has changed, it isn't called tonight's harbor. Otherwise a reload opens tonight's evening, as a new tab and "Play tonight's" always do. Coming back to the page in the same tab, or duplicating the tab, counts as a reload.
 - The browser keeps your latest moves and your best score for each evening. Until there's a best score, the logbook names the turn on which that evening would open, or says that it's finished.
 - The logbook keeps the dice of each evening's best try, so "Try again" doesn't ask. A finished try becomes the best unless an earlier one took more, and a tie goes to the later.
 - A best try can be shown and played from its line of the logbook. No die can be placed meanwhile, and nothing that's saved changes. The page's button or a reload gives that evening's latest try, and the browser's Back gives whatever was showing before.
@@ -33,10 +33,28 @@ In the chart, a hoop is a bell that a boat listens for, and a dot is a ring. Try
 - Tabs with the same evening share one game. If one has missed another's moves, its next move is dropped and it catches up. Tabs with different evenings share only the logbook and the mute.
 - While the browser holds the sound back, as during a phone call, the game goes on silently. Those chimes aren't played later.
 
-These must always hold:
+### Regattas
+
+- Each evening number also has a regatta, at `?regatta=N`, with its own rolls and boats, which never change. Placing, ringing, paying, the marks and the chimes are as in an evening.
+- It has 22 to 28 boats, no two on one swell. Each can be served by some play of its rolls, but no play serves them all. Its best play serves half to three quarters of them.
+- All twelve rolls show from the start, in the chart, under their turns.
+- The target is the most that any play can take. That's Legend of the Sound, 95% is Harbormaster, and the lower marks are an evening's. "Best dice" shows a play that takes it.
+- A regatta has its own saved game, best try and line in the logbook, under the same rules for tabs and kills. The logbook lists first the kind of game that's showing. Its "Play tonight's" and "Play a new one" always open an evening.
+- An address that names an evening opens no regatta, even if that evening doesn't exist. A bad regatta number is a broken link.
+
+### Where the coins went
+
+- Once the latest try is finished, the ending gives the most that the rolls allowed, and the chart marks each turn that cost some. A turn's cost is the most that the game could have finished with before its move, less the most after it. If none cost anything, the try is called perfect.
+- The better move isn't named. None of this shows during a try, or over a best try, the harbormaster's dice or the best dice.
+- "Go back to turn N" keeps the earlier dice, takes off the rest, stops the chimes and opens that turn, without asking. It's saved as a move is, and the try that follows may become the best.
+
+### These must always hold
 
 - The dice that are played as a best try take exactly the coins and boats that the logbook shows for it.
 - Neither carrying over an old logbook nor playing a best try loses a move or lowers a best score.
+- The most that the page names can be taken, and no play takes more. A try's coins and its turns' costs add up to exactly that.
+- Going back never changes an earlier die, lowers a best score or loses a best try.
+- Playing a regatta never changes what's saved for an evening, or the other way round.
 
 ## What's proved
 
