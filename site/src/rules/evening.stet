@@ -21,16 +21,16 @@ pub type Evening {
   pub readonly boats: List<Boat>,
   pub readonly harbormaster: Harbor,
 }
-  claim @rolls.size == last_turn
-  claim every roll in @rolls { is_three_different_dice(roll) }
+  claim are_rolls(@rolls)
   claim is_timetable(@boats)
   claim every turn: Turn { 1 <= boats_in(@boats, turn) <= 2 }
   // Every evening can be played perfectly: the harbormaster serves every boat with the same dice.
   claim is_played_from(@harbormaster, @rolls) and @harbormaster.dice.size == last_turn
   claim every boat in @boats { is_served(@harbormaster, boat) }
 
-spec fn is_three_different_dice(roll: [Face]) -> Bool {
-  roll.size == 3 and roll[0] < roll[1] < roll[2]
+// There's a roll for each turn, of three different dice.
+pub spec fn are_rolls(rolls: [List<Face>]) -> Bool {
+  rolls.size == 12 and every roll in rolls { roll.size == 3 and roll[0] < roll[1] < roll[2] }
 }
 
 pub spec fn is_played_from(harbor: Harbor, rolls: [List<Face>]) -> Bool {
@@ -41,7 +41,7 @@ pub fn Evening.new(number: Number) -> Evening {
   claim result.number == number
 
   var rng = random.new(number)
-  rolls = List.filled_by(last_turn, _ => rng.sample(faces, dice_per_roll).sorted())
+  rolls = roll_every_turn(edit rng)
   var best = draft(number, rolls, edit rng)
   for _ in 1..drafts {
     next = draft(number, rolls, edit rng)
@@ -62,9 +62,20 @@ pub fn Evening.target(self) -> Takings {
   takings(@harbormaster, @boats)
 }
 
+fn roll_every_turn(edit rng: Rng) -> List<List<Face>> {
+  claim are_rolls(result)
+
+  List.filled_by(last_turn, _ => roll_once(edit rng))
+}
+
+fn roll_once(edit rng: Rng) -> List<Face> {
+  claim result.size == 3 and result[0] < result[1] < result[2]
+
+  rng.sample(faces, dice_per_roll).sorted()
+}
+
 fn draft(number: Number, rolls: List<List<Face>>, edit rng: Rng) -> Evening {
-  proved require rolls.size == last_turn
-  proved require every roll in rolls { is_three_different_dice(roll) }
+  proved require are_rolls(rolls)
 
   harbormaster = play_at_random(rolls, edit rng)
   Evening { number, rolls, boats: timetable_for(harbormaster, edit rng), harbormaster }
