@@ -12,6 +12,7 @@
   --gold: #f5c86b;
   --alarm: #ff8b84;
   --lane-height: clamp(2.5rem, 5.4vh, 3.4rem);
+  --costs-height: 3.9rem;
   --page-width: 84rem;
   --gutter: clamp(0.6rem, 2vw, 1.5rem);
   --font-heading: "Iowan Old Style", "Palatino Linotype", Palatino, Georgia, "Liberation Serif", serif;
@@ -39,9 +40,11 @@ main { color: var(--ivory) }
 .buoy-seal { --bell: #f99bcb }
 .buoy-whale { --bell: #b4a6ff }
 
+main:has([id="review"]) { --review-room: calc(var(--costs-height) + 1.6rem) }
+
 /* The picture gets whatever height the dice and the chart leave over. */
 .window {
-  --spare-height: calc(100svh - 7.6rem - var(--tray-height) - 5 * var(--lane-height));
+  --spare-height: calc(100svh - 7.6rem - var(--tray-height) - 5 * var(--lane-height) - var(--review-room, 0rem));
   position: relative;
   height: clamp(13.5rem, var(--spare-height), 30vw);
 }

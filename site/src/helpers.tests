@@ -1,6 +1,7 @@
 import json
 import test_tabs { BrowserTab, css, open_tab, wait }
 import ./audio/speaker { Speaker }
+import ./rules/buoy { Buoy }
 import ./rules/chime { Chime }
 import ./rules/game { Move }
 import ./rules/logbook { Entry, Logbook }
@@ -59,11 +60,22 @@ pub fn play_eleven_turns(tab: BrowserTab) {
 }
 
 // This gets to the same place as `play_eleven_turns` more quickly, by way of a saved game.
-pub fn open_at_last_turn() -> BrowserTab {
+pub fn open_at_last_turn() -> BrowserTab { open_after(eleven_moves) }
+
+// Opens evening 1 with these moves saved.
+pub fn open_after(moves: [Move]) -> BrowserTab {
   var book = Logbook {}
-  book.entries[1] = Entry { moves: eleven_moves }
+  book.entries[1] = Entry { moves }
   tab = open_tab("/?evening=1")
   tab.store(:unsent, "logbook", json.encode(book))
   tab.reload()
   tab
+}
+
+// Reads moves such as "4 whale, 3 puffin".
+pub fn moves_of(text: Str) -> List<Move> {
+  text.split_text(", ").list().map(move => Move {
+    face: move.first_bytes(1).to_int() else panic("no face"),
+    buoy: Buoy.from_name(move[2..]) else panic("no buoy"),
+  })
 }

@@ -4,6 +4,7 @@ import ./rules/die { Die, Face }
 import ./rules/game { Game }
 import ./rules/preview { Outlook }
 import ./rules/rank { rank_for }
+import ./rules/review { Review }
 import ./rules/swells { Swell, last_swell, last_turn }
 import ./rules/trial { Trial }
 
@@ -84,6 +85,14 @@ pub fn about_result(coins: Int, target: Int) -> Text {
 }
 
 expect about_result(103, 100) == "You took 103 coins, 3 more than the harbormaster."
+
+pub fn about_review(review: Review) -> Text {
+  most = "These rolls allowed {review.most.with_noun("coin", "coins")} at most"
+  if review.costs.is_empty() { return "{most}, so your try was perfect." }
+  turns = review.costs.map(cost => "{cost.turn}")
+  lost = review.costs.sum(cost => cost.coins)
+  "{most}. {if turns.size == 1 { "Turn" } else { "Turns" }} {listed(turns)} cost you {lost}, as the chart shows."
+}
 
 // A result to send to a friend. It has a sign for each boat, and gives no dice away.
 pub fn postcard(finished: Game) -> Text {

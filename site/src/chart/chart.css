@@ -82,6 +82,7 @@
 }
 
 .this-turn { place-self: stretch; background: #ffffff12; box-shadow: inset 0 -3px var(--ivory) }
+.costly-turn { place-self: stretch; background: color-mix(in srgb, var(--alarm) 11%, transparent) }
 .playhead { place-self: stretch; background: #ffffff26; box-shadow: inset 0 -3px var(--gold) }
 
 .line {

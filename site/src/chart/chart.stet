@@ -3,11 +3,13 @@ import ../parts/boat_shape { BoatShape }
 import ../rules/boat { Boat }
 import ../rules/buoy { Buoy }
 import ../rules/preview { Outlook, outlook }
+import ../rules/review { Cost }
 import ../rules/swells { first_swell_of, last_swell, swells_per_turn, turn_of }
 import ../state/hand
 import ../state/session
 import ../state/tide
 import ../words
+import ./costs { Costs }
 import ./lane { Lane }
 
 // In pixels. A phone then has room for the twelve swells of a die's stay.
@@ -15,6 +17,9 @@ const narrowest_swell = 24
 
 live boats = session.shown.evening.boats
 live harbor = session.shown.harbor
+
+// The marks wait for the ending, so that they don't tell of the last turn before it's been heard.
+live costs: List<Cost> = if tide.is_turn_running { [] } else { session.review?.costs else [] }
 
 table tone(seen: Outlook) -> Literal {
   :served(_) => "served"
@@ -44,6 +49,7 @@ pub view Chart() {
         <Lane buoy={buoy} harbor={@harbor} boats={@boats} now={tide.now}/>
       }
       <Ruler/>
+      if not @costs.is_empty() { <Costs costs={@costs}/> }
     </div>
   </section>
 }
@@ -89,6 +95,12 @@ view Backdrop() {
       <span class="playhead" style.grid-column="{swell}" data-swell={swell}></span>
     } else if tide.heard < last_swell {
       <span class="this-turn" style.grid-column="{tide.heard + 1} / span {swells_per_turn}"></span>
+    }
+    for cost in @costs {
+      <span
+        class="costly-turn"
+        style.grid-column="{first_swell_of(cost.turn)} / span {swells_per_turn}"
+      ></span>
     }
     for boat in @boats {
       lowest = boat.buoys().last() else continue

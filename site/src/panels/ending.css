@@ -4,6 +4,9 @@
 .choices { display: grid; grid-template-columns: auto auto; gap: 0.4rem }
 .choices [aria-pressed="true"] { background: var(--ivory); color: var(--night) }
 
+/* This keeps its room while other dice are showing, so that the chart stays put to compare them. */
+#review { flex: 1 1 100%; min-height: 1lh; margin: 0; font-size: 0.9rem; line-height: 1.3 }
+
 .play {
   display: grid;
   place-items: center;
@@ -21,4 +24,5 @@
 @media (max-width: 700px) {
   .choices, .way-back { flex: 1 1 100% }
   .choices button { min-height: 2.5rem }
+  #review { min-height: 2lh; font-size: 0.85rem }
 }

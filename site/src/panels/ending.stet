@@ -39,6 +39,9 @@ pub view Ending() {
         <Icon name={icons.share_2}/>"Copy result"
       </button>
     </div>
+    <p id="review" role="status">
+      if session.review is some(review) { "{words.about_review(review)}" }
+    </p>
   </div>
 }
 

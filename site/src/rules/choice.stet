@@ -74,4 +74,3 @@ pub proof fn the_dice_can_open(rolls: [List<Face>], harbor: Harbor, turn: Turn) 
     afloat_before(rolls, harbor, turn).allows(choice_in(rolls, harbor, turn))
   }
 }
-

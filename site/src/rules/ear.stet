@@ -205,4 +205,3 @@ proof fn four_dice_weigh_as_the_buoys(harbor: Harbor, boat: Boat) {
       == Buoy.all.sum(buoy => weight_in_on(harbor, boat, turn - age, buoy))
   }
 }
-

@@ -73,6 +73,14 @@ pub fn Harbor.place(edit self, face: Face, buoy: Buoy) -> Bool {
   true
 }
 
+// The harbor as it was after this many turns.
+pub fn Harbor.after(self, turns: Int) -> Harbor {
+  require 0 <= turns <= @dice.size
+  claim result.dice == @dice[..turns]
+
+  Harbor { dice: @dice[..turns] }
+}
+
 // However they've played, nobody is left with a die and nowhere to put it.
 pub proof fn a_buoy_is_always_free(harbor: Harbor) {
   claim if harbor.turn() is not none {

@@ -10,6 +10,7 @@ import ../rules/calendar { evening_of }
 import ../rules/evening { Evening, Number, last_number }
 import ../rules/game { Game, Move }
 import ../rules/logbook { Logbook, read_logbook }
+import ../rules/review { Review, review_of }
 
 pub var tonight: Number = tonights_number()
 live linked: Number? = Number.of(router.query("evening")?.to_int() else 0)
@@ -107,6 +108,13 @@ pub live shown: Game = if @best_try is some(game) {
   Game.of_harbormaster(@current.evening)
 } else {
   @current
+}
+
+// Where the latest try's coins went, once it's finished. That would be wrong over any other dice.
+pub live review: Review? = if @shows_best or @shows_harbormaster {
+  none
+} else {
+  review_of(@current)
 }
 
 // Returns false if the move isn't allowed, or another tab has moved first.

@@ -1,0 +1,16 @@
+// The chart's last row once a try is finished, which marks each turn that cost some coins.
+import ../rules/review { Cost }
+import ../rules/swells { first_swell_of, swells_per_turn }
+
+pub view Costs(costs: List<Cost>) {
+  <div class="chart-row costs">
+    <span class="chart-head eyebrow">"Coins lost"</span>
+    <div class="chart-track">
+      for cost in costs {
+        <div class="cost" style.grid-column="{first_swell_of(cost.turn)} / span {swells_per_turn}">
+          <b><span class="sr-only">"Turn {cost.turn} "</span>"cost {cost.coins}"</b>
+        </div>
+      }
+    </div>
+  </div>
+}
