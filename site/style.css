@@ -40,7 +40,7 @@ main { color: var(--ivory) }
 .buoy-seal { --bell: #f99bcb }
 .buoy-whale { --bell: #b4a6ff }
 
-main:has([id="review"]) { --review-room: calc(var(--costs-height) + 1.6rem) }
+main:has([id="review"]) { --review-room: calc(var(--costs-height) + 0.8rem) }
 
 /* The picture gets whatever height the dice and the chart leave over. */
 .window {

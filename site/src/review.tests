@@ -1,9 +1,13 @@
 // Where a finished try's coins went.
+import json
 import test_tabs { BrowserTab, css, open_tab, wait }
 import ./audio/speaker { Speaker }
 import ./helpers {
   Ear, begin_turn, eleven_moves, moves_of, open_after, open_at_last_turn, place, prompt, score,
+  swells_with,
 }
+import ./rules/buoy { Buoy }
+import ./rules/logbook { Entry, Logbook }
 
 with test_tabs, Speaker = Ear {}
 
@@ -86,4 +90,102 @@ test "each cost is drawn under its own turn" {
         < 1.0
     }
   }
+}
+
+fn expect_turn_5(tab: BrowserTab) {
+  expect tab.is_visible("Turn 5 of 12") and score(tab) == ["26", "4/16", "106"]
+  for face in 1..=6 {
+    expect tab.is_visible("Pick up the {face}") == (face is 2 | 5 | 6)
+  }
+
+  expect shows_no_review(tab)
+  expect Buoy.all.map(buoy => swells_with(tab, "#lane-{buoy.name} .dot"))
+    == [[], [10, 16], [4, 7, 10, 13], [7, 10, 13, 16], [1, 5, 9]]
+}
+
+test "going back opens that turn and keeps the best try, which the new one may then beat" {
+  set_time_limit(120s)
+  tab = open_after_95()
+  tab.click("Go back to turn 5")
+  expect_turn_5(tab)
+  tab.reload()
+  expect_turn_5(tab)
+  tab.click("Logbook")
+  expect tab.texts(css("tbody td")) == ["No. 1", "Lightkeeper", "15/16", "95", "106", ""]
+  tab.click("Play your best try at evening 1")
+  expect prompt(tab) == "Your best try It took 95 coins from 15/16 boats."
+  tab.click("Back to your latest try")
+
+  for move in moves_of("6 tern, 6 whale, 1 puffin, 4 gull, 4 seal, 6 whale, 6 puffin, 5 tern") {
+    place(tab, move.face, move.buoy.name)
+  }
+
+  expect prompt(tab).starts_with("Legend of the Sound") and score(tab) == ["108", "14/16", "106"]
+  expect review(tab) == "These rolls allowed 108 coins at most, so your try was perfect."
+  expect not tab.has_text(css("main"), "Go back")
+  for label in ["Logbook", "Play your best try at evening 1"] { tab.click(label) }
+  expect prompt(tab) == "Your best try It took 108 coins from 14/16 boats."
+}
+
+test "going back to turn 1 gives an empty harbor" {
+  tab = open_after(moves_of("1 whale") + eleven_moves[1..] + moves_of("5 tern"))
+  tab.click("Go back to turn 1")
+  expect tab.is_visible("Turn 1 of 12") and tab.count(css(".dot")) == 0
+  expect score(tab) == ["0", "0/16", "106"]
+}
+
+test "going back is silent, whether the chimes are about to play or are playing" {
+  tab = open_after_95()
+  wait(each(0s, 5s))
+  expect tab.is_visible("Stop the chimes")
+  (played, turn) = (Speaker.play.calls.size, each(5, 12))
+  tab.click("Go back to turn {turn}")
+  wait(20s)
+  expect Speaker.play.calls.size == played and tab.is_visible("Turn {turn} of 12")
+}
+
+test "another tab with the same ending goes back too, and falls silent" {
+  (tab, other) = (open_after_95(), open_tab("/?evening=1"))
+  wait(3s)
+  other.click("Go back to turn 5")
+  wait(100ms)
+  played = Speaker.play.calls.size
+  wait(5s)
+  expect Speaker.play.calls.size == played
+  expect_turn_5(tab)
+}
+
+test "a tab that has missed another's moves catches up, and doesn't go back over them" {
+  tab = open_after_95()
+  var book = Logbook {}
+  book.entries[1] = Entry { moves: moves_of("1 gull") }
+  tab.store(:unsent, "logbook", json.encode(book), is_heard: false)
+  tab.click("Go back to turn 5")
+  expect tab.is_visible("Turn 2 of 12") and tab.stored(:unsent, "logbook") == json.encode(book)
+}
+
+test "the keys alone can go back, and then play on" {
+  tab = open_after_95()
+  for _ in 0..20 {
+    if not tab.is_focused("Go back to turn 5") { tab.press("tab") }
+  }
+
+  tab.press("enter")
+  expect_turn_5(tab)
+  for key in ["6", "down", "enter"] { tab.press(key) }
+  expect swells_with(tab, "#lane-tern .dot") == [13, 19]
+}
+
+test "on a phone that's 360 wide, a finger can go back to either of two turns in a row" {
+  set_time_limit(120s)
+  tab = open_after(moves_of(try_of_37))
+  tab.set_reduced_motion(true)
+  tab.resize(360, 740)
+  expect not tab.overflows_horizontally(css("html"))
+  turn = each(3, 4)
+  box = tab.bounding_box("Go back to turn {turn}")
+  expect min(box.width, box.height) >= 32.0
+    and not tab.overflows_horizontally("Go back to turn {turn}")
+  tab.tap("Go back to turn {turn}")
+  expect tab.is_visible("Turn {turn} of 12")
 }

@@ -30,7 +30,7 @@ table tone(seen: Outlook) -> Literal {
 pub view Chart() {
   // Where the chart is too wide for the window, it scrolls to keep up with the evening.
   task follow_the_turn {
-    restart on session.number, turn_of(tide.now)
+    restart on session.number, turn_of(tide.now), session.current.is_over()
 
     await next_draw()
     Window.scroll("chart", (first_swell_of(turn_of(tide.now)) - 1) * narrowest_swell, 0)

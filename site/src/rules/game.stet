@@ -4,7 +4,7 @@ import ./die { Face }
 import ./evening { Evening, is_played_from }
 import ./harbor { Harbor }
 import ./preview { leads_to }
-import ./swells { Swell, swells_per_turn, turn_of }
+import ./swells { Swell, Turn, swells_per_turn, turn_of }
 
 pub data Move { face: Face, buoy: Buoy }
 
@@ -59,6 +59,17 @@ pub fn Game.play(edit self, move: Move) -> Bool {
   claim leads_to(old @harbor, @harbor) and identical(@evening, old @evening)
 
   @roll().has(move.face) and @harbor.place(move.face, move.buoy)
+}
+
+// The game as it stood when this turn opened.
+pub fn Game.back_to(self, turn: Turn) -> Game {
+  require turn <= @harbor.dice.size + 1
+
+  // The earlier dice are all kept just as they were, and no others.
+  claim identical(result.evening, @evening) and result.harbor.turn() == turn
+  claim leads_to(result.harbor, @harbor)
+
+  Game { evening: @evening, harbor: @harbor.after(turn - 1) }
 }
 
 pub fn Game.moves(self) -> List<Move> {

@@ -78,8 +78,10 @@ pub action press(buoy: Buoy) {
 
 pub fn put_down() { (@held, @aimed, @pressed) = (none, none, none) }
 
-pub fn start_over() {
+pub fn go_back_to(turn: Turn) {
   put_down()
   tide.stop()
-  session.start_again()
+  session.go_back_to(turn)
 }
+
+pub fn start_over() { go_back_to(1) }

@@ -11,6 +11,7 @@ import ../rules/evening { Evening, Number, last_number }
 import ../rules/game { Game, Move }
 import ../rules/logbook { Logbook, read_logbook }
 import ../rules/review { Review, review_of }
+import ../rules/swells { Turn }
 
 pub var tonight: Number = tonights_number()
 live linked: Number? = Number.of(router.query("evening")?.to_int() else 0)
@@ -123,10 +124,10 @@ pub fn play(move: Move) -> Bool {
   next.play(move) and await save(next)
 }
 
-pub action start_again() {
+pub action go_back_to(turn: Turn) {
   skip if running
 
-  _ = await save(Game(@dealt, []))
+  _ = await save(@current.back_to(turn))
 }
 
 // If this tab turns out to be behind the logbook, it saves nothing, and catches up instead.
