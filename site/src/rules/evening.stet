@@ -4,6 +4,8 @@ import random { Rng }
 import ./boat { Boat, Takings, is_served, pay, takings }
 import ./die { Face }
 import ./harbor { Harbor }
+import ./regatta { asks_too_much, fewest_boats, most_boats, regatta_for }
+import ./solver { Solver, coins_of }
 import ./swells { Turn, first_swell_of, last_turn, turn_of }
 import ./timetable { boats_in, is_timetable, timetable_for }
 
@@ -11,11 +13,19 @@ const faces: List<Face> = [1, 2, 3, 4, 5, 6]
 const dice_per_roll = 3
 const drafts = 24
 const ideal_boats = 15
+const rival_count = 3
 
 pub const last_number = 999_999
 pub type Number = Int where 1 <= it <= last_number
 
+// Each number has an ordinary evening, and a regatta, which has more boats than anyone can serve.
+pub table Kind | title: Str {
+  evening      | "Evening"
+  regatta      | "Regatta"
+}
+
 pub type Evening {
+  pub readonly kind: Kind,
   pub readonly number: Number,
   pub readonly rolls: List<List<Face>>,
   pub readonly boats: List<Boat>,
@@ -23,10 +33,21 @@ pub type Evening {
 }
   claim are_rolls(@rolls)
   claim is_timetable(@boats)
-  claim every turn: Turn { 1 <= boats_in(@boats, turn) <= 2 }
-  // Every evening can be played perfectly: the harbormaster serves every boat with the same dice.
-  claim is_played_from(@harbormaster, @rolls) and @harbormaster.dice.size == last_turn
-  claim every boat in @boats { is_served(@harbormaster, boat) }
+  claim is_whole_play(@harbormaster, @rolls)
+  // In an ordinary evening, the harbormaster serves every boat with the same dice.
+  claim if @kind is :evening {
+    every turn: Turn { 1 <= boats_in(@boats, turn) <= 2 }
+  }
+  claim if @kind is :evening {
+    every boat in @boats { is_served(@harbormaster, boat) }
+  }
+  // In a regatta hers is the best play, and it serves half to three quarters of them.
+  claim if @kind is :regatta {
+    22 <= @boats.size <= 28 and is_best_play(@harbormaster, @rolls, @boats)
+  }
+  claim if @kind is :regatta {
+    2 * @boats.size <= 4 * @boats.count(boat => is_served(@harbormaster, boat)) <= 3 * @boats.size
+  }
 
 // There's a roll for each turn, of three different dice.
 pub spec fn are_rolls(rolls: [List<Face>]) -> Bool {
@@ -37,8 +58,28 @@ pub spec fn is_played_from(harbor: Harbor, rolls: [List<Face>]) -> Bool {
   every i, die in harbor.dice { i < rolls.size and rolls[i].has(die.face) }
 }
 
+pub spec fn is_whole_play(harbor: Harbor, rolls: [List<Face>]) -> Bool {
+  is_played_from(harbor, rolls) and harbor.dice.size == 12
+}
+
+spec fn is_best_play(best: Harbor, rolls: [List<Face>], boats: [Boat]) -> Bool {
+  opaque
+  every other: Harbor {
+    if is_whole_play(other, rolls) { coins_of(other, boats) <= coins_of(best, boats) }
+  }
+}
+
+pub fn deal(kind: Kind, number: Number) -> Evening {
+  claim result.kind == kind and result.number == number
+
+  match kind {
+    :evening => Evening(number)
+    :regatta => Evening.regatta(number)
+  }
+}
+
 pub fn Evening.new(number: Number) -> Evening {
-  claim result.number == number
+  claim result.kind == :evening and result.number == number
 
   var rng = random.new(number)
   rolls = roll_every_turn(edit rng)
@@ -51,7 +92,37 @@ pub fn Evening.new(number: Number) -> Evening {
   best
 }
 
-// What the harbormaster takes. Other dice may serve the same boats for more, so it can be beaten.
+// Drafts are dealt until one will do. Which one that is depends on how the solver breaks ties.
+pub fn Evening.regatta(number: Number) -> Evening {
+  claim result.kind == :regatta and result.number == number
+
+  // No boat is a hopeless decoy, and yet every play misses some.
+  claim every boat in result.boats {
+    any play: Harbor { is_whole_play(play, result.rolls) and is_served(play, boat) }
+  }
+
+  claim every play: Harbor {
+    any boat in result.boats { not is_served(play, boat) }
+  }
+
+  // No evening has this seed, so a regatta's rolls give away none of an evening's.
+  var rng = random.new(last_number + number)
+  loop {
+    rolls = roll_every_turn(edit rng)
+    favorite = play_at_random(rolls, edit rng)
+    rivals = List.filled_by(rival_count, _ => play_at_random(rolls, edit rng))
+    boats = regatta_for(favorite, rivals, edit rng)
+    if not (fewest_boats <= boats.size <= most_boats and asks_too_much(boats)) { continue }
+
+    harbormaster = Solver(rolls, boats).best_play(Harbor())
+    if 2 * boats.size <= 4 * takings(harbormaster, boats).boats <= 3 * boats.size {
+      return Evening { kind: :regatta, number, rolls, boats, harbormaster }
+    }
+  }
+}
+
+// The coins that the harbormaster takes, and all the boats that there are. In an ordinary evening,
+// other dice may take more.
 pub fn Evening.target(self) -> Takings {
   claim result.boats == @boats.size
   claim result.coins == @boats.sum(boat => pay(@harbormaster, boat))
@@ -59,7 +130,14 @@ pub fn Evening.target(self) -> Takings {
   // A rank is a share of the target, so it means nothing unless there's something to share.
   claim result.coins > 0
 
-  takings(@harbormaster, @boats)
+  // Nobody can beat a regatta's.
+  claim if @kind is :regatta {
+    every play: Harbor {
+      if is_whole_play(play, @rolls) { coins_of(play, @boats) <= result.coins }
+    }
+  }
+
+  Takings { boats: @boats.size, coins: takings(@harbormaster, @boats).coins }
 }
 
 fn roll_every_turn(edit rng: Rng) -> List<List<Face>> {
@@ -78,7 +156,8 @@ fn draft(number: Number, rolls: List<List<Face>>, edit rng: Rng) -> Evening {
   proved require are_rolls(rolls)
 
   harbormaster = play_at_random(rolls, edit rng)
-  Evening { number, rolls, boats: timetable_for(harbormaster, edit rng), harbormaster }
+  boats = timetable_for(harbormaster, edit rng)
+  Evening { kind: :evening, number, rolls, boats, harbormaster }
 }
 
 fn play_at_random(rolls: [List<Face>], edit rng: Rng) -> Harbor {

@@ -33,7 +33,8 @@ pub fn Game.of_harbormaster(evening: Evening) -> Game {
   // The target can always be reached: this is a whole game of the same evening, and takes that
   // much.
   claim identical(result.evening, evening) and result.is_over()
-  claim result.takings_by(36) == evening.target()
+  claim result.takings_by(36).coins == evening.target().coins
+  claim if evening.kind is :evening { result.takings_by(36) == evening.target() }
 
   Game { evening, harbor: evening.harbormaster }
 }

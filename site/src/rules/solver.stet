@@ -56,7 +56,8 @@ pub fn Solver.new(rolls: [List<Face>], boats: [Boat]) -> Solver {
   Solver { rolls, boats, ears, ahead }
 }
 
-// The way of finishing a game that takes the most.
+// The way of finishing a game that takes the most. Regattas are dealt by it, so it mustn't change
+// its choice among those that tie.
 pub fn Solver.best_play(self, start: Harbor) -> Harbor {
   proved require is_played_from(start, @rolls)
   claim can_finish_as(start, result, @rolls)

@@ -90,7 +90,7 @@ fn busy_swells(harbor: Harbor, turn: Turn) -> List<Swell> {
 }
 
 // Some boats ignore one of the bells, so that the timetable doesn't give every die away.
-fn boat_for(harbor: Harbor, swell: Swell, edit rng: Rng) -> Boat {
+pub fn boat_for(harbor: Harbor, swell: Swell, edit rng: Rng) -> Boat {
   claim is_served(harbor, result) and result.swell == swell
   claim result.bells.is_empty() == harbor.chord(swell).is_empty()
 
