@@ -102,6 +102,6 @@ pub fn postcard(finished: Game) -> Text {
   """
     Dice for Bell Buoys, evening {finished.evening.number}
     {signs.join("")}
-    {rank_for(coins, target).title}: {coins.with_noun("coin", "coins")} to the harbormaster's {target}
+    {rank_for(finished.evening.kind, coins, target).title}: {coins.with_noun("coin", "coins")} to the harbormaster's {target}
     """
 }

@@ -18,7 +18,7 @@ pub view Ending() {
     <PlayButton/>
     <div class="prompt" role="status">
       <small class="eyebrow">"Your rank tonight"</small>
-      <h2>{rank_for(@coins, @target).title}</h2>
+      <h2>{rank_for(session.current.evening.kind, @coins, @target).title}</h2>
       <p>{words.about_result(@coins, @target)}</p>
     </div>
     <div class="choices">

@@ -22,7 +22,7 @@ fn line_for(evening: Number, entry: Entry) -> Line {
   best = entry.best else return Line { evening }
   Line {
     evening,
-    rank: rank_for(best.taken.coins, best.target.coins).title,
+    rank: rank_for(:evening, best.taken.coins, best.target.coins).title,
     boats: "{best.taken.boats}/{best.target.boats}",
     coins: best.taken.coins,
     target: best.target.coins,
