@@ -40,11 +40,14 @@ main { color: var(--ivory) }
 .buoy-seal { --bell: #f99bcb }
 .buoy-whale { --bell: #b4a6ff }
 
+/* A regatta's rolls and an ending's review each add a row. */
+main { --rolls-room: 0rem; --review-room: 0rem }
+main.regatta { --rolls-room: 1.8rem }
 main:has([id="review"]) { --review-room: calc(var(--costs-height) + 0.8rem) }
 
 /* The picture gets whatever height the dice and the chart leave over. */
 .window {
-  --spare-height: calc(100svh - 7.6rem - var(--tray-height) - 5 * var(--lane-height) - var(--review-room, 0rem));
+  --spare-height: calc(100svh - 7.6rem - var(--tray-height) - 5 * var(--lane-height) - var(--rolls-room) - var(--review-room));
   position: relative;
   height: clamp(13.5rem, var(--spare-height), 30vw);
 }

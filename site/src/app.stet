@@ -22,7 +22,7 @@ with Speaker = Synthesizer {}
 
 // What was under way belongs to the game that was showing, so it ends if another takes its place.
 task begin_afresh {
-  restart on session.number, session.shows_best, session.outside_changes
+  restart on session.kind, session.number, session.shows_best, session.outside_changes
 
   tide.stop()
   hand.put_down()
@@ -30,9 +30,9 @@ task begin_afresh {
 }
 
 view Page() {
-  <main class="dark" on.keydown={keyboard.press(event)}>
+  <main class="dark {session.kind.name}" on.keydown={keyboard.press(event)}>
     <div class="window">
-      <Scene key={session.number} game={session.shown}/>
+      <Scene key="{session.kind.name} {session.number}" game={session.shown}/>
       <Masthead/>
     </div>
     <div class="deck">

@@ -89,7 +89,7 @@
   align-self: start;
   width: 2px;
   height: calc((var(--lanes) + 0.5) * var(--lane-height));
-  margin-top: var(--boats-height);
+  margin-top: calc(var(--rolls-room) + var(--boats-height));
   background: var(--tone);
   opacity: 0.25;
 }

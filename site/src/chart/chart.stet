@@ -11,6 +11,7 @@ import ../state/tide
 import ../words
 import ./costs { Costs }
 import ./lane { Lane }
+import ./rolls { Rolls }
 
 // In pixels. A phone then has room for the twelve swells of a die's stay.
 const narrowest_swell = 24
@@ -30,7 +31,7 @@ table tone(seen: Outlook) -> Literal {
 pub view Chart() {
   // Where the chart is too wide for the window, it scrolls to keep up with the evening.
   task follow_the_turn {
-    restart on session.number, turn_of(tide.now), session.current.is_over()
+    restart on session.kind, session.number, turn_of(tide.now), session.current.is_over()
 
     await next_draw()
     Window.scroll("chart", (first_swell_of(turn_of(tide.now)) - 1) * narrowest_swell, 0)
@@ -39,6 +40,7 @@ pub view Chart() {
   <section id="chart" aria-label="Timetable" style.--narrowest-swell="{narrowest_swell}px">
     <div class="sheet">
       <Backdrop/>
+      if session.kind is :regatta { <Rolls rolls={session.shown.evening.rolls}/> }
       <div class="chart-row">
         <span class="chart-head eyebrow">"Boats"</span>
         <div class="chart-track">

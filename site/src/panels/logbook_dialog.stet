@@ -31,14 +31,14 @@ fn line_for(evening: Number, entry: Entry) -> Line {
 
 // Dealing an evening is slow, so these two are worked out only for the lines that are drawn.
 fn progress_in(evening: Number) -> Text {
-  turn = session.kept.latest_try(Evening(evening)).harbor.turn() else return "Finished"
+  turn = session.logbooks[0].latest_try(Evening(evening)).harbor.turn() else return "Finished"
   "Still on turn {turn}"
 }
 
-fn has_chimes(evening: Number) -> Bool { session.kept.best_try(Evening(evening)) is not none }
+fn has_chimes(evening: Number) -> Bool { session.logbooks[0].best_try(Evening(evening)) is not none }
 
 pub view LogbookDialog(on.close) {
-  live lines = session.kept.entries.map((number, entry) => line_for(number, entry)).reversed()
+  live lines = session.logbooks[0].entries.map((number, entry) => line_for(number, entry)).reversed()
   live columns = [
     data_table.column("evening", "Evening"),
     data_table.column("rank", "Rank", sortable: false),

@@ -1,5 +1,6 @@
 import icons { Icon }
 import widgets/dialog
+import ../rules/evening { Kind }
 import ../state/hand
 import ../state/session
 import ../state/volume
@@ -9,18 +10,24 @@ import ./logbook_dialog { LogbookDialog }
 pub view Masthead() {
   var shows_help = false
   var shows_logbook = false
+  live other: Kind = if session.kind is :evening { :regatta } else { :evening }
 
   <header>
     <hgroup>
       <h1>"Dice for Bell Buoys"</h1>
       <p id="evening">
-        "Evening {session.number}"
-        if session.number == session.tonight { " · tonight's harbor" }
-        if session.is_link_broken { ", since the link's evening doesn't exist" }
+        "{session.kind.title} {session.number}"
+        if session.kind is :evening and session.number == session.tonight { " · tonight's harbor" }
+        if session.is_link_broken { ", since the link's {session.asked_for.name} doesn't exist" }
       </p>
-      if session.current.is_under_way() and not session.shows_best {
-        <button class="link start-over" on.click={await ask_to_start_over()}>"Start over"</button>
-      }
+      <div class="ways">
+        <a class="button ghost small" href={session.address_of(@other, session.number)}>
+          "Go to {@other.name} {session.number}"
+        </a>
+        if session.current.is_under_way() and not session.shows_best {
+          <button class="link start-over" on.click={await ask_to_start_over()}>"Start over"</button>
+        }
+      </div>
     </hgroup>
     <div class="tools">
       <button class="ghost help" aria-label="How to play" on.click={@shows_help = true}>
@@ -52,7 +59,7 @@ pub view Masthead() {
 
 fn ask_to_start_over() {
   detail = "Your dice come off the buoys. The boats and the rolls will be the same."
-  if await dialog.confirm("Start this evening over?", detail: detail, accept: "Clear the harbor") {
+  if await dialog.confirm("Start this {session.kind.name} over?", detail: detail, accept: "Clear the harbor") {
     hand.start_over()
   }
 }

@@ -1,5 +1,5 @@
-// The game that's being played. The address says which evening it is, and the logbook has its
-// moves.
+// The game that's being played. The address says which evening or regatta it is, and that kind's
+// logbook has its moves.
 import json
 import locale
 import router
@@ -7,18 +7,35 @@ import storage
 import time
 import widgets/toasts
 import ../rules/calendar { evening_of }
-import ../rules/evening { Evening, Number, last_number }
+import ../rules/evening { Evening, Kind, Number, deal, last_number }
 import ../rules/game { Game, Move }
 import ../rules/logbook { Logbook, read_logbook }
 import ../rules/review { Review, review_of }
 import ../rules/swells { Turn }
 
 pub var tonight: Number = tonights_number()
-live linked: Number? = Number.of(router.query("evening")?.to_int() else 0)
-pub live number: Number = @linked else @unlinked
-pub live is_link_broken = router.query("evening") is not none and @linked is none
 
+// An address that names both kinds asks for the evening.
+pub live asked_for: Kind = if router.query("evening") is none
+    and router.query("regatta") is not none {
+  :regatta
+} else {
+  :evening
+}
+
+live linked: Number? = Number.of(router.query(@asked_for.name)?.to_int() else 0)
+pub live kind: Kind = if @linked is none { :evening } else { @asked_for }
+pub live number: Number = @linked else @unlinked
+pub live is_link_broken = router.query(@asked_for.name) is not none and @linked is none
+
+pub fn address_of(kind: Kind, number: Number) -> Href {
+  if kind is :evening { "?evening={number}" } else { "?regatta={number}" }
+}
+
+// Each kind has a slot of its own, so that saving one never writes over the other, even from a tab
+// that's still running an older version.
 const saved_key = "logbook"
+const regattas_key = "regattas"
 
 // Earlier versions kept the logbook in :local, where a killed browser can lose a minute of saves.
 // Theirs stands in until this version has one, and is never changed.
@@ -32,13 +49,22 @@ live saved = storage.slot(
   on.outside_change: notice_outside_change(),
 )
 
-pub live kept = @saved.value
+live saved_regattas = storage.slot(
+  regattas_key,
+  Logbook {},
+  from_text: read_logbook,
+  area: :unsent,
+  on.outside_change: notice_outside_change(),
+)
+
+// A logbook for each kind, in the order of `Kind.all`.
+pub live logbooks: List<Logbook> = [@saved.value, @saved_regattas.value]
 
 // How often another tab has changed the game that this one was showing.
 pub var outside_changes = 0
 
-// The logbook as this tab last saved it or heard of it.
-var known = @saved.value
+// The logbooks as this tab last saved them or heard of them.
+var known = @logbooks
 
 // What a kill took comes back a moment after the page opens, unless something has been saved over
 // it by then. So nothing is saved until this is true.
@@ -47,7 +73,8 @@ var has_recovered = false
 task recover {
   // There's no such file, but files are answered only once :unsent has been put back.
   _ = await Storage.get_file(saved_key)
-  report_damage()
+  report_damage(:evening, Storage.get(:unsent, saved_key) else Storage.get(:local, saved_key))
+  report_damage(:regatta, Storage.get(:unsent, regattas_key))
   if logbook_to_carry_over() is some(older) { @saved.set(older) }
   @unlinked = evening_to_open()
   @has_recovered = true
@@ -58,10 +85,9 @@ fn logbook_to_carry_over() -> Logbook? {
   read_logbook(try Storage.get(:local, saved_key))
 }
 
-fn report_damage() {
-  text = Storage.get(:unsent, saved_key) else Storage.get(:local, saved_key) else return
-  if json.try_decode<Logbook>(text) is none {
-    toasts.show("Some of your saved evenings couldn't be read.", kind: :warning, duration: 10s)
+fn report_damage(kind: Kind, stored: Text?) {
+  if stored is some(text) and json.try_decode<Logbook>(text) is none {
+    toasts.show("Some of your saved {kind.name}s couldn't be read.", kind: :warning, duration: 10s)
   }
 }
 
@@ -80,17 +106,17 @@ task remember_evening {
 // Tonight's evening, unless this tab was in the middle of another.
 fn evening_to_open() -> Number {
   earlier = Number.of(Storage.get(:tab, unlinked_key)?.to_int() else 0) else return @tonight
-  if @kept.latest_try(Evening(earlier)).is_under_way() { earlier } else { @tonight }
+  if @saved.value.latest_try(Evening(earlier)).is_under_way() { earlier } else { @tonight }
 }
 
-live dealt = Evening(@number)
-pub live current = @kept.latest_try(@dealt)
+live dealt = deal(@kind, @number)
+pub live current = @logbooks[Int(@kind)].latest_try(@dealt)
 
 // The best try has an address of its own, so that the browser's Back leaves it.
 live wants_best = router.fragment() == "best"
 
 // The evening's best try, while the player is looking at it.
-pub live best_try: Game? = if @wants_best { @kept.best_try(@dealt) } else { none }
+pub live best_try: Game? = if @wants_best { @logbooks[Int(@kind)].best_try(@dealt) } else { none }
 pub live shows_best = @best_try is not none
 
 task open_with_latest_try {
@@ -135,15 +161,22 @@ fn save(played: Game) -> Bool {
   hide_harbormaster()
   seen = @current.moves()
   await until @has_recovered
-  if played.evening.number != @number or @shows_best { return false }
-  if not @saved.change(book => book.record(played, seen)) { return false }
-  @known = @saved.value
-  true
+  if (played.evening.kind, played.evening.number) != (@kind, @number) or @shows_best {
+    return false
+  }
+
+  is_recorded = match played.evening.kind {
+    :evening => @saved.change(book => book.record(played, seen))
+    :regatta => @saved_regattas.change(book => book.record(played, seen))
+  }
+
+  if is_recorded { @known = @logbooks }
+  is_recorded
 }
 
 fn notice_outside_change() {
-  if moves_shown(@saved.value) != moves_shown(@known) { @outside_changes += 1 }
-  @known = @saved.value
+  if moves_shown(@logbooks[Int(@kind)]) != moves_shown(@known[Int(@kind)]) { @outside_changes += 1 }
+  @known = @logbooks
 }
 
 fn moves_shown(book: Logbook) -> List<Move> {

@@ -1,0 +1,129 @@
+// Opening, playing and saving a regatta.
+import json
+import test_tabs { BrowserTab, css, open_blank_tab, open_tab, wait }
+import ./audio/speaker { Speaker }
+import ./helpers { Ear, begin_turn, moves_of, open_at_last_turn, place, prompt, score, swells_with }
+import ./rules/logbook { Entry, Logbook }
+
+with test_tabs, Speaker = Ear {}
+
+fn heading(tab: BrowserTab) -> Text { tab.texts(css("#evening"))[0] }
+
+// The pips on the three dice that the chart shows for a turn.
+fn roll_shown(tab: BrowserTab, turn: Int) -> List<Int> {
+  [1, 2, 3].map(die => tab.count(css(".roll:nth-child({turn}) > :nth-child({die}) .pip")))
+}
+
+test "all twelve rolls show from the start, and each turn offers the one that was shown" {
+  set_time_limit(120s)
+  tab = open_tab("/?regatta=1")
+  expect heading(tab) == "Regatta 1" and score(tab) == ["0", "0/23", "75"]
+  expect tab.count(css(".passage.waiting")) + tab.count(css(".passage.lost")) == 23
+  expect tab.name_of(css(".roll:nth-child(2)")) == "Turn 2 rolls 1, 2 and 5."
+  shown = List.filled_by(12, i => roll_shown(tab, i + 1))
+  for i, roll in shown {
+    expect [1, 2, 3, 4, 5, 6].filter(face => tab.is_visible("Pick up the {face}")) == roll
+    place(tab, roll[0], ["tern", "gull", "puffin", "seal"][i % 4])
+  }
+
+  expect tab.is_visible("Try again")
+}
+
+test "each roll is drawn over its own turn, and each line still reaches its hoops" {
+  set_time_limit(120s)
+  tab = open_tab("/?regatta=1")
+  tab.resize(each(360, 1366), 768)
+  swells = tab.bounding_boxes(css(".ruler .chart-track span"))
+  for i, roll in tab.bounding_boxes(css(".roll")) {
+    middle = swells[3 * i + 1]
+    expect (roll.x + roll.width / 2.0 - middle.x - middle.width / 2.0).abs() < 1.0
+  }
+
+  lines = tab.bounding_boxes(css(".line"))
+  for hoop in tab.bounding_boxes(css(".hoop")) { expect lines.any(line => line.overlaps(hoop)) }
+}
+
+test "one control goes between an evening and its regatta, and only the regatta shows its rolls" {
+  tab = open_tab("/?evening=1")
+  place(tab, 4, "whale")
+  expect tab.count(css(".roll")) == 0
+  tab.click("Go to regatta 1")
+  expect tab.address() == "/?regatta=1" and heading(tab) == "Regatta 1"
+  expect tab.is_visible("Turn 1 of 12") and tab.count(css(".roll")) == 12
+  tab.click("Go to evening 1")
+  expect tab.address() == "/?evening=1" and heading(tab) == "Evening 1"
+  expect tab.is_visible("Turn 2 of 12") and tab.count(css(".roll")) == 0
+}
+
+test "neither the swells nor a die in hand follow the player to the other kind of game" {
+  tab = open_tab("/?evening=1")
+  if each(true, false) { begin_turn(tab, 4, "whale") } else { tab.click("Pick up the 4") }
+  tab.click("Go to regatta 1")
+  played = Speaker.play.calls.size
+  wait(100ms)
+  expect tab.screen() == open_tab("/?regatta=1").screen()
+  wait(3s)
+  expect Speaker.play.calls.size == played
+}
+
+test "an address opens a regatta only if it has a good number for one, and no evening" {
+  tonight = heading(open_tab("/"))
+  (query, expected) = each([
+    ("regatta=999999", "Regatta 999999"),
+    ("regatta=0", "{tonight}, since the link's regatta doesn't exist"),
+    ("regatta=1000000", "{tonight}, since the link's regatta doesn't exist"),
+    ("regatta=x", "{tonight}, since the link's regatta doesn't exist"),
+    ("evening=2&regatta=3", "Evening 2"),
+    ("regatta=x&evening=2", "Evening 2"),
+    ("evening=x&regatta=3", "{tonight}, since the link's evening doesn't exist"),
+  ])
+  tab = open_blank_tab()
+  tab.visit(Href.on_this_site("/?{query}") else panic("it's a path"))
+  expect heading(tab) == expected
+  expect tab.count(css(".roll")) == if expected.starts_with("Regatta") { 12 } else { 0 }
+}
+
+test "playing either kind of game leaves what's saved for the other as it was" {
+  set_time_limit(120s)
+  (evening, regatta) = (open_at_last_turn(), open_tab("/?regatta=1"))
+  place(evening, 5, "tern")
+  evenings = evening.stored(:unsent, "logbook")
+  place(regatta, 1, "tern")
+  place(regatta, 2, "whale")
+  expect evening.stored(:unsent, "logbook") == evenings and evening.is_visible("Stop the chimes")
+
+  regattas = regatta.stored(:unsent, "regattas")
+  regatta.click("Pick up the 5")
+  evening.click("Go back to turn 5")
+  wait(100ms)
+  expect regatta.stored(:unsent, "regattas") == regattas
+    and prompt(regatta).starts_with("Put the 5")
+  for tab in [evening, regatta] { tab.reload() }
+  expect evening.is_visible("Turn 5 of 12") and regatta.is_visible("Turn 3 of 12")
+}
+
+test "two tabs play one regatta, and a die held in one is dropped when the other moves" {
+  (first, second) = (open_tab("/?regatta=1"), open_tab("/?regatta=1"))
+  second.click("Pick up the 1")
+  place(first, 4, "whale")
+  expect second.is_visible("Turn 2 of 12") and prompt(second).starts_with("Pick a die. It sets")
+  place(second, 2, "gull")
+  expect swells_with(first, "#lane-gull .dot") == [4, 6, 8, 10, 12, 14]
+}
+
+test "a tab that slept through another's moves in a regatta catches up" {
+  tab = open_tab("/?regatta=1")
+  var book = Logbook {}
+  book.entries[1] = Entry { moves: moves_of("1 tern, 2 whale") }
+  tab.store(:unsent, "regattas", json.encode(book), is_heard: false)
+  place(tab, 4, "gull")
+  expect tab.is_visible("Turn 3 of 12") and tab.stored(:unsent, "regattas") == json.encode(book)
+}
+
+test "damage to the saved regattas is reported, and costs no evening" {
+  tab = open_at_last_turn()
+  tab.store(:unsent, "regattas", "]")
+  tab.reload()
+  expect tab.is_visible("Some of your saved regattas couldn't be read.")
+  expect tab.is_visible("Turn 12 of 12")
+}
