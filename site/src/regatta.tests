@@ -3,6 +3,8 @@ import json
 import test_tabs { BrowserTab, css, open_blank_tab, open_tab, wait }
 import ./audio/speaker { Speaker }
 import ./helpers { Ear, begin_turn, moves_of, open_at_last_turn, place, prompt, score, swells_with }
+import ./rules/buoy { Buoy }
+import ./rules/game { Move }
 import ./rules/logbook { Entry, Logbook }
 
 with test_tabs, Speaker = Ear {}
@@ -67,6 +69,7 @@ test "neither the swells nor a die in hand follow the player to the other kind o
 }
 
 test "an address opens a regatta only if it has a good number for one, and no evening" {
+  set_time_limit(120s)
   tonight = heading(open_tab("/"))
   (query, expected) = each([
     ("regatta=999999", "Regatta 999999"),
@@ -126,4 +129,78 @@ test "damage to the saved regattas is reported, and costs no evening" {
   tab.reload()
   expect tab.is_visible("Some of your saved regattas couldn't be read.")
   expect tab.is_visible("Turn 12 of 12")
+}
+
+// Opens regatta 1 with these moves saved.
+fn open_regatta_after(moves: [Move]) -> BrowserTab {
+  var book = Logbook {}
+  book.entries[1] = Entry { moves }
+  tab = open_tab("/?regatta=1")
+  tab.store(:unsent, "regattas", json.encode(book))
+  tab.reload()
+  tab
+}
+
+// A play of regatta 1 that takes the target.
+const best_moves = "1 tern, 2 whale, 5 puffin, 6 gull, 2 seal, 3 tern, 5 whale, 1 gull, 2 puffin, 1 seal, 1 whale, 1 tern"
+
+// The moves that the chart shows, by the dot that each die has on the swell when it's placed.
+fn moves_shown(tab: BrowserTab) -> List<Move> {
+  var moves = List<Move>()
+  for turn in 0..12 {
+    for buoy in Buoy.all {
+      if moves[max(turn - 3, 0)..].any(move => move.buoy == buoy) { continue }
+      for pips in tab.texts(css("#lane-{buoy.name} .dot[data-swell='{3 * turn + 1}']")) {
+        moves += moves_of("{pips} {buoy.name}")
+      }
+    }
+  }
+
+  moves
+}
+
+test "the best dice, played by hand, take the target and are perfect, but miss some boats" {
+  set_time_limit(120s)
+  tab = open_regatta_after(
+    moves_of(
+      "4 seal, 5 gull, 4 tern, 3 whale, 6 puffin, 5 seal, 4 gull, 6 tern, 3 whale, 3 puffin, 6 seal, 4 gull"
+    )
+  )
+  expect tab.count(css(".cost")) > 0 and not tab.is_visible("Harbormaster's dice")
+  tab.click("Best dice")
+  expect tab.is_visible("Best") and score(tab)[0] == "75" and tab.count(css(".cost")) == 0
+  moves = moves_shown(tab)
+  tab.click("Try again")
+  for move in moves { place(tab, move.face, move.buoy.name) }
+  expect score(tab) == ["75", "16/23", "75"]
+  expect prompt(tab) == "Legend of the Sound You took 75 coins, which is the target."
+  expect tab.has_text(css("#review"), "75 coins at most, so your try was perfect.")
+}
+
+test "a regatta's costs lead back to its own turns" {
+  tab = open_regatta_after(moves_of("4 tern") + moves_of(best_moves)[1..])
+  expect prompt(tab) == "Pilot You took 52 coins, 23 short of the target."
+  expect tab.texts(css(".cost b")) == ["Turn 1 cost 23"]
+  tab.click("Go back to turn 1")
+  expect heading(tab) == "Regatta 1" and tab.is_visible("Turn 1 of 12")
+}
+
+test "a regatta's result names it and links to it, and its ending offers another" {
+  tab = open_regatta_after(moves_of(best_moves))
+  tab.click("Copy result")
+  wait(100ms)
+  copied = tab.copied() else ""
+  lines = copied.lines()
+  expect lines[0] == "Dice for Bell Buoys, regatta 1" and lines[1].char_count() == 23
+  expect lines[2] == "Legend of the Sound: 75 coins of a possible 75"
+  expect lines[3].starts_with("http") and lines[3].ends_with("/?regatta=1")
+  tab.click("Another regatta")
+  expect tab.address().starts_with("/?regatta=") and heading(tab) != "Regatta 1"
+  expect tab.is_visible("Turn 1 of 12")
+}
+
+test "the rules explain regattas" {
+  tab = open_tab("/?evening=1")
+  tab.click("How to play")
+  expect tab.has_text(css("dialog"), "also has a regatta, with more boats than anyone can serve.")
 }

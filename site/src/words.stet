@@ -1,6 +1,7 @@
 // The page's sentences about boats and dice.
 import ./rules/boat { Boat, is_served }
 import ./rules/die { Die, Face }
+import ./rules/evening { Kind }
 import ./rules/game { Game }
 import ./rules/preview { Outlook }
 import ./rules/rank { rank_for }
@@ -78,13 +79,21 @@ pub fn about_trial(tried: Trial) -> Text {
 
 fn boats(count: Int) -> Text { count.with_noun("boat", "boats") }
 
-pub fn about_result(coins: Int, target: Int) -> Text {
+pub fn about_result(kind: Kind, coins: Int, target: Int) -> Text {
   taken = "You took {coins.with_noun("coin", "coins")}"
+  if kind is :regatta {
+    return if coins == target {
+      "{taken}, which is the target."
+    } else {
+      "{taken}, {target - coins} short of the target."
+    }
+  }
+
   if coins == target { return "{taken}, just as many as the harbormaster." }
   "{taken}, {(coins - target).abs()} {if coins > target { "more" } else { "fewer" }} than the harbormaster."
 }
 
-expect about_result(103, 100) == "You took 103 coins, 3 more than the harbormaster."
+expect about_result(:evening, 103, 100) == "You took 103 coins, 3 more than the harbormaster."
 
 pub fn about_review(review: Review) -> Text {
   most = "These rolls allowed {review.most.with_noun("coin", "coins")} at most"
@@ -99,9 +108,11 @@ pub fn postcard(finished: Game) -> Text {
   (coins, target) = (finished.takings_by(last_swell).coins, finished.evening.target().coins)
   signs =
     finished.evening.boats.map(boat => if is_served(finished.harbor, boat) { "🔔" } else { "🌊" })
+  kind = finished.evening.kind
+  against = if kind is :evening { "to the harbormaster's" } else { "of a possible" }
   """
-    Dice for Bell Buoys, evening {finished.evening.number}
+    Dice for Bell Buoys, {kind.name} {finished.evening.number}
     {signs.join("")}
-    {rank_for(finished.evening.kind, coins, target).title}: {coins.with_noun("coin", "coins")} to the harbormaster's {target}
+    {rank_for(kind, coins, target).title}: {coins.with_noun("coin", "coins")} {against} {target}
     """
 }

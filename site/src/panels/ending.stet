@@ -18,12 +18,12 @@ pub view Ending() {
     <PlayButton/>
     <div class="prompt" role="status">
       <small class="eyebrow">"Your rank tonight"</small>
-      <h2>{rank_for(session.current.evening.kind, @coins, @target).title}</h2>
-      <p>{words.about_result(@coins, @target)}</p>
+      <h2>{rank_for(session.kind, @coins, @target).title}</h2>
+      <p>{words.about_result(session.kind, @coins, @target)}</p>
     </div>
     <div class="choices">
-      <button class="small" on.click={session.open_another()}>
-        <Icon name={icons.sailboat}/>"Another evening"
+      <button class="small" on.click={session.open_another(session.kind)}>
+        <Icon name={icons.sailboat}/>"Another {session.kind.name}"
       </button>
       <button class="small" on.click={hand.start_over()}>
         <Icon name={icons.rotate_ccw}/>"Try again"
@@ -33,7 +33,8 @@ pub view Ending() {
         aria-pressed={session.shows_harbormaster}
         on.click={session.toggle_harbormaster()}
       >
-        <Icon name={icons.anchor}/>"Harbormaster's dice"
+        <Icon name={icons.anchor}/>
+        if session.kind is :evening { "Harbormaster's dice" } else { "Best dice" }
       </button>
       <button class="small" on.click={await copy_result()}>
         <Icon name={icons.share_2}/>"Copy result"
@@ -76,10 +77,14 @@ view PlayButton() {
 }
 
 fn copy_result() {
-  link = "{window.origin}{window.location.pathname}?evening={session.number}"
+  link =
+    "{window.origin}{window.location.pathname}{session.address_of(session.kind, session.number)}"
   if await Clipboard.write("{words.postcard(session.current)}\n{link}") {
     toasts.show("Copied, with a link to the same boats and dice.", kind: :success)
   } else {
-    toasts.show("This browser wouldn't copy it. The evening's link is {link}", kind: :error)
+    toasts.show(
+      "This browser wouldn't copy it. The {session.kind.name}'s link is {link}",
+      kind: :error,
+    )
   }
 }

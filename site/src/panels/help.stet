@@ -35,8 +35,17 @@ pub view HelpDialog(on.close) {
         `A "?" is no promise that the right die will be rolled.`
       </li>
       <li>
-        <b>"The target is the harbormaster's score. "</b>
+        <b>"An evening's target is the harbormaster's score. "</b>
         "She has the same rolls, and serves every boat. On some evenings she can be beaten."
+      </li>
+      <li>
+        <b>"Each evening also has a regatta, "</b>
+        "with more boats than anyone can serve. All twelve rolls show from the start, so plan ahead. "
+        "Its target is the most that any play can take, and 95% of that makes you Harbormaster."
+      </li>
+      <li>
+        <b>"When you finish, "</b>
+        "the chart marks each turn that cost you coins, and you can go back to any of them."
       </li>
     </ul>
     <p class="keys wide-only">

@@ -35,10 +35,13 @@ fn progress_in(evening: Number) -> Text {
   "Still on turn {turn}"
 }
 
-fn has_chimes(evening: Number) -> Bool { session.logbooks[0].best_try(Evening(evening)) is not none }
+fn has_chimes(evening: Number) -> Bool {
+  session.logbooks[0].best_try(Evening(evening)) is not none
+}
 
 pub view LogbookDialog(on.close) {
-  live lines = session.logbooks[0].entries.map((number, entry) => line_for(number, entry)).reversed()
+  live lines =
+    session.logbooks[0].entries.map((number, entry) => line_for(number, entry)).reversed()
   live columns = [
     data_table.column("evening", "Evening"),
     data_table.column("rank", "Rank", sortable: false),
@@ -92,7 +95,7 @@ pub view LogbookDialog(on.close) {
       </button>
       <button
         on.click={
-          session.open_another()
+          session.open_another(:evening)
           on.close()
         }
       >

@@ -59,7 +59,11 @@ pub view Masthead() {
 
 fn ask_to_start_over() {
   detail = "Your dice come off the buoys. The boats and the rolls will be the same."
-  if await dialog.confirm("Start this {session.kind.name} over?", detail: detail, accept: "Clear the harbor") {
+  if await dialog.confirm(
+    "Start this {session.kind.name} over?",
+    detail: detail,
+    accept: "Clear the harbor",
+  ) {
     hand.start_over()
   }
 }

@@ -1,3 +1,4 @@
+import ../rules/evening { Kind }
 import ../state/session
 import ../state/tide
 
@@ -8,7 +9,13 @@ pub view Score() {
   <dl>
     <div>
       <dt class="eyebrow">
-        if session.shows_harbormaster { "Hers" } else { "Coins" }
+        if not session.shows_harbormaster {
+          "Coins"
+        } else if session.kind is :evening {
+          "Hers"
+        } else {
+          "Best"
+        }
       </dt>
       <dd id="coins">{@taken.coins}</dd>
     </div>
@@ -16,8 +23,13 @@ pub view Score() {
       <dt class="eyebrow">"Boats"</dt>
       <dd id="boats">{@taken.boats}<small>"/{@target.boats}"</small></dd>
     </div>
-    <div data-tip="What the harbormaster takes with the same dice">
+    <div data-tip={about_target(session.kind)}>
       <dt class="eyebrow">"Target"</dt><dd id="target">{@target.coins}</dd>
     </div>
   </dl>
+}
+
+table about_target(kind: Kind) -> Str {
+  :evening => "What the harbormaster takes with the same dice"
+  :regatta => "The most that any play of these dice can take"
 }

@@ -200,7 +200,7 @@ pub fn toggle_harbormaster() { @wants_harbormaster = not @wants_harbormaster }
 
 pub fn hide_harbormaster() { @wants_harbormaster = false }
 
-pub fn open_another() { router.push("?evening={Random.below(last_number) + 1}") }
+pub fn open_another(kind: Kind) { router.push(address_of(kind, Random.below(last_number) + 1)) }
 
 // The page may have been open since before midnight.
 pub fn open_tonight() {
