@@ -1,6 +1,6 @@
 // Opening, playing and saving a regatta.
 import json
-import test_tabs { BrowserTab, css, open_blank_tab, open_tab, wait }
+import test_tabs { BrowserTab, css, open_blank_tab, open_tab, role, wait }
 import ./audio/speaker { Speaker }
 import ./helpers { Ear, begin_turn, moves_of, open_at_last_turn, place, prompt, score, swells_with }
 import ./rules/buoy { Buoy }
@@ -203,4 +203,51 @@ test "the rules explain regattas" {
   tab = open_tab("/?evening=1")
   tab.click("How to play")
   expect tab.has_text(css("dialog"), "also has a regatta, with more boats than anyone can serve.")
+}
+
+test "a regatta has its own line in the logbook, and the kind that's showing comes first" {
+  tab = open_at_last_turn()
+  place(tab, 5, "tern")
+  tab.click("Go to regatta 1")
+  place(tab, 1, "tern")
+  place(tab, 2, "whale")
+  evening: List<Text> = ["No. 1", "Harbormaster", "16/16", "106", "106", ""]
+  regatta: List<Text> = ["Regatta 1", "Still on turn 3", "", "", "", ""]
+  tab.click("Logbook")
+  expect tab.texts(css("tbody td")) == regatta + evening
+  tab.click("No. 1")
+  expect heading(tab) == "Evening 1"
+  tab.click("Logbook")
+  expect tab.texts(css("tbody td")) == evening + regatta
+  tab.click(role(:link, "Regatta 1"))
+  expect heading(tab) == "Regatta 1" and tab.is_visible("Turn 3 of 12")
+}
+
+test "a regatta's best try outlasts going back, and plays from the logbook of either kind" {
+  set_time_limit(120s)
+  tab = open_regatta_after(moves_of("4 tern") + moves_of(best_moves)[1..11])
+  place(tab, 1, "tern")
+  tab.click("Go back to turn 1")
+  if each(true, false) { tab.click("Go to evening 1") }
+  tab.click("Logbook")
+  expect tab.texts(css("tbody td")) == ["Regatta 1", "Pilot", "12/23", "52", "75", ""]
+  played = Speaker.play.calls.size
+  tab.click("Play your best try at regatta 1")
+  wait(20s)
+  expect Speaker.play.calls[played..].count(call => call.args.chime.has_horn) == 12
+  expect prompt(tab) == "Your best try It took 52 coins from 12/23 boats."
+  tab.click("Back to your latest try")
+  expect tab.address() == "/?regatta=1" and tab.is_visible("Turn 1 of 12")
+}
+
+test "the logbook ranks a regatta by a regatta's marks" {
+  tab = open_regatta_after(moves_of(best_moves)[..11])
+  place(tab, 1, "tern")
+  tab.click("Logbook")
+  expect tab.texts(css("tbody td")) == ["Regatta 1", "Legend of the Sound", "16/23", "75", "75", ""]
+}
+
+test "a regatta survives being used at random" {
+  set_time_limit(3m)
+  open_regatta_after(moves_of("4 tern") + moves_of(best_moves)[1..]).run_random_steps(40)
 }

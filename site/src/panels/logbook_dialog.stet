@@ -2,13 +2,14 @@ import fields
 import icons { Icon }
 import extra/data_table
 import widgets/dialog
-import ../rules/evening { Evening, Number }
+import ../rules/evening { Kind, Number, deal }
 import ../rules/logbook { Entry }
 import ../rules/rank { rank_for }
 import ../state/session
 import ../state/tide
 
 data Line {
+  kind: Kind,
   evening: Number,
   rank: Text? = none,
   boats: Text = "",
@@ -18,30 +19,37 @@ data Line {
 
 Line is fields.Fields
 
-fn line_for(evening: Number, entry: Entry) -> Line {
-  best = entry.best else return Line { evening }
+fn line_for(kind: Kind, evening: Number, entry: Entry) -> Line {
+  best = entry.best else return Line { kind, evening }
   Line {
+    kind,
     evening,
-    rank: rank_for(:evening, best.taken.coins, best.target.coins).title,
+    rank: rank_for(kind, best.taken.coins, best.target.coins).title,
     boats: "{best.taken.boats}/{best.target.boats}",
     coins: best.taken.coins,
     target: best.target.coins,
   }
 }
 
-// Dealing an evening is slow, so these two are worked out only for the lines that are drawn.
-fn progress_in(evening: Number) -> Text {
-  turn = session.logbooks[0].latest_try(Evening(evening)).harbor.turn() else return "Finished"
+fn lines_of(kind: Kind) -> List<Line> {
+  session.logbooks[Int(kind)].entries.map((number, entry) => line_for(kind, number, entry)).reversed()
+}
+
+// Dealing is slow, so these two are worked out only for the lines that are drawn, and no line needs
+// to be dealt for both.
+fn progress_in(line: Line) -> Text {
+  latest = session.logbooks[Int(line.kind)].latest_try(deal(line.kind, line.evening))
+  turn = latest.harbor.turn() else return "Finished"
   "Still on turn {turn}"
 }
 
-fn has_chimes(evening: Number) -> Bool {
-  session.logbooks[0].best_try(Evening(evening)) is not none
+fn has_chimes(line: Line) -> Bool {
+  line.rank is not none
+    and session.logbooks[Int(line.kind)].best_try(deal(line.kind, line.evening)) is not none
 }
 
 pub view LogbookDialog(on.close) {
-  live lines =
-    session.logbooks[0].entries.map((number, entry) => line_for(number, entry)).reversed()
+  live lines = lines_of(session.kind) + lines_of(session.kind.other())
   live columns = [
     data_table.column("evening", "Evening"),
     data_table.column("rank", "Rank", sortable: false),
@@ -50,28 +58,28 @@ pub view LogbookDialog(on.close) {
     data_table.column("target", "Target", numeric: true),
     data_table.actions_column("Chimes"),
   ]
-  live table = data_table.table(@lines, line => "{line.evening}", @columns)
+  live table = data_table.table(@lines, line => "{line.kind.name} {line.evening}", @columns)
 
   <dialog.Dialog class="roomy" aria-label="Your logbook" on.close={on.close()}>
     <h2>"Logbook"</h2>
     if @lines.is_empty() {
-      <p>"Nothing is written here yet. Place a die, and this evening will be the first."</p>
+      <p>"Nothing is written here yet. Place a die, and this {session.kind.name} will be the first."</p>
     } else {
-      <p>"Your best try at each evening, kept in this browser."</p>
-      <data_table.Table table={@table} label="Evenings">
+      <p>"Your best try at each evening and regatta, kept in this browser."</p>
+      <data_table.Table table={@table} label="Evenings and regattas">
         view cell(line, field) {
           match field {
-            "evening" => <a href="?evening={line.evening}" on.click={on.close()}>
-              "No. {line.evening}"
+            "evening" => <a href={session.address_of(line.kind, line.evening)} on.click={on.close()}>
+              if line.kind is :evening { "No. {line.evening}" } else { "Regatta {line.evening}" }
             </a>
-            "rank" => "{line.rank else progress_in(line.evening)}"
-            "actions" => if has_chimes(line.evening) {
+            "rank" => "{line.rank else progress_in(line)}"
+            "actions" => if has_chimes(line) {
               <button
                 class="icon"
-                aria-label="Play your best try at evening {line.evening}"
+                aria-label="Play your best try at {line.kind.name} {line.evening}"
                 data-tip="Play your best try"
                 on.click={
-                  tide.play_best(line.evening)
+                  tide.play_best(line.kind, line.evening)
                   on.close()
                 }
               >

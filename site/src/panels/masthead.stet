@@ -1,6 +1,5 @@
 import icons { Icon }
 import widgets/dialog
-import ../rules/evening { Kind }
 import ../state/hand
 import ../state/session
 import ../state/volume
@@ -10,7 +9,7 @@ import ./logbook_dialog { LogbookDialog }
 pub view Masthead() {
   var shows_help = false
   var shows_logbook = false
-  live other: Kind = if session.kind is :evening { :regatta } else { :evening }
+  live other = session.kind.other()
 
   <header>
     <hgroup>

@@ -24,6 +24,8 @@ pub table Kind | title: Str {
   regatta      | "Regatta"
 }
 
+pub fn Kind.other(self) -> Kind { if self is :evening { :regatta } else { :evening } }
+
 pub type Evening {
   pub readonly kind: Kind,
   pub readonly number: Number,

@@ -184,9 +184,9 @@ fn moves_shown(book: Logbook) -> List<Move> {
   book.moves_in(@number)
 }
 
-pub fn show_best(evening: Number) {
-  if evening != @number {
-    router.push("?evening={evening}#best")
+pub fn show_best(kind: Kind, evening: Number) {
+  if (kind, evening) != (@kind, @number) {
+    router.push(if kind is :evening { "?evening={evening}#best" } else { "?regatta={evening}#best" })
   } else if not @wants_best {
     router.push("#best")
   }

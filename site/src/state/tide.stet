@@ -1,7 +1,7 @@
 // The passing of the swells. A move is made at once, and the page then catches up with it, a swell
 // at a time.
 import ../rules/chime { Chime, chime_on }
-import ../rules/evening { Number }
+import ../rules/evening { Kind, Number }
 import ../rules/pace { rest_after }
 import ../rules/swells { Swell, Turn, first_swell_of, last_swell, last_swell_of, last_turn }
 import ./session
@@ -55,10 +55,10 @@ pub fn toggle_playback() {
   if @is_playing_back { stop() } else { play_back(0s) }
 }
 
-pub action play_best(evening: Number) {
+pub action play_best(kind: Kind, evening: Number) {
   restart if running
 
-  session.show_best(evening)
+  session.show_best(kind, evening)
 
   // A change of game stops the swells, so that has to be over before these begin.
   await next_draw()
