@@ -74,6 +74,26 @@ test "on a phone, the page fits and the chart shows all of the next die's stay" 
   expect not tab.overflows_horizontally(css("html"))
 }
 
+test "the chart follows the turn as the window narrows, but not as its height changes" {
+  set_time_limit(120s)
+  tab = open_tab("/?evening=1")
+  tab.set_reduced_motion(true)
+  tab.resize(1366, 768)
+  place(tab, 4, "whale")
+  place(tab, 3, "puffin")
+  tab.click("Pick up the 3")
+  tab.resize(390, 800)
+  wait(100ms)
+  stay = css("#lane-seal .ghost-stay")
+  (head, box) = (tab.bounding_box(css("#lane-seal .chart-head")), tab.bounding_box(stay))
+  expect head.x + head.width <= box.x and box.x + box.width <= 380.0
+
+  tab.scroll_by(css("#chart"), 100, 0)
+  tab.resize(390, 740)
+  wait(100ms)
+  expect tab.bounding_box(stay).x == box.x - 100.0
+}
+
 test "the chart stays still as the words above it change" {
   set_time_limit(120s)
   tab = open_tab("/?evening=1")

@@ -29,9 +29,19 @@ table tone(seen: Outlook) -> Literal {
 }
 
 pub view Chart() {
+  // A phone's height changes as its bars slide away, and that shouldn't move the chart.
+  var window_width = Window.size().0
+
+  task watch_the_width {
+    loop {
+      await Window.wait_for(["resize"])
+      @window_width = Window.size().0
+    }
+  }
+
   // Where the chart is too wide for the window, it scrolls to keep up with the evening.
   task follow_the_turn {
-    restart on session.kind, session.number, turn_of(tide.now), session.current.is_over()
+    restart on session.kind, session.number, turn_of(tide.now), session.current.is_over(), @window_width
 
     await next_draw()
     Window.scroll("chart", (first_swell_of(turn_of(tide.now)) - 1) * narrowest_swell, 0)
