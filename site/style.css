@@ -87,6 +87,17 @@ dialog h2 { font: 600 1.6rem var(--font-heading) }
   .lookout { text-align: center }
 }
 
+/* On a phone on its side, the chart has the whole height, and all the rest goes beside it. */
+@media (max-height: 500px) and (min-width: 640px) {
+  main { display: grid; grid-template: auto auto 1fr / clamp(17rem, 32vw, 26rem) minmax(0, 1fr); min-height: 100svh }
+  .window { height: auto; min-height: 9.5rem }
+  .deck { display: contents }
+  .deck > * { grid-column: 1; margin: 0.3rem 0.6rem 0 }
+  .prompt h2 { font-size: 1rem }
+  .prompt p { font-size: 0.8rem; line-height: 1.25 }
+  .lookout { text-align: center }
+}
+
 @media (prefers-reduced-motion: reduce) {
   * { animation: none !important; transition: none !important; scroll-behavior: auto !important }
 }

@@ -94,6 +94,25 @@ test "the chart follows the turn as the window narrows, but not as its height ch
   expect tab.bounding_box(stay).x == box.x - 100.0
 }
 
+test "on a phone on its side, the dice and all five lanes show together, and take a finger" {
+  set_time_limit(120s)
+  tab = open_tab(if each(true, false) { "/?evening=1" } else { "/?regatta=1" })
+  tab.set_reduced_motion(true)
+  tab.resize(844, 390)
+  tab.tap("Pick up the 4")
+  tab.tap(css("#lane-whale .chart-head"))
+  chart = tab.bounding_box(css("#chart"))
+  expect chart.y >= 0.0 and chart.y + chart.height <= 390.0 and chart.x + chart.width <= 844.0
+  for box in tab.bounding_boxes(css(".die, .prompt, #coins")) {
+    expect box.y >= 0.0 and box.y + box.height <= 390.0 and not box.overlaps(chart)
+  }
+
+  expect tab.bounding_boxes(css(".lane")).count(lane => lane.height >= 40.0) == 5
+  tab.tap(css("#lane-whale .chart-head"))
+  expect swells_with(tab, "#lane-whale .dot") == [1, 5, 9]
+  expect not tab.overflows_horizontally(css("html"))
+}
+
 test "the chart stays still as the words above it change" {
   set_time_limit(120s)
   tab = open_tab("/?evening=1")

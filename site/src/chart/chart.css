@@ -103,3 +103,18 @@
   #chart { --head-width: 5rem; --lane-height: 2.75rem }
   .sheet :global(.chart-head) { gap: 0.35rem; padding-left: 0.4rem }
 }
+
+@media (max-height: 500px) and (min-width: 640px) {
+  #chart {
+    --head-width: 5rem;
+    --boats-height: 3.2rem;
+    --lane-height: min(2.75rem, (100svh - 6.5rem - var(--rolls-room) - var(--review-room) * 0.8) / 5);
+    position: sticky;
+    top: 0.4rem;
+    grid-area: 1 / 2 / -1;
+    align-self: start;
+    margin: 0.4rem 0.4rem 0;
+  }
+
+  .sheet :global(.chart-head) { gap: 0.35rem; padding-left: 0.4rem }
+}

@@ -67,7 +67,7 @@ b { color: var(--bell); font: 600 1rem/1.1 var(--font-heading) }
   from { scale: 1.7; background: white; box-shadow: 0 0 16px 4px var(--bell) }
 }
 
-@media (max-width: 700px) {
+@media (max-width: 700px), (max-height: 500px) {
   .socket { width: 1.35rem; height: 1.35rem }
   b { font-size: 0.85rem }
 }

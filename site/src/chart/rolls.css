@@ -1,3 +1,3 @@
 .rolls { height: var(--rolls-room) }
-.roll { display: flex; align-self: end; gap: 2px }
-.roll span { width: 1.25rem }
+.roll { display: flex; align-self: end; gap: 1px }
+.roll span { width: 1.2rem }

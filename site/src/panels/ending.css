@@ -26,3 +26,12 @@
   .choices button { min-height: 2.5rem }
   #review { min-height: 2lh; font-size: 0.85rem }
 }
+
+@media (max-height: 500px) and (min-width: 640px) {
+  .ending { gap: 0.4rem 0.7rem }
+  .prompt { flex-basis: 9rem }
+  .play { width: 2.9rem; height: 2.9rem }
+  .choices, .way-back { flex: 1 1 100% }
+  .choices button { min-height: 2.25rem; padding-inline: 0.3rem; font-size: 0.75rem }
+  #review { font-size: 0.8rem }
+}

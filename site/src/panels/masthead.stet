@@ -24,7 +24,7 @@ pub view Masthead() {
           "Go to {@other.name} {session.number}"
         </a>
         if session.current.is_under_way() and not session.shows_best {
-          <button class="link start-over" on.click={await ask_to_start_over()}>"Start over"</button>
+          <button class="ghost small" on.click={await ask_to_start_over()}>"Start over"</button>
         }
       </div>
     </hgroup>

@@ -9,3 +9,8 @@ small { color: var(--mist); font-size: 1rem }
 @media (max-width: 900px) {
   dl { justify-content: center; order: 1 }
 }
+
+@media (max-height: 500px) and (min-width: 640px) {
+  dl { justify-content: center; align-self: end; padding-bottom: 0.3rem }
+  dd { font-size: 1.4rem }
+}

@@ -32,3 +32,8 @@
   .tray { align-self: stretch; flex-direction: column-reverse; padding-bottom: 4px; text-align: center }
   .prompt { margin-block: auto }
 }
+
+@media (max-height: 500px) and (min-width: 640px) {
+  .tray { flex-direction: column; gap: 0.5rem; padding: 0.3rem 0 0; text-align: center }
+  .die { width: 2.9rem; height: 2.9rem }
+}

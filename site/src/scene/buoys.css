@@ -61,7 +61,7 @@ text { fill: var(--bell); font: 600 13px var(--font-heading); text-anchor: middl
   to { scale: 3 }
 }
 
-@media (max-width: 900px) {
+@media (max-width: 900px), (max-height: 500px) {
   .bell-buoy { --apart: 112px }
   text { font-size: 18px }
 }

@@ -17,7 +17,7 @@
 }
 
 /* A narrow window sees only the middle of the picture, so the shores close in. */
-@media (max-width: 900px) {
+@media (max-width: 900px), (max-height: 500px) {
   .town { transform: translate(110px, 48.5px) scale(0.75) }
   .lighthouse { translate: 250px 191px; scale: 0.8 }
 }
