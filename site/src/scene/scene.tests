@@ -40,3 +40,19 @@ test "a boat that the player missed shows no payment, even just after it paid th
   tab.click("Harbormaster's dice")
   expect tab.texts(payment) == []
 }
+
+test "at the end of an evening, the moon is clear of the masthead's buttons" {
+  set_time_limit(120s)
+  tab = open_at_last_turn()
+  place(tab, 5, "tern")
+  for (width, height) in [
+    (360, 740), (390, 844), (500, 900), (720, 600), (844, 390), (920, 600), (1366, 768),
+  ] {
+    tab.resize(width, height)
+    moon = tab.bounding_box(css(".moon"))
+    expect moon.x + moon.width <= F64(width)
+    for button in tab.bounding_boxes(css(".tools button, .ways a")) {
+      expect not moon.overlaps(button)
+    }
+  }
+}

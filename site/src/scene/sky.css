@@ -22,3 +22,8 @@
 @keyframes drift {
   to { translate: 16px 1px }
 }
+
+/* A narrow picture has the masthead's buttons where the moon would be. */
+@media (max-width: 900px), (max-height: 500px) {
+  .moon { translate: -10px 48px }
+}

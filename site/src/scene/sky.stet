@@ -40,7 +40,7 @@ pub view Sky() {
     for i, star in stars key i {
       <circle cx={star.x} cy={star.y} r={F64(star.size) / 11.0}/>
     }
-    <path d="M176 60a19 19 0 1 0 20 27a17 17 0 0 1-20-27"/>
+    <path class="moon" d="M176 60a19 19 0 1 0 20 27a17 17 0 0 1-20-27"/>
   </g>
   <g class="sun">
     <circle cx="180" cy="150" r="150" fill="url(#glow)"/>
