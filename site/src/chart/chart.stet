@@ -41,7 +41,11 @@ pub view Chart() {
 
   // Where the chart is too wide for the window, it scrolls to keep up with the evening.
   task follow_the_turn {
-    restart on session.kind, session.number, turn_of(tide.now), session.current.is_over(), @window_width
+    restart on session.kind,
+      session.number,
+      turn_of(tide.now),
+      session.current.is_over(),
+      @window_width
 
     await next_draw()
     Window.scroll("chart", (first_swell_of(turn_of(tide.now)) - 1) * narrowest_swell, 0)

@@ -32,7 +32,9 @@ fn line_for(kind: Kind, evening: Number, entry: Entry) -> Line {
 }
 
 fn lines_of(kind: Kind) -> List<Line> {
-  session.logbooks[Int(kind)].entries.map((number, entry) => line_for(kind, number, entry)).reversed()
+  session.logbooks[Int(kind)].entries
+    .map((number, entry) => line_for(kind, number, entry))
+    .reversed()
 }
 
 // Dealing is slow, so these two are worked out only for the lines that are drawn, and no line needs
@@ -63,13 +65,18 @@ pub view LogbookDialog(on.close) {
   <dialog.Dialog class="roomy" aria-label="Your logbook" on.close={on.close()}>
     <h2>"Logbook"</h2>
     if @lines.is_empty() {
-      <p>"Nothing is written here yet. Place a die, and this {session.kind.name} will be the first."</p>
+      <p>
+        "Nothing is written here yet. Place a die, and this {session.kind.name} will be the first."
+      </p>
     } else {
       <p>"Your best try at each evening and regatta, kept in this browser."</p>
       <data_table.Table table={@table} label="Evenings and regattas">
         view cell(line, field) {
           match field {
-            "evening" => <a href={session.address_of(line.kind, line.evening)} on.click={on.close()}>
+            "evening" => <a
+              href={session.address_of(line.kind, line.evening)}
+              on.click={on.close()}
+            >
               if line.kind is :evening { "No. {line.evening}" } else { "Regatta {line.evening}" }
             </a>
             "rank" => "{line.rank else progress_in(line)}"

@@ -41,14 +41,6 @@ pub fn afloat_before(rolls: [List<Face>], harbor: Harbor, turn: Int) -> Afloat {
 
 pub fn Afloat.index(self) -> Int { (@oldest * choices + @middle) * choices + @newest }
 
-pub fn afloat_at(index: Int) -> Afloat {
-  Afloat {
-    oldest: index / (choices * choices),
-    middle: index / choices % choices,
-    newest: index % choices,
-  }
-}
-
 pub fn Afloat.then(self, choice: Choice) -> Afloat {
   Afloat { oldest: @middle, middle: @newest, newest: choice }
 }

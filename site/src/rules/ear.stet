@@ -9,35 +9,58 @@ import ./swells { Turn, turn_of }
 
 // More than any boat pays.
 const bell_weight = 32
+const heaviest = bell_weight + 6
 
-type Weight = i32 where 0 <= it <= bell_weight + 6
-type Weights = List<Weight> where it.size == choices
+type Weight = i32 where 0 <= it <= heaviest
+type Weights = [Weight; choices]
 
 // What a boat would hear of each choice, in its own turn and the three before. A die that rings one
 // of its bells weighs `bell_weight` and its pips. So four dice outweigh `needs` only if they serve
 // the boat, and then by just what it pays.
 pub type Ear { oldest: Weights, middle: Weights, newest: Weights, chosen: Weights, needs: u8 }
 
-pub fn Ear.fare(self, afloat: Afloat, choice: Choice) -> u8 {
-  heard = @oldest[afloat.oldest] + @middle[afloat.middle] + @newest[afloat.newest] + @chosen[choice]
-  u8(max(heard - @needs, 0))
+// By how much the dice that are already afloat outweigh what the boat needs.
+fn Ear.lead(self, afloat: Afloat) -> i32 {
+  @oldest[afloat.oldest] + @middle[afloat.middle] + @newest[afloat.newest] - @needs
 }
 
-fn weight(rolls: [List<Face>], boat: Boat, turn: Int, choice: Choice) -> Weight {
-  if turn < 1 or choice == no_die { return 0 }
-  die = die_for(rolls, turn, choice)
-  if die.rings_on(boat.swell) and boat.bells.has(die.buoy) {
-    i32(bell_weight + die.face)
-  } else {
-    0
+pub fn Ear.fare(self, afloat: Afloat, choice: Choice) -> i32 {
+  max(@lead(afloat) + @chosen[choice], 0)
+}
+
+// What the boats pay for each of the three dice on one buoy. The solver spends most of its time
+// here.
+pub inline fn fares_on(buoy: Int, ears: [Ear], afloat: Afloat) -> (i32, i32, i32) {
+  proved require 0 <= buoy < 5
+  claim result.0 == fares(ears, afloat, 3 * buoy)
+  claim result.1 == fares(ears, afloat, 3 * buoy + 1)
+  claim result.2 == fares(ears, afloat, 3 * buoy + 2)
+  claim result.0 >= 0
+
+  var low = i32(0), middle = i32(0), high = i32(0)
+  for ear in ears {
+    lead = ear.lead(afloat)
+    if lead + heaviest <= 0 { continue }
+    low += max(lead + ear.chosen[3 * buoy], 0)
+    middle += max(lead + ear.chosen[3 * buoy + 1], 0)
+    high += max(lead + ear.chosen[3 * buoy + 2], 0)
   }
+
+  (low, middle, high)
+}
+
+spec fn weight(rolls: [List<Face>], boat: Boat, turn: Int, choice: Choice) -> Int {
+  opaque
+  if not (are_rolls(rolls) and 1 <= turn <= 12) or choice == no_die { return 0 }
+  die = die_for(rolls, turn, choice)
+  if boat.bells.has(die.buoy) and die.rings_on(boat.swell) { bell_weight + die.face } else { 0 }
 }
 
 spec fn bells_needed(boat: Boat) -> Int { Buoy.all.count(buoy => boat.bells.has(buoy)) }
 
 spec fn fare_by_weight(rolls: [List<Face>], boat: Boat, afloat: Afloat, choice: Choice) -> Int {
   turn = turn_of(boat.swell)
-  heard = Int(weight(rolls, boat, turn - 3, afloat.oldest))
+  heard = weight(rolls, boat, turn - 3, afloat.oldest)
     + weight(rolls, boat, turn - 2, afloat.middle)
     + weight(rolls, boat, turn - 1, afloat.newest)
     + weight(rolls, boat, turn, choice)
@@ -45,12 +68,27 @@ spec fn fare_by_weight(rolls: [List<Face>], boat: Boat, afloat: Afloat, choice: 
 }
 
 fn weights_in(rolls: [List<Face>], boat: Boat, turn: Int) -> Weights {
+  proved require are_rolls(rolls) and turn <= 12
   claim every choice: Choice { result[choice] == weight(rolls, boat, turn, choice) }
 
-  List.filled_by(choices, choice => weight(rolls, boat, turn, choice))
+  var weights: Weights = [0; choices]
+  if turn < 1 { return weights }
+  for choice in 0..no_die {
+    invariant every other: Choice {
+      weights[other] == if other < choice { weight(rolls, boat, turn, other) } else { 0 }
+    }
+
+    die = die_for(rolls, turn, choice)
+    if boat.bells.has(die.buoy) and die.rings_on(boat.swell) {
+      weights[choice] = i32(bell_weight + die.face)
+    }
+  }
+
+  weights
 }
 
 fn ear_of(rolls: [List<Face>], boat: Boat) -> Ear {
+  proved require are_rolls(rolls)
   claim every afloat: Afloat {
     every choice: Choice {
       result.fare(afloat, choice) == fare_by_weight(rolls, boat, afloat, choice)
@@ -90,6 +128,7 @@ pub spec fn are_ears_of(ears: [Ear], rolls: [List<Face>], boats: [Boat], turn: T
 }
 
 pub fn ears_in(rolls: [List<Face>], boats: [Boat], turn: Turn) -> List<Ear> {
+  proved require are_rolls(rolls)
   claim are_ears_of(result, rolls, boats, turn)
 
   var ears = List<Ear>()

@@ -24,7 +24,9 @@ pub table Kind | title: Str {
   regatta      | "Regatta"
 }
 
-pub fn Kind.other(self) -> Kind { if self is :evening { :regatta } else { :evening } }
+pub fn Kind.other(self) -> Kind {
+  if self is :evening { :regatta } else { :evening }
+}
 
 pub type Evening {
   pub readonly kind: Kind,

@@ -4,11 +4,13 @@
 // The solver goes backward from the last turn, and notes the most that can follow each three.
 import ./boat { Boat, pay }
 import ./choice {
-  Afloat, Choice, afloat_at, afloat_before, afloat_count, choice_in, die_for, no_die,
+  Afloat, Choice, afloat_before, afloat_count, choice_in, choices, die_for, no_die,
   the_dice_can_open,
 }
 import ./die { Face }
-import ./ear { Ear, a_turn_pays_its_fares, are_ears_of, ears_in, fares, fares_in, paid_by }
+import ./ear {
+  Ear, a_turn_pays_its_fares, are_ears_of, ears_in, fares, fares_in, fares_on, paid_by,
+}
 import ./evening { are_rolls, is_played_from }
 import ./harbor { Harbor }
 import ./preview { a_marked_boat_pays, leads_to }
@@ -72,10 +74,12 @@ pub fn Solver.best_play(self, start: Harbor) -> Harbor {
     invariant promise(self, harbor, turn - 1) == promise(self, start, start.dice.size)
 
     spec before = harbor
-    best = best_after(afloat_before(@rolls, harbor, turn), @ears[turn - 1], @ahead[turn])
-    die = die_for(@rolls, turn, best.choice)
+    proof the_dice_can_open(@rolls, harbor, turn)
+    afloat = afloat_before(@rolls, harbor, turn)
+    choice = choice_worth(@ahead[turn - 1][afloat.index()], afloat, @ears[turn - 1], @ahead[turn])
+    die = die_for(@rolls, turn, choice)
     if not harbor.place(die.face, die.buoy) { panic("the best move is on a free buoy") }
-    prove choice_in(@rolls, harbor, turn) == best.choice
+    prove choice_in(@rolls, harbor, turn) == choice
     proof later_dice_change_no_promise(self, before, harbor)
     prove afloat_before(@rolls, harbor, turn) == afloat_before(@rolls, before, turn)
     proof a_move_keeps_at_most_the_promise(self, harbor, turn)
@@ -102,39 +106,44 @@ spec fn worth(afloat: Afloat, choice: Choice, ears: [Ear], later: [i32]) -> Int 
   fares(ears, afloat, choice) + later[afloat.then(choice).index()]
 }
 
-data Best { choice: Choice, coins: i32 }
-
-fn best_after(afloat: Afloat, ears: [Ear], later: [i32]) -> Best {
+fn most_after(afloat: Afloat, ears: [Ear], later: [i32]) -> i32 {
   proved require is_stage(later)
-  claim result.choice != no_die and afloat.allows(result.choice) and result.coins >= 0
-  claim result.coins == worth(afloat, result.choice, ears, later)
-  claim is_most(result.coins, afloat, ears, later)
+  claim result >= 0 and is_most(result, afloat, ears, later)
 
   // Three dice can't take up four buoys.
-  spec free = [0, 3, 6].first_where(choice => afloat.allows(choice)) else 9
-  prove afloat.allows(free)
-  var best = Best { choice: no_die, coins: -1 }
-  for choice in 0..no_die {
-    invariant if best.choice == no_die {
-      best.coins == -1
-    } else {
-      afloat.allows(best.choice) and 0 <= best.coins == worth(afloat, best.choice, ears, later)
+  spec free = [0, 1, 2].first_where(buoy => afloat.allows(3 * buoy)) else 3
+  prove afloat.allows(3 * free)
+  var most = i32(-1)
+  for buoy in 0..5 {
+    invariant buoy <= free or most >= 0
+    invariant most == -1 or is_worth(most, afloat, ears, later)
+    invariant every tried in 0..3 * buoy {
+      if afloat.allows(tried) { worth(afloat, tried, ears, later) <= most }
     }
 
-    invariant choice <= free or best.choice != no_die
-    invariant every tried in 0..choice {
-      if afloat.allows(tried) {
-        best.choice != no_die and worth(afloat, tried, ears, later) <= best.coins
-      }
-    }
-
-    if not afloat.allows(choice) { continue }
-    var coins = later[afloat.then(choice).index()]
-    for ear in ears { coins += ear.fare(afloat, choice) }
-    if coins > best.coins { best = Best { choice, coins } }
+    if not afloat.allows(3 * buoy) { continue }
+    (low, middle, high) = fares_on(buoy, ears, afloat)
+    next = afloat.then(3 * buoy).index()
+    prove low + later[next] == worth(afloat, 3 * buoy, ears, later)
+    prove middle + later[next + 1] == worth(afloat, 3 * buoy + 1, ears, later)
+    prove high + later[next + 2] == worth(afloat, 3 * buoy + 2, ears, later)
+    most = max(max(most, low + later[next]), max(middle + later[next + 1], high + later[next + 2]))
   }
 
-  best
+  most
+}
+
+// The first move that's worth this much.
+fn choice_worth(coins: i32, afloat: Afloat, ears: [Ear], later: [i32]) -> Choice {
+  proved require is_stage(later) and is_worth(coins, afloat, ears, later)
+  claim result != no_die and worth(afloat, result, ears, later) == coins
+
+  for choice in 0..no_die {
+    now = ears.sum(ear => Int(ear.fare(afloat, choice)))
+    if afloat.allows(choice) and now + later[afloat.then(choice).index()] == coins { return choice }
+  }
+
+  panic("some move is worth that")
 }
 
 // A stage has, for each three dice, the most that can be taken from some turn on.
@@ -142,29 +151,58 @@ spec fn is_stage(stage: [i32]) -> Bool {
   stage.size == afloat_count and every coins in stage { coins >= 0 }
 }
 
-spec fn is_most(coins: Int, afloat: Afloat, ears: [Ear], later: [i32]) -> Bool {
-  (any choice in 0..no_die {
+spec fn is_worth(coins: Int, afloat: Afloat, ears: [Ear], later: [i32]) -> Bool {
+  any choice in 0..no_die {
     afloat.allows(choice) and worth(afloat, choice, ears, later) == coins
-  })
-    and every choice in 0..no_die {
-      if afloat.allows(choice) { worth(afloat, choice, ears, later) <= coins }
+  }
+}
+
+spec fn is_most(coins: Int, afloat: Afloat, ears: [Ear], later: [i32]) -> Bool {
+  is_worth(coins, afloat, ears, later) and every choice in 0..no_die {
+    if afloat.allows(choice) { worth(afloat, choice, ears, later) <= coins }
+  }
+}
+
+spec fn is_noted_up_to(end: Int, stage: [i32], turn: Turn, ears: [Ear], later: [i32]) -> Bool {
+  is_stage(stage) and every afloat: Afloat {
+    if afloat.index() < end and afloat.can_open(turn) {
+      is_most(stage[afloat.index()], afloat, ears, later)
     }
+  }
 }
 
 spec fn leads_best_to(stage: [i32], turn: Turn, ears: [Ear], later: [i32]) -> Bool {
-  is_stage(stage) and is_stage(later) and every afloat: Afloat {
-    if afloat.can_open(turn) { is_most(stage[afloat.index()], afloat, ears, later) }
-  }
+  is_stage(later) and is_noted_up_to(afloat_count, stage, turn, ears, later)
 }
 
 fn stage_before(turn: Turn, ears: [Ear], later: [i32]) -> List<i32> {
   proved require is_stage(later)
   claim leads_best_to(result, turn, ears, later)
 
-  List.filled_by(afloat_count, index => {
-    afloat = afloat_at(index)
-    if afloat.can_open(turn) { best_after(afloat, ears, later).coins } else { 0 }
-  })
+  // One loop over the indexes would be shorter, but takes a browser half as long again.
+  var stage = List.filled(afloat_count, i32(0))
+  for oldest in 0..choices {
+    invariant is_noted_up_to(oldest * choices * choices, stage, turn, ears, later)
+
+    for middle in 0..choices {
+      invariant is_noted_up_to((oldest * choices + middle) * choices, stage, turn, ears, later)
+
+      for newest in 0..choices {
+        invariant is_noted_up_to(
+          (oldest * choices + middle) * choices + newest,
+          stage,
+          turn,
+          ears,
+          later,
+        )
+
+        afloat = Afloat { oldest, middle, newest }
+        if afloat.can_open(turn) { stage[afloat.index()] = most_after(afloat, ears, later) }
+      }
+    }
+  }
+
+  stage
 }
 
 // What the harbor's first turns took, and the most that the solver has noted for the rest.

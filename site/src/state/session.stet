@@ -186,7 +186,9 @@ fn moves_shown(book: Logbook) -> List<Move> {
 
 pub fn show_best(kind: Kind, evening: Number) {
   if (kind, evening) != (@kind, @number) {
-    router.push(if kind is :evening { "?evening={evening}#best" } else { "?regatta={evening}#best" })
+    router.push(
+      if kind is :evening { "?evening={evening}#best" } else { "?regatta={evening}#best" }
+    )
   } else if not @wants_best {
     router.push("#best")
   }
