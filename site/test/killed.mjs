@@ -78,6 +78,37 @@ describe("a killed browser", { concurrency: true }, () => {
       }, listen);
     }));
 
+  test("has a regatta's moves from one tab, and an evening that went back in another", () =>
+    withProfile(async (visit) => {
+      await visit(saveOldLogbook);
+      await visit(async (page, browser) => {
+        for (const move of afterTheFirstMove) await page.place(...move);
+        await browser.quit();
+      });
+      await visit(async (evening, browser) => {
+        const regatta = await browser.openTab("?regatta=1");
+        await regatta.place(1, "tern");
+        await regatta.place(2, "whale");
+        await evening.send("Page.bringToFront");
+        await evening.click(".cost button");
+        await sleep(5000);
+      });
+      await visit(async (page) => {
+        await page.waitForText("Turn 5 of");
+        await page.click("[aria-label='Logbook']");
+        await page.waitForText("Still on turn 3");
+        assert.deepEqual(await page.texts("tbody td"), [
+          "No. 1", "Harbormaster", "16/16", "106", "106", "",
+          "Regatta 1", "Still on turn 3", "", "", "", "",
+        ]);
+        await page.click("[aria-label='Play your best try at evening 1']");
+        await page.waitForText("It took 106 coins");
+        await page.until("the best try's chimes", () => window.hasSounded);
+        await page.click(".ways a");
+        await page.waitForText("Turn 3 of");
+      }, listen);
+    }));
+
   test("keeps newer play from the old logbook, and from a move that's made before it's back", () =>
     withProfile(async (visit) => {
       await visit(saveOldLogbook);

@@ -35,11 +35,15 @@ async function visit(url, profile, steps, prepare = () => {}) {
   const exited = once(chromium, "exit");
   try {
     const send = connect(chromium);
-    const { targetId } = await send("Target.createTarget", { url: "about:blank" });
-    const { sessionId } = await send("Target.attachToTarget", { targetId, flatten: true });
-    const page = new Page((method, params) => send(method, params, sessionId));
-    await page.open(url, prepare);
-    await steps(page, { quit: () => Promise.allSettled([send("Browser.close"), exited]) });
+    const openTab = async (address) => {
+      const { targetId } = await send("Target.createTarget", { url: "about:blank" });
+      const { sessionId } = await send("Target.attachToTarget", { targetId, flatten: true });
+      const page = new Page((method, params) => send(method, params, sessionId));
+      await page.open(new URL(address, url).href, prepare);
+      return page;
+    };
+    const quit = () => Promise.allSettled([send("Browser.close"), exited]);
+    await steps(await openTab(url), { openTab, quit });
   } finally {
     const isRunning = chromium.exitCode === null && chromium.signalCode === null;
     if (isRunning) process.kill(-chromium.pid, "SIGKILL");
