@@ -10,7 +10,7 @@ header {
 
 hgroup { display: grid; gap: 0 }
 h1 { margin: 0; font-size: clamp(1.25rem, 3.4vw, 2rem); font-weight: 600; line-height: 1.15 }
-p { margin: 0; color: var(--ivory); font-size: 0.85rem; opacity: 0.85 }
+p { margin: 0; color: var(--ivory); font-size: 0.85rem; text-shadow: 0 0 4px var(--night), 0 0 8px var(--night) }
 .tools { display: flex; gap: 0.35rem }
 .tools button { border-radius: 2rem; background: #0a122666; color: var(--ivory) }
 .tools button:hover { background: #0a1226b0 }
