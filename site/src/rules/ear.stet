@@ -74,10 +74,6 @@ fn weights_in(rolls: [List<Face>], boat: Boat, turn: Int) -> Weights {
   var weights: Weights = [0; choices]
   if turn < 1 { return weights }
   for choice in 0..no_die {
-    invariant every other: Choice {
-      weights[other] == if other < choice { weight(rolls, boat, turn, other) } else { 0 }
-    }
-
     die = die_for(rolls, turn, choice)
     if boat.bells.has(die.buoy) and die.rings_on(boat.swell) {
       weights[choice] = i32(bell_weight + die.face)
@@ -132,9 +128,7 @@ pub fn ears_in(rolls: [List<Face>], boats: [Boat], turn: Turn) -> List<Ear> {
   claim are_ears_of(result, rolls, boats, turn)
 
   var ears = List<Ear>()
-  for at, boat in boats {
-    invariant are_ears_of(ears, rolls, boats[..at], turn)
-
+  for boat in boats {
     if turn_of(boat.swell) == turn { ears.push(ear_of(rolls, boat)) }
   }
 
@@ -181,18 +175,6 @@ spec fn weight_on(harbor: Harbor, boat: Boat, buoy: Buoy) -> Int {
   if boat.bells.has(buoy) and die.rings_on(boat.swell) { bell_weight + die.face } else { 0 }
 }
 
-spec fn weight_in_on(harbor: Harbor, boat: Boat, turn: Int, buoy: Buoy) -> Int {
-  if turn >= 1 and harbor.dice[turn - 1].buoy == buoy { weight_in(harbor, boat, turn) } else { 0 }
-}
-
-proof fn a_buoy_has_one_of_four_dice(harbor: Harbor, boat: Boat, buoy: Buoy) {
-  require turn_of(boat.swell) <= harbor.dice.size
-
-  spec turn = turn_of(boat.swell)
-  claim weight_on(harbor, boat, buoy)
-    == [0, 1, 2, 3].sum(age => weight_in_on(harbor, boat, turn - age, buoy))
-}
-
 proof fn weights_give_the_pay(harbor: Harbor, boat: Boat) {
   spec needs = bell_weight * bells_needed(boat)
   claim pay(harbor, boat) == max(Buoy.all.sum(buoy => weight_on(harbor, boat, buoy)) - needs, 0)
@@ -201,10 +183,6 @@ proof fn weights_give_the_pay(harbor: Harbor, boat: Boat) {
 proof fn a_choice_weighs_as_its_die(rolls: [List<Face>], harbor: Harbor, boat: Boat, turn: Int) {
   require are_rolls(rolls) and is_played_from(harbor, rolls) and turn <= harbor.dice.size
   claim weight(rolls, boat, turn, choice_in(rolls, harbor, turn)) == weight_in(harbor, boat, turn)
-
-  prove if turn >= 1 {
-    die_for(rolls, turn, choice_in(rolls, harbor, turn)) == harbor.dice[turn - 1]
-  }
 }
 
 proof fn a_fare_is_the_pay(rolls: [List<Face>], harbor: Harbor, boat: Boat, turn: Turn) {
@@ -231,16 +209,4 @@ proof fn four_dice_weigh_as_the_buoys(harbor: Harbor, boat: Boat) {
   spec turn = turn_of(boat.swell)
   claim Buoy.all.sum(buoy => weight_on(harbor, boat, buoy))
     == [0, 1, 2, 3].sum(age => weight_in(harbor, boat, turn - age))
-
-  prove every buoy: Buoy {
-    weight_on(harbor, boat, buoy)
-      == [0, 1, 2, 3].sum(age => weight_in_on(harbor, boat, turn - age, buoy))
-  } by {
-    a_buoy_has_one_of_four_dice(harbor, boat, buoy)
-  }
-
-  prove every age in 0..4 {
-    weight_in(harbor, boat, turn - age)
-      == Buoy.all.sum(buoy => weight_in_on(harbor, boat, turn - age, buoy))
-  }
 }

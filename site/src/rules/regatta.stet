@@ -54,19 +54,5 @@ pub fn asks_too_much(boats: [Boat]) -> Bool {
     }
   }
 
-  prove every harbor: Harbor {
-    any buoy: Buoy {
-      every die in harbor.dice { die.buoy != buoy or die.placed > 12 }
-    }
-  } by {
-    a_buoy_starts_empty(harbor)
-  }
-
   Buoy.all.all(buoy => boats.any(boat => boat.swell <= swells_per_stay and boat.bells.has(buoy)))
-}
-
-proof fn a_buoy_starts_empty(harbor: Harbor) {
-  claim any buoy: Buoy {
-    every die in harbor.dice { die.buoy != buoy or die.placed > 12 }
-  }
 }

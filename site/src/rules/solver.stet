@@ -46,8 +46,6 @@ pub fn Solver.new(rolls: [List<Face>], boats: [Boat]) -> Solver {
   var ahead = List.filled(last_turn + 1, List<i32>())
   ahead[last_turn] = List.filled(afloat_count, i32(0))
   for turn in reverse 1..=last_turn {
-    invariant ahead.size == 13 and is_stage(ahead[turn])
-    invariant is_stage(ahead[12]) and every coins in ahead[12] { coins == 0 }
     invariant every done: Turn {
       done <= turn or leads_best_to(ahead[done - 1], done, ears[done - 1], ahead[done])
     }
@@ -93,7 +91,6 @@ pub fn Solver.best_play(self, start: Harbor) -> Harbor {
     }
   } by {
     if can_finish_as(start, other, @rolls) {
-      later_dice_change_no_promise(self, start, other)
       no_play_beats_its_promise(self, other, start.dice.size)
     }
   }
@@ -110,12 +107,8 @@ fn most_after(afloat: Afloat, ears: [Ear], later: [i32]) -> i32 {
   proved require is_stage(later)
   claim result >= 0 and is_most(result, afloat, ears, later)
 
-  // Three dice can't take up four buoys.
-  spec free = [0, 1, 2].first_where(buoy => afloat.allows(3 * buoy)) else 3
-  prove afloat.allows(3 * free)
   var most = i32(-1)
   for buoy in 0..5 {
-    invariant buoy <= free or most >= 0
     invariant most == -1 or is_worth(most, afloat, ears, later)
     invariant every tried in 0..3 * buoy {
       if afloat.allows(tried) { worth(afloat, tried, ears, later) <= most }
@@ -124,9 +117,6 @@ fn most_after(afloat: Afloat, ears: [Ear], later: [i32]) -> i32 {
     if not afloat.allows(3 * buoy) { continue }
     (low, middle, high) = fares_on(buoy, ears, afloat)
     next = afloat.then(3 * buoy).index()
-    prove low + later[next] == worth(afloat, 3 * buoy, ears, later)
-    prove middle + later[next + 1] == worth(afloat, 3 * buoy + 1, ears, later)
-    prove high + later[next + 2] == worth(afloat, 3 * buoy + 2, ears, later)
     most = max(max(most, low + later[next]), max(middle + later[next + 1], high + later[next + 2]))
   }
 
@@ -182,11 +172,7 @@ fn stage_before(turn: Turn, ears: [Ear], later: [i32]) -> List<i32> {
   // One loop over the indexes would be shorter, but takes a browser half as long again.
   var stage = List.filled(afloat_count, i32(0))
   for oldest in 0..choices {
-    invariant is_noted_up_to(oldest * choices * choices, stage, turn, ears, later)
-
     for middle in 0..choices {
-      invariant is_noted_up_to((oldest * choices + middle) * choices, stage, turn, ears, later)
-
       for newest in 0..choices {
         invariant is_noted_up_to(
           (oldest * choices + middle) * choices + newest,
@@ -236,12 +222,8 @@ proof fn a_move_keeps_at_most_the_promise(solver: Solver, harbor: Harbor, turn: 
 
   the_dice_can_open(solver.rolls, harbor, turn)
   a_turn_pays_its_fares(solver.rolls, solver.boats, harbor, turn)
-  prove afloat_before(solver.rolls, harbor, turn + 1) == afloat.then(choice)
-  prove fares(ears, afloat, choice) == fares_in(solver.rolls, solver.boats, turn, afloat, choice)
   prove promise(solver, harbor, turn)
     == paid_by(harbor, solver.boats, turn - 1) + worth(afloat, choice, ears, later)
-  prove is_most(solver.ahead[turn - 1][afloat.index()], afloat, ears, later)
-  prove choice != no_die
 }
 
 proof fn no_play_beats_its_promise(solver: Solver, end: Harbor, turns: Int) {
