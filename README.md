@@ -1,6 +1,6 @@
 # Dice for Bell Buoys
 
-A dice game of rhythms, in a web page that synthesizes its own sound. You have five silent buoys, a timetable of boats, and twelve turns before night falls. Each die sets how often a buoy rings, and boats pay when the right bells coincide. The finished evening plays back as chimes.
+A dice game of rhythms, in a web page that synthesizes its own sound. You have five silent buoys, a timetable of boats, and twelve turns before night falls. Each die sets how often a buoy rings, and boats pay when the right bells coincide. The finished evening plays back as chimes, and shows where the coins went. Each evening also has a regatta, which is a harder puzzle.
 
     stet run --watch    # serves it at http://127.0.0.1:8080
     stet test           # add --scripts to try the built site in Chromium
@@ -21,7 +21,7 @@ In the chart, a hoop is a bell that a boat listens for, and a dot is a ring. Try
 - A boat pays if all of its bells ring as it passes, whatever the others do. It pays the pips on those dice.
 - A boat is gold only if dice that are already placed will serve it. What the die in your hand would do is dashed, and never gold.
 - An evening's rolls to come are hidden, and no mark gives them away. So a boat keeps its "?" even if the die that it needs won't be rolled.
-- The target is what the harbormaster takes. She has the same rolls and serves every boat, though not always for the most coins. The ranks are at 35%, 60%, 85% and 100% of her score, and above it.
+- An evening's target is what the harbormaster takes. She has the same rolls and serves every boat, though not always for the most coins. The ranks are at 35%, 60%, 85% and 100% of her score, and above it.
 - Each date has its own evening, and `?evening=N` opens any from 1 to 999,999. An evening always has the same boats and rolls, so you can try it again or send it to a friend.
 - With no number in the address, a reload returns to the tab's game if that has a die placed and isn't finished, however much later. Once the date has changed, it isn't called tonight's harbor. Otherwise a reload opens tonight's evening, as a new tab and "Play tonight's" always do. Coming back to the page in the same tab, or duplicating the tab, counts as a reload.
 - The browser keeps your latest moves and your best score for each evening. Until there's a best score, the logbook names the turn on which that evening would open, or says that it's finished.
@@ -30,17 +30,17 @@ In the chart, a hoop is a bell that a boat listens for, and a dot is a ring. Try
 - A move or a best score that was made five seconds or more before the browser was killed is there when the page is next opened. It may come back a moment after the page appears, silently. A move that's made in that moment waits, and is dropped if a different game comes back.
 - An older version's logbook is carried over, with every evening's moves and best score, and never replaces newer play. An older build doesn't see the new saves, and what it saves afterward isn't taken in. The old logbook is left in place, so one of over about 6,000 evenings leaves no room for its copy. It still opens, and the player is told that nothing can be saved.
 - An old best score has no dice, unless the saved moves are a finished game with just those coins and boats. Without dice, its line keeps its score and rank, and offers no chimes until a try equals or beats it.
-- Tabs with the same evening share one game. If one has missed another's moves, its next move is dropped and it catches up. Tabs with different evenings share only the logbook and the mute.
+- Tabs with the same evening share one game. If one has missed another's moves, its next move is dropped and it catches up. Tabs with different games share only the logbook and the mute.
 - While the browser holds the sound back, as during a phone call, the game goes on silently. Those chimes aren't played later.
 
 ### Regattas
 
 - Each evening number also has a regatta, at `?regatta=N`, with its own rolls and boats, which never change. Placing, ringing, paying, the marks and the chimes are as in an evening.
-- It has 22 to 28 boats, no two on one swell. Each can be served by some play of its rolls, but no play serves them all. Its best play serves half to three quarters of them.
-- All twelve rolls show from the start, in the chart, under their turns.
+- It has 22 to 28 boats, no two on one swell. Each can be served by some play of its rolls, but no play serves them all. The play that "Best dice" shows serves half to three quarters of them. Another that ties with it may serve more or fewer.
+- All twelve rolls show from the start, in the chart, above their turns.
 - The target is the most that any play can take. That's Legend of the Sound, 95% is Harbormaster, and the lower marks are an evening's. "Best dice" shows a play that takes it.
 - A regatta has its own saved game, best try and line in the logbook, under the same rules for tabs and kills. The logbook lists first the kind of game that's showing. Its "Play tonight's" and "Play a new one" always open an evening.
-- An address that names an evening opens no regatta, even if that evening doesn't exist. A bad regatta number is a broken link.
+- A link under the heading goes between evening N and regatta N. An address that names an evening opens no regatta, even if that evening doesn't exist. A bad regatta number is a broken link.
 
 ### Where the coins went
 
@@ -69,7 +69,11 @@ These hold for the code in site/src/rules, on every input. The proofs stop there
 - The trial of a die in your hand lists exactly the boats that placing it would serve, help or lose, and what the served ones would pay. There's a trial exactly when the move is allowed.
 - A move is accepted exactly when its die was rolled that turn and its buoy is free. It places that one die on that buoy, and leaves the earlier ones alone. The evening ends after twelve.
 - Until then, a buoy is free exactly when none of the last three dice is on it, which is from the turn that's worked out for its last die to go. A buoy never holds two dice, and in every turn some buoy is free.
-- In every evening that's dealt, each roll has three different dice, and one or two boats pass in each turn. No two pass together, and each listens for some bell. The harbormaster serves them all with the same rolls. The target is her score, and is never 0.
+- In every evening or regatta that's dealt, each roll has three different dice, no two boats pass together, and each listens for some bell. The target is what some play of those rolls takes, and is never 0.
+- In an evening, one or two boats pass in each turn, and the harbormaster serves them all. The target is her score.
+- A regatta has 22 to 28 boats. Each is served by some play of its rolls, and every play misses one. No play takes more than the target, and the best dice take it from half to three quarters of the boats. The dealing throws away drafts until one has those numbers, and that it always finds one is only tested.
+- There's a review exactly when the try is finished. Some play takes its most, and none takes more. After each turn, the most that could still have been reached is that, less the costs so far. The try's coins and the costs add up to the most, and no turn is listed twice or for nothing.
+- Going back to a turn gives the same evening, open at that turn, with just the earlier dice. It's recorded as any try is, so what's said below of best scores and best tries holds for it too.
 - A recorded game's moves, played again, give the same game. A list of moves is followed up to the first that isn't allowed.
 - A game is recorded exactly when the logbook still has the moves that the player is said to have seen. Otherwise nothing changes. Passing it what's on the screen is only tested.
 - A recorded try becomes the best exactly when it's finished and no earlier one took more. Recording it never lowers or removes a best score, and leaves the other evenings alone.
@@ -79,32 +83,35 @@ These hold for the code in site/src/rules, on every input. The proofs stop there
 
 ## What's checked as it runs
 
-- The dealing panics if one of the harbormaster's moves is refused.
-- A save or a link is checked as it's read. An evening that can't be read is left out, and a save that can't be split into evenings gives a fresh logbook. The player is told of either as the page opens. A broken link counts as an address with no evening.
+- The dealing panics if one of the harbormaster's moves is refused, and so does the solver if it can't find or make the move that it counted on.
+- A save or a link is checked as it's read. An evening that can't be read is left out, and a save that can't be split into evenings gives a fresh logbook. The player is told of either as the page opens. A broken link counts as an address with no number.
 
 ## What's only tested
 
 - That an evening's number still deals what it did in the first version, which saves and links rely on. The tests pin evenings 1 to 1,096, which last through 2029, and 1,001 more across the range.
+- That a regatta's number keeps its rolls and boats. The tests pin regattas 1 to 200, and 100 more across the range. They depend on how the solver breaks ties.
+- That regattas and evenings never change each other's saves. Each kind has a slot of its own, and choosing the slot isn't proved.
 - That a save's text reads back, and that tonight's evening follows the player's own date.
 - That an old logbook is carried over whole and never replaces newer play, and that playing a best try saves nothing. Waiting for what a kill took relies on Stet answering for files only once that's back. Its guides don't promise that, so killed.mjs checks it.
 - That the logbook's line shows the saved score and the right turn, and which evening a reload opens.
-- All that the page does with the rules: the chart, the picture, the controls, saving, links, and which chimes it sends to the speaker, and when. The chart's dots, served boats and score are compared with a plain model on generated games.
+- All that the page does with the rules: the chart, the picture, the controls, saving, links, when the costs show, the layout on small screens, and which chimes it sends to the speaker, and when. The chart's dots, served boats and score are compared with a plain model on generated games.
 
 The scripts in site/test drive the built site in Chromium, for what those tests can't see or hear. After `stet build`, each can be run by itself.
 
 - colors.mjs reads the chart's boats and dots from screenshots at one window size, and checks the color of the sails in the picture.
 - chimes.mjs records six turns at the output, and finds each bell and horn by its pitch. Whether it sounds good isn't tested, and nobody has listened to it.
-- killed.mjs kills the browser five seconds after a move, and opens it again. It also holds back what the kill took, and makes a move meanwhile.
+- killed.mjs kills the browser five seconds after a move, in one tab or in two, and opens it again. It also holds back what the kill took, and makes a move meanwhile.
 - live_sound.mjs checks that the sound stops and comes back after muting or being suspended, that the swells don't bunch up after a phone call or a frozen page, and that the beat doesn't drift. The phone is simulated.
+- speed.mjs checks that a regatta, an ending and a page of the logbook each open in under half a second, with 1,000 evenings and 1,000 regattas saved. The first page of regattas is the slowest, at about 0.3 s, since each of its lines is dealt and solved.
 
 ## The code
 
 | In site/src | |
 |-|-|
-| rules/ | The game, as plain values and functions, with its claims |
+| rules/ | The game, as plain values and functions, with its claims. solver.stet finds the best play, with choice.stet and ear.stet |
 | state/ | The saved game, the die in hand, and the passing of the swells |
 | chart/, scene/, panels/, parts/ | The views, with their styles beside them |
 | audio/ | The bells, horns and water |
-| words.stet | Sentences about boats and dice |
+| words.stet | Sentences about boats, dice and results |
 
 The page uses Stet's look, icons, dialogs, toasts, tooltips and shortcuts, and extra/data_table for the logbook. The timetable doesn't use data_table, since it's a drawing whose marks span rows and columns, with nothing to sort or filter. The keys are listed with `KeyCaps` and not the shortcuts' sheet, since that would change with each roll.
