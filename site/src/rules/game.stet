@@ -34,6 +34,7 @@ pub fn Game.of_harbormaster(evening: Evening) -> Game {
   // much.
   claim identical(result.evening, evening) and result.is_over()
   claim result.takings_by(36).coins == evening.target().coins
+  claim identical(result.harbor, evening.harbormaster)
   claim if evening.kind is :evening { result.takings_by(36) == evening.target() }
 
   Game { evening, harbor: evening.harbormaster }
