@@ -26,7 +26,7 @@ In the chart, a hoop is a bell that a boat listens for, and a dot is a ring. Try
 - With no number in the address, a reload returns to the tab's game if that has a die placed and isn't finished, however much later. Once the date has changed, it isn't called tonight's harbor. Otherwise a reload opens tonight's evening, as a new tab and "Play tonight's" always do. Coming back to the page in the same tab, or duplicating the tab, counts as a reload.
 - The browser keeps your latest moves and your best score for each evening. Until there's a best score, the logbook names the turn on which that evening would open, or says that it's finished.
 - The logbook keeps the dice of each evening's best try, so "Try again" doesn't ask. A finished try becomes the best unless an earlier one took more, and a tie goes to the later.
-- A best try can be shown and played from its line of the logbook. No die can be placed meanwhile, and nothing that's saved changes. The page's button or a reload gives that evening's latest try, and the browser's Back gives whatever was showing before.
+- A best try can be shown and played from its line of the logbook. No die can be placed meanwhile, and nothing that's saved changes unless you go back to one of its turns. The page's button or a reload gives that evening's latest try, and the browser's Back gives whatever was showing before.
 - A move or a best score that was made five seconds or more before the browser was killed is there when the page is next opened. It may come back a moment after the page appears, silently. A move that's made in that moment waits, and is dropped if a different game comes back.
 - An older version's logbook is carried over, with every evening's moves and best score, and never replaces newer play. An older build doesn't see the new saves, and what it saves afterward isn't taken in. The old logbook is left in place, so one of over about 6,000 evenings leaves no room for its copy. It still opens, and the player is told that nothing can be saved.
 - An old best score has no dice, unless the saved moves are a finished game with just those coins and boats. Without dice, its line keeps its score and rank, and offers no chimes until a try equals or beats it.
@@ -44,16 +44,19 @@ In the chart, a hoop is a bell that a boat listens for, and a dot is a ring. Try
 
 ### Where the coins went
 
-- Once the latest try is finished, the ending gives the most that the rolls allowed, and the chart marks each turn that cost some. A turn's cost is the most that the game could have finished with before its move, less the most after it. If none cost anything, the try is called perfect.
-- The better move isn't named. None of this shows during a try, or over a best try, the harbormaster's dice or the best dice.
+- Once the latest try is finished, and while a best try is showing, the page gives the most that the rolls allowed, and the chart marks each turn of that try that cost some. A turn's cost is the most that the game could have finished with before its move, less the most after it. If none cost anything, the try is called perfect.
+- The better move isn't named. None of this shows during a try, or over the harbormaster's dice or the best dice. An old best score that has no dice offers none of it.
 - "Go back to turn N" keeps the earlier dice, takes off the rest, stops the chimes and opens that turn, without asking. It's saved as a move is, and the try that follows may become the best.
+- Going back from a best try keeps that try's earlier dice. They silently take the latest try's place, even if it was under way, and the best try is no longer showing.
+- A chart that's too wide for the window comes to rest on the costliest turn, or the earliest of those that tie. It does so when costs appear with no chimes playing, and when the chimes end or are stopped. The player can scroll away from it.
 
 ### These must always hold
 
 - The dice that are played as a best try take exactly the coins and boats that the logbook shows for it.
 - Neither carrying over an old logbook nor playing a best try loses a move or lowers a best score.
 - The most that the page names can be taken, and no play takes more. A try's coins and its turns' costs add up to exactly that.
-- Going back never changes an earlier die, lowers a best score or loses a best try.
+- The costs that show over a best try are that try's own.
+- Going back never changes an earlier die, lowers a best score or loses a best try. From a best try, it gives exactly that try's earlier dice.
 - Playing a regatta never changes what's saved for an evening, or the other way round.
 
 ## What's proved
