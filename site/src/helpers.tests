@@ -79,3 +79,25 @@ pub fn moves_of(text: Str) -> List<Move> {
     buoy: Buoy.from_name(move[2..]) else panic("no buoy"),
   })
 }
+
+pub fn costs(tab: BrowserTab) -> List<Text> { tab.texts(css(".cost b")) }
+
+pub fn review(tab: BrowserTab) -> Text { tab.texts(css("#review")).join("") }
+
+pub fn shows_no_review(tab: BrowserTab) -> Bool {
+  review(tab) == "" and tab.count(css(".cost, .costly-turn")) == 0
+}
+
+pub const try_of_37 = "4 whale, 3 puffin, 6 seal, 6 tern, 2 gull, 6 whale, 1 puffin, 3 seal, 1 gull, 6 whale, 1 tern, 3 seal"
+
+// Evening 1, after the first four of the eleven moves.
+pub fn expect_turn_5(tab: BrowserTab) {
+  expect tab.is_visible("Turn 5 of 12") and score(tab) == ["26", "4/16", "106"]
+  for face in 1..=6 {
+    expect tab.is_visible("Pick up the {face}") == (face is 2 | 5 | 6)
+  }
+
+  expect shows_no_review(tab)
+  expect Buoy.all.map(buoy => swells_with(tab, "#lane-{buoy.name} .dot"))
+    == [[], [10, 16], [4, 7, 10, 13], [7, 10, 13, 16], [1, 5, 9]]
+}

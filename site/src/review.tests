@@ -3,29 +3,18 @@ import json
 import test_tabs { BrowserTab, css, open_tab, wait }
 import ./audio/speaker { Speaker }
 import ./helpers {
-  Ear, begin_turn, eleven_moves, moves_of, open_after, open_at_last_turn, place, prompt, score,
-  swells_with,
+  Ear, begin_turn, costs, eleven_moves, expect_turn_5, moves_of, open_after, open_at_last_turn,
+  place, prompt, review, score, shows_no_review, swells_with, try_of_37,
 }
-import ./rules/buoy { Buoy }
 import ./rules/logbook { Entry, Logbook }
 
 with test_tabs, Speaker = Ear {}
-
-fn costs(tab: BrowserTab) -> List<Text> { tab.texts(css(".cost b")) }
-
-fn review(tab: BrowserTab) -> Text { tab.texts(css("#review")).join("") }
-
-fn shows_no_review(tab: BrowserTab) -> Bool {
-  review(tab) == "" and tab.count(css(".cost, .costly-turn")) == 0
-}
 
 fn open_after_95() -> BrowserTab {
   tab = open_at_last_turn()
   place(tab, 5, "gull")
   tab
 }
-
-const try_of_37 = "4 whale, 3 puffin, 6 seal, 6 tern, 2 gull, 6 whale, 1 puffin, 3 seal, 1 gull, 6 whale, 1 tern, 3 seal"
 
 test "the ending gives the most, and the chart marks the turns that cost some" {
   tab = open_after_95()
@@ -56,23 +45,17 @@ test "a try that serves every boat may have cost some too" {
   expect score(tab)[..2] == ["100", "16/16"] and costs(tab) == ["Turn 1 cost 6", "Turn 5 cost 2"]
 }
 
-test "the costs show only with the latest try's ending" {
+test "the costs don't show during a try, or over the harbormaster's dice" {
   tab = open_at_last_turn()
   expect shows_no_review(tab)
   begin_turn(tab, 5, "gull")
   wait(1s)
   expect shows_no_review(tab)
   wait(1s)
-  for (there, back) in [
-    (["Harbormaster's dice"][..], "Harbormaster's dice"),
-    (["Logbook", "Play your best try at evening 1"][..], "Back to your latest try"),
-  ] {
-    expect costs(tab).size == 2
-    for label in there { tab.click(label) }
-    expect shows_no_review(tab)
-    tab.click(back)
-  }
-
+  expect costs(tab).size == 2
+  tab.click("Harbormaster's dice")
+  expect shows_no_review(tab)
+  tab.click("Harbormaster's dice")
   expect costs(tab).size == 2
   tab.click("Try again")
   expect shows_no_review(tab)
@@ -90,17 +73,6 @@ test "each cost is drawn under its own turn" {
         < 1.0
     }
   }
-}
-
-fn expect_turn_5(tab: BrowserTab) {
-  expect tab.is_visible("Turn 5 of 12") and score(tab) == ["26", "4/16", "106"]
-  for face in 1..=6 {
-    expect tab.is_visible("Pick up the {face}") == (face is 2 | 5 | 6)
-  }
-
-  expect shows_no_review(tab)
-  expect Buoy.all.map(buoy => swells_with(tab, "#lane-{buoy.name} .dot"))
-    == [[], [10, 16], [4, 7, 10, 13], [7, 10, 13, 16], [1, 5, 9]]
 }
 
 test "going back opens that turn and keeps the best try, which the new one may then beat" {

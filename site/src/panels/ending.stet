@@ -40,9 +40,7 @@ pub view Ending() {
         <Icon name={icons.share_2}/>"Copy result"
       </button>
     </div>
-    <p id="review" role="status">
-      if session.review is some(review) { "{words.about_review(review)}" }
-    </p>
+    <Verdict/>
   </div>
 }
 
@@ -60,7 +58,14 @@ pub view BestTry(game: Game) {
     <button class="way-back" on.click={session.show_latest()}>
       <Icon name={icons.arrow_left}/>"Back to your latest try"
     </button>
+    <Verdict/>
   </div>
+}
+
+view Verdict() {
+  <p id="review" role="status">
+    if session.review is some(review) { "{words.about_review(review)}" }
+  </p>
 }
 
 view PlayButton() {

@@ -45,7 +45,8 @@ pub view HelpDialog(on.close) {
       </li>
       <li>
         <b>"When you finish, "</b>
-        "the chart marks each turn that cost you coins, and you can go back to any of them."
+        "the chart marks each turn that cost you coins, and you can go back to any of them. "
+        "It does the same when you play your best try from the logbook."
       </li>
     </ul>
     <p class="keys wide-only">

@@ -137,11 +137,12 @@ pub live shown: Game = if @best_try is some(game) {
   @current
 }
 
-// Where the latest try's coins went, once it's finished. That would be wrong over any other dice.
-pub live review: Review? = if @shows_best or @shows_harbormaster {
-  none
-} else {
-  review_of(@current)
+// Where the coins went in the try that's showing, once it's finished.
+pub live review: Review? = if @shows_harbormaster { none } else { review_of(@shown) }
+
+// The costs account for every coin that the dice on the screen didn't take.
+tested claim if @review is some(found) {
+  @shown.takings_by(36).coins + found.costs.sum(cost => cost.coins) == found.most
 }
 
 // Returns false if the move isn't allowed, or another tab has moved first.
@@ -150,20 +151,24 @@ pub fn play(move: Move) -> Bool {
   next.play(move) and await save(next)
 }
 
+// Opens a turn of the try that's showing, as the latest try.
 pub action go_back_to(turn: Turn) {
   skip if running
 
-  _ = await save(@current.back_to(turn))
+  best = copy @best_try
+  is_saved = await save((best else @current).back_to(turn))
+
+  // A tab that was behind has saved nothing. It shows what it missed, which may be a new best try.
+  if best is not none and (is_saved or @best_try == best) { show_latest() }
 }
 
 // If this tab turns out to be behind the logbook, it saves nothing, and catches up instead.
 fn save(played: Game) -> Bool {
   hide_harbormaster()
-  seen = @current.moves()
+  (seen, best_seen) = (@current.moves(), @best_try?.moves())
   await until @has_recovered
-  if (played.evening.kind, played.evening.number) != (@kind, @number) or @shows_best {
-    return false
-  }
+  if (played.evening.kind, played.evening.number) != (@kind, @number) { return false }
+  if @best_try?.moves() != best_seen { return false }
 
   is_recorded = match played.evening.kind {
     :evening => @saved.change(book => book.record(played, seen))

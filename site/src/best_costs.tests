@@ -1,0 +1,243 @@
+// Where a best try's coins went, and working on from one of its turns.
+import json
+import test_tabs { BrowserTab, css, open_tab, wait }
+import ./audio/speaker { Speaker }
+import ./helpers {
+  Ear, costs, eleven_moves, expect_turn_5, moves_of, place, prompt, review, score, shows_no_review,
+  swells_with, try_of_37,
+}
+import ./rules/boat { Takings }
+import ./rules/evening { Evening }
+import ./rules/game { Game, Move }
+import ./rules/logbook { Entry, Logbook, Outcome }
+
+with test_tabs, Speaker = Ear {}
+
+const try_of_95: List<Move> = eleven_moves + moves_of("5 gull")
+
+// The logbook after these tries at evening 1, as it's saved.
+fn logbook_after(tries: [List<Move>]) -> Text {
+  var book = Logbook {}
+  for moves in tries {
+    seen = book.moves_in(1)
+    expect book.record(Game(Evening(1), moves), seen)
+  }
+
+  json.encode(book)
+}
+
+fn open_with(logbook: Str) -> BrowserTab {
+  tab = open_tab("/?evening=1")
+  tab.store(:unsent, "logbook", logbook)
+  tab.reload()
+  tab
+}
+
+fn open_after_95_and_37() -> BrowserTab {
+  open_with(logbook_after([try_of_95, moves_of(try_of_37)]))
+}
+
+fn play(tab: BrowserTab, moves: [Move]) {
+  for move in moves { place(tab, move.face, move.buoy.name) }
+}
+
+fn play_best(tab: BrowserTab, game: Str = "evening 1") {
+  tab.click("Logbook")
+  tab.click("Play your best try at {game}")
+  wait(100ms)
+}
+
+fn roll(tab: BrowserTab) -> List<Int> {
+  [1, 2, 3, 4, 5, 6].filter(face => tab.is_visible("Pick up the {face}"))
+}
+
+test "the best try and the latest each show their own costs" {
+  set_time_limit(120s)
+  tab = open_tab("/?evening=1")
+  play(tab, try_of_95)
+  tab.click("Try again")
+  play(tab, moves_of(try_of_37))
+  if each(false, true) { tab.click("Harbormaster's dice") }
+  play_best(tab)
+  expect prompt(tab) == "Your best try It took 95 coins from 15/16 boats."
+  expect review(tab)
+    == "These rolls allowed 108 coins at most. Turns 5 and 12 cost you 13, as the chart shows."
+  expect costs(tab) == ["Turn 5 cost 2", "Turn 12 cost 11"] and tab.count(css(".costly-turn")) == 2
+  tab.click("Back to your latest try")
+  expect score(tab)[0] == "37"
+  expect costs(tab)
+    == ["Turn 3 cost 21", "Turn 4 cost 35", "Turn 5 cost 3", "Turn 8 cost 8", "Turn 11 cost 4"]
+}
+
+test "going back from the best try silently opens its turn, and can lead to a perfect best" {
+  set_time_limit(120s)
+  tab = open_after_95_and_37()
+  play_best(tab)
+  wait(3s)
+  expect tab.is_visible("Stop the chimes")
+  played = Speaker.play.calls.size
+  tab.click("Go back to turn 5")
+  wait(20s)
+  expect Speaker.play.calls.size == played and tab.address() == "/?evening=1"
+  expect_turn_5(tab)
+  tab.reload()
+  expect_turn_5(tab)
+  tab.click("Logbook")
+  expect tab.texts(css("tbody td")) == ["No. 1", "Lightkeeper", "15/16", "95", "106", ""]
+  tab.click("Close")
+
+  play(tab, moves_of("6 tern, 6 whale, 1 puffin, 4 gull, 4 seal, 6 whale, 6 puffin, 5 tern"))
+  play_best(tab)
+  expect prompt(tab) == "Your best try It took 108 coins from 14/16 boats."
+  expect review(tab) == "These rolls allowed 108 coins at most, so your try was perfect."
+  expect not tab.has_text(css("main"), "Go back")
+}
+
+test "the best try can be gone back into, however little of the latest has been played" {
+  tab = open_with(logbook_after([try_of_95]))
+  tab.click("Try again")
+  if each(false, true) { place(tab, 1, "gull") }
+  play_best(tab)
+  tab.click("Go back to turn 12")
+  expect score(tab) == ["95", "15/16", "106"] and roll(tab) == [1, 3, 5]
+  expect tab.stored(:unsent, "logbook") == logbook_after([try_of_95, eleven_moves])
+  place(tab, 5, "tern")
+  play_best(tab)
+  expect prompt(tab) == "Your best try It took 106 coins from 16/16 boats."
+  expect costs(tab) == ["Turn 5 cost 2"]
+}
+
+test "a regatta's best try leads back to its own turn from an evening, which is left alone" {
+  set_time_limit(120s)
+  tab = open_after_95_and_37()
+  evenings = tab.stored(:unsent, "logbook")
+  tab.click("Go to regatta 1")
+  play(
+    tab,
+    moves_of(
+      "1 puffin, 2 seal, 1 gull, 6 tern, 6 whale, 6 puffin, 4 seal, 1 gull, 2 tern, 4 whale, 1 seal, 3 gull"
+    ),
+  )
+  for label in ["Try again", "Go to evening 1"] { tab.click(label) }
+  play_best(tab, game: "regatta 1")
+  expect prompt(tab).starts_with("Your best try It took 24 coins")
+  expect review(tab).starts_with("These rolls allowed 75 coins at most.")
+  expect costs(tab) == [(1, 6), (2, 7), (3, 3), (4, 6), (6, 4), (7, 13), (8, 5), (10, 7)].map(
+    ((turn, coins)) => "Turn {turn} cost {coins}"
+  )
+  tab.click("Go back to turn 7")
+  expect tab.address() == "/?regatta=1" and tab.is_visible("Turn 7 of 12")
+  expect score(tab) == ["11", "3/23", "75"] and roll(tab) == [1, 4, 5]
+  expect tab.stored(:unsent, "logbook") == evenings
+}
+
+test "a tab with the latest try's ending follows another that goes back from the best" {
+  (tab, other) = (open_after_95_and_37(), open_tab("/?evening=1"))
+  play_best(other)
+  other.click("Go back to turn 12")
+  wait(100ms)
+  for each_tab in [tab, other] {
+    expect each_tab.is_visible("Turn 12 of 12") and score(each_tab) == ["95", "15/16", "106"]
+    expect shows_no_review(each_tab)
+  }
+}
+
+test "when two tabs go back from the best try, each keeps showing it until its own press" {
+  (tab, other) = (open_after_95_and_37(), open_tab("/?evening=1"))
+  for each_tab in [tab, other] { play_best(each_tab) }
+  other.click("Go back to turn 12")
+  wait(100ms)
+  expect tab.is_visible("Stop the chimes") and costs(tab).size == 2
+  tab.click("Go back to turn 5")
+  wait(100ms)
+  for each_tab in [tab, other] { expect_turn_5(each_tab) }
+}
+
+test "a best try's tab that has missed another's moves saves nothing, and shows what it missed" {
+  tab = open_after_95_and_37()
+  play_best(tab)
+  has_new_best = each(false, true)
+  missed = logbook_after([
+    try_of_95,
+    if has_new_best { eleven_moves + moves_of("5 tern") } else { moves_of("1 gull") },
+  ])
+  tab.store(:unsent, "logbook", missed, is_heard: false)
+  tab.click("Go back to turn 5")
+  expect tab.stored(:unsent, "logbook") == missed
+  if has_new_best {
+    expect prompt(tab) == "Your best try It took 106 coins from 16/16 boats."
+  } else {
+    expect tab.is_visible("Turn 2 of 12")
+  }
+}
+
+// What an earlier version saved, when a best score had no dice of its own.
+fn old_save_of_95(latest: List<Move>) -> Text {
+  var book = Logbook {}
+  best = Outcome { taken: Takings { boats: 15, coins: 95 }, target: Evening(1).target() }
+  book.entries[1] = Entry { moves: latest, best }
+  json.encode(book)
+}
+
+test "going back from an old save's only finished game keeps it as the best try" {
+  tab = open_with(old_save_of_95(try_of_95))
+  play_best(tab)
+  tab.click("Go back to turn 5")
+  expect_turn_5(tab)
+  play_best(tab)
+  expect costs(tab) == ["Turn 5 cost 2", "Turn 12 cost 11"]
+}
+
+test "an old best score with no dice has no costs, even at the best try's address" {
+  tab = open_with(old_save_of_95(eleven_moves[..4]))
+  tab.visit("/?evening=1#best")
+  expect_turn_5(tab)
+}
+
+test "a question about starting over can't be answered from the best try" {
+  tab = open_with(logbook_after([try_of_95, eleven_moves[..4]]))
+  saved = tab.stored(:unsent, "logbook")
+  play_best(tab)
+  tab.back()
+  tab.click("Start over")
+  expect tab.is_visible("Clear the harbor")
+  tab.forward()
+  expect not tab.is_visible("Clear the harbor")
+  expect tab.is_visible("Your best try") and tab.stored(:unsent, "logbook") == saved
+}
+
+test "the keys alone can go back from the best try, and then play on" {
+  tab = open_after_95_and_37()
+  for label in ["Logbook", "Play your best try at evening 1", "Go back to turn 5"] {
+    for _ in 0..30 {
+      if not tab.is_focused(label) { tab.press("tab") }
+    }
+
+    tab.press("enter")
+    wait(100ms)
+  }
+
+  expect_turn_5(tab)
+  for key in ["6", "down", "enter"] { tab.press(key) }
+  expect swells_with(tab, "#lane-tern .dot") == [13, 19]
+}
+
+test "on a phone, upright or on its side, a finger can go back from the best try" {
+  set_time_limit(120s)
+  tab = open_after_95_and_37()
+  tab.set_reduced_motion(true)
+  (width, height) = each((360, 740), (844, 390))
+  tab.resize(width, height)
+  play_best(tab)
+  expect not tab.overflows_horizontally(css("html"))
+  tab.tap("Stop the chimes")
+  tab.tap("Go back to turn 5")
+  wait(100ms)
+  expect_turn_5(tab)
+}
+
+test "the rules say that a best try shows its costs" {
+  tab = open_tab("/?evening=1")
+  tab.click("How to play")
+  expect tab.has_text(css("dialog"), "the same when you play your best try from the logbook.")
+}
