@@ -14,6 +14,7 @@ import ./rules/logbook { Entry, Logbook, Outcome }
 with test_tabs, Speaker = Ear {}
 
 const try_of_95: List<Move> = eleven_moves + moves_of("5 gull")
+const regatta_try_of_24 = "1 puffin, 2 seal, 1 gull, 6 tern, 6 whale, 6 puffin, 4 seal, 1 gull, 2 tern, 4 whale, 1 seal, 3 gull"
 
 // The logbook after these tries at evening 1, as it's saved.
 fn logbook_after(tries: [List<Move>]) -> Text {
@@ -112,12 +113,7 @@ test "a regatta's best try leads back to its own turn from an evening, which is 
   tab = open_after_95_and_37()
   evenings = tab.stored(:unsent, "logbook")
   tab.click("Go to regatta 1")
-  play(
-    tab,
-    moves_of(
-      "1 puffin, 2 seal, 1 gull, 6 tern, 6 whale, 6 puffin, 4 seal, 1 gull, 2 tern, 4 whale, 1 seal, 3 gull"
-    ),
-  )
+  play(tab, moves_of(regatta_try_of_24))
   for label in ["Try again", "Go to evening 1"] { tab.click(label) }
   play_best(tab, game: "regatta 1")
   expect prompt(tab).starts_with("Your best try It took 24 coins")
@@ -129,6 +125,16 @@ test "a regatta's best try leads back to its own turn from an evening, which is 
   expect tab.address() == "/?regatta=1" and tab.is_visible("Turn 7 of 12")
   expect score(tab) == ["11", "3/23", "75"] and roll(tab) == [1, 4, 5]
   expect tab.stored(:unsent, "logbook") == evenings
+}
+
+test "a regatta's best try leads to the regatta, even from an evening's address that names it" {
+  set_time_limit(120s)
+  tab = open_tab("/?regatta=1")
+  play(tab, moves_of(regatta_try_of_24))
+  tab.visit(each("/?evening=1&regatta=1", "/?evening=x&regatta=1"))
+  play_best(tab, game: "regatta 1")
+  tab.click(each("Go back to turn 7", "Back to your latest try"))
+  expect tab.address() == "/?regatta=1"
 }
 
 test "a tab with the latest try's ending follows another that goes back from the best" {

@@ -191,6 +191,11 @@ fn moves_shown(book: Logbook) -> List<Move> {
 
 pub fn show_best(kind: Kind, evening: Number) {
   if (kind, evening) != (@kind, @number) {
+    // `show_latest` would take an evening's address for the regatta's, if it named that too.
+    if kind is :regatta and router.query("regatta") == "{evening}" {
+      router.replace(address_of(@kind, @number))
+    }
+
     router.push(
       if kind is :evening { "?evening={evening}#best" } else { "?regatta={evening}#best" }
     )
