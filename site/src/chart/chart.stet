@@ -3,8 +3,8 @@ import ../parts/boat_shape { BoatShape }
 import ../rules/boat { Boat }
 import ../rules/buoy { Buoy }
 import ../rules/preview { Outlook, outlook }
-import ../rules/review { Cost }
-import ../rules/swells { first_swell_of, last_swell, swells_per_turn, turn_of }
+import ../rules/review { Cost, costliest_turn }
+import ../rules/swells { Turn, first_swell_of, last_swell, swells_per_turn, turn_of }
 import ../state/hand
 import ../state/session
 import ../state/tide
@@ -21,6 +21,9 @@ live harbor = session.shown.harbor
 
 // The marks wait for the ending, so that they don't tell of the last turn before it's been heard.
 live costs: List<Cost> = if tide.is_turn_running { [] } else { session.review?.costs else [] }
+
+// The turn that the chart rests on while costs are showing and no swell is passing.
+live resting_turn: Turn? = if tide.passing is none { costliest_turn(@costs) } else { none }
 
 table tone(seen: Outlook) -> Literal {
   :served(_) => "served"
@@ -44,11 +47,21 @@ pub view Chart() {
     restart on session.kind,
       session.number,
       turn_of(tide.now),
-      session.current.is_over(),
+      session.shown.is_over(),
       @window_width
 
     await next_draw()
-    Window.scroll("chart", (first_swell_of(turn_of(tide.now)) - 1) * narrowest_swell, 0)
+    if @resting_turn is none { scroll_to(turn_of(tide.now)) }
+  }
+
+  // This is a task of its own so that the chart stays put when the harbormaster's dice hide the
+  // costs.
+  task rest_on_the_costliest {
+    run while @resting_turn is not none
+    restart on session.shown, session.shows_best, tide.is_playing_back, @window_width
+
+    await next_draw()
+    if @resting_turn is some(turn) { scroll_to(turn) }
   }
 
   <section id="chart" aria-label="Timetable" style.--narrowest-swell="{narrowest_swell}px">
@@ -69,6 +82,8 @@ pub view Chart() {
     </div>
   </section>
 }
+
+fn scroll_to(turn: Turn) { Window.scroll("chart", (first_swell_of(turn) - 1) * narrowest_swell, 0) }
 
 view Passage(boat: Boat) {
   live seen = outlook(@harbor, boat)

@@ -10,6 +10,32 @@ pub data Cost { key turn: Turn, coins: Int }
 // The most that the rolls allowed, and the turns that cost some of it.
 pub data Review { most: Int, costs: List<Cost> }
 
+// The turn that cost the most. The earliest wins a tie.
+pub fn costliest_turn(costs: [Cost]) -> Turn? {
+  claim (result is none) == costs.is_empty()
+  claim if result is some(turn) {
+    any worst in costs {
+      worst.turn == turn and every cost in costs {
+        cost.coins < worst.coins or (cost.coins == worst.coins and cost.turn >= turn)
+      }
+    }
+  }
+
+  var worst = try costs.first()
+  for cost in costs {
+    if cost.coins > worst.coins or (cost.coins == worst.coins and cost.turn < worst.turn) {
+      worst = cost
+    }
+  }
+
+  worst.turn
+}
+
+expect costliest_turn([]) is none
+expect costliest_turn([Cost { turn: 2, coins: 4 }, Cost { turn: 9, coins: 5 }]) == 9
+expect costliest_turn([Cost { turn: 2, coins: 5 }, Cost { turn: 9, coins: 5 }]) == 2
+expect costliest_turn([Cost { turn: 9, coins: 5 }, Cost { turn: 2, coins: 5 }]) == 2
+
 // Whether the game could have ended like this, after its first turns.
 spec fn could_end_as(game: Game, turns: Int, end: Harbor) -> Bool {
   can_finish_as(game.harbor.after(turns), end, game.evening.rolls)
