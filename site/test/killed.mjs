@@ -4,6 +4,7 @@ import assert from "node:assert/strict";
 import { describe, test } from "node:test";
 import { setTimeout as sleep } from "node:timers/promises";
 import { withProfile } from "./support/browser.mjs";
+import { openAfter95And37, playBestTry } from "./support/tries.mjs";
 
 const afterTheFirstMove = [
   [3, "puffin"], [3, "seal"], [6, "gull"], [2, "tern"], [6, "whale"], [1, "puffin"],
@@ -108,6 +109,47 @@ describe("a killed browser", { concurrency: true }, () => {
         await page.waitForText("Turn 3 of");
       }, listen);
     }));
+
+  test("has the turn that one of two tabs went back to from the best try", () =>
+    withProfile(async (visit) => {
+      const expectTurn12 = async (page) => {
+        await page.send("Page.bringToFront");
+        await page.waitForText("Turn 12 of");
+        assert.deepEqual(await page.texts("#coins, #boats"), ["95", "15/16"]);
+      };
+      await visit(async (ending, browser) => {
+        await openAfter95And37(ending);
+        const best = await browser.openTab("?evening=1");
+        await playBestTry(best);
+        await best.click(".cost:last-child button");
+        await expectTurn12(best);
+        await expectTurn12(ending);
+        await sleep(5000);
+      });
+      await visit(async (page) => {
+        await expectTurn12(page);
+        await page.click("[aria-label='Logbook']");
+        await page.waitFor("tbody td");
+        const line = await page.texts("tbody td");
+        assert.deepEqual(line, ["No. 1", "Lightkeeper", "15/16", "95", "106", ""]);
+      });
+    }));
+
+  test("drops a going back that's still waiting when the player leaves the best try", () =>
+    withProfile((visit) => visit(async (page) => {
+      await openAfter95And37(page);
+      await playBestTry(page);
+      await page.click(".cost button");
+      await page.click(".way-back");
+      await page.waitForText("You took 37 coins");
+      await page.run(() => window.wakeDisk());
+      await sleep(1000);
+      assert.deepEqual(await page.texts("#coins"), ["37"]);
+
+      await playBestTry(page);
+      await page.click(".cost button");
+      await page.waitForText("Turn 5 of");
+    }, stallDisk)));
 
   test("keeps newer play from the old logbook, and from a move that's made before it's back", () =>
     withProfile(async (visit) => {

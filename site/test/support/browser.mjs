@@ -93,7 +93,7 @@ class Page {
   }
 
   waitForText(text) {
-    return this.until(text, (it) => document.body.textContent.includes(it), text);
+    return this.until(text, (it) => document.body?.textContent.includes(it), text);
   }
 
   texts(selector) {
