@@ -4,17 +4,22 @@
 import assert from "node:assert/strict";
 import { test } from "node:test";
 import { withPage } from "./support/browser.mjs";
+import { movesOf, tryOf95 } from "./support/tries.mjs";
 
 const limitMs = 500;
+const regattaTryOf24 = "1 puffin, 2 seal, 1 gull, 6 tern, 6 whale, 6 puffin, 4 seal, 1 gull, 2 tern, 4 whale, 1 seal, 3 gull";
 
 // This runs in the page. A line with a best score has to be dealt, to see if it has chimes.
-function fillLogbooks() {
-  const moves = "4 whale,3 puffin,3 seal,6 gull,2 tern,6 whale,1 puffin,4 gull,4 seal,6 whale,6 puffin,5 gull"
-    .split(",").map((move) => ({ face: Number(move[0]), buoy: move.slice(2) }));
+function fillLogbooks(moves, regattaMoves) {
   const best = { taken: { boats: 15, coins: 95 }, target: { boats: 16, coins: 106 } };
   const entries = Array.from({ length: 1000 }, (_, i) => [i + 1, { moves, best, best_moves: moves }]);
+
+  // Regatta 1 has a real best try, and is the first line of the logbook.
+  const bestOf24 = { taken: { boats: 6, coins: 24 }, target: { boats: 23, coins: 75 } };
+  const regattas = [...entries.slice(1), [1, { moves, best: bestOf24, best_moves: regattaMoves }]];
   for (const key of Object.keys(localStorage)) {
-    if (/(logbook|regattas)$/.test(key)) localStorage.setItem(key, JSON.stringify({ entries }));
+    if (key.endsWith("logbook")) localStorage.setItem(key, JSON.stringify({ entries }));
+    if (key.endsWith("regattas")) localStorage.setItem(key, JSON.stringify({ entries: regattas }));
   }
 }
 
@@ -26,7 +31,7 @@ async function timeEverything() {
     await page.click(".ways a");
     await page.waitFor(".roll");
     await page.place(1, "tern");
-    await page.run(fillLogbooks);
+    await page.run(fillLogbooks, movesOf(tryOf95), movesOf(regattaTryOf24));
     await page.send("Page.reload");
     await page.waitForText("Turn 2 of");
     await page.send("Performance.enable", { timeDomain: "threadTicks" });
@@ -45,21 +50,27 @@ async function timeEverything() {
     };
     const closeLogbook = () => page.run(() => document.querySelector("dialog .primary").click());
 
-    await time("a page of regattas", "[aria-label='Logbook']", "Regatta 976");
+    await time("a page of regattas", "[aria-label='Logbook']", "Regatta 977");
     await page.run(() => document.querySelector("[aria-label='Next page']").scrollIntoView());
-    await time("the next page", "[aria-label='Next page']", "Regatta 951");
+    await time("the next page", "[aria-label='Next page']", "Regatta 952");
     await closeLogbook();
     await time("an ending", ".ways a", "These rolls allowed 108");
     await time("a page of evenings", "[aria-label='Logbook']", "No. 976");
     await closeLogbook();
     await time("a regatta", ".ways a", "Turn 2 of");
+    await page.click("[aria-label='Logbook']");
+    const playBest = "[aria-label='Play your best try at regatta 1']";
+    await page.waitFor(playBest);
+    await page.run((it) => document.querySelector(it).scrollIntoView({ block: "center" }), playBest);
+    await time("a best try", playBest, "These rolls allowed 75");
+    await time("going back", ".cost:last-child button", "Turn 10 of");
   });
   return times;
 }
 
 // The limit is for a desktop that isn't busy. The other scripts run beside this one and slow it
 // down, so it has a few goes.
-test("a regatta, an ending and a page of the logbook each open in under half a second", async () => {
+test("a regatta, an ending, a best try and a page of the logbook each open in under half a second", async () => {
   let slowest = Infinity;
   for (let go = 0; go < 5 && slowest >= limitMs; go++) {
     const times = await timeEverything();

@@ -4,7 +4,7 @@ export function movesOf(text) {
   return text.split(", ").map((move) => ({ face: Number(move[0]), buoy: move.slice(2) }));
 }
 
-const tryOf95 = "4 whale, 3 puffin, 3 seal, 6 gull, 2 tern, 6 whale, 1 puffin, 4 gull, 4 seal, 6 whale, 6 puffin, 5 gull";
+export const tryOf95 = "4 whale, 3 puffin, 3 seal, 6 gull, 2 tern, 6 whale, 1 puffin, 4 gull, 4 seal, 6 whale, 6 puffin, 5 gull";
 const tryOf37 = "4 whale, 3 puffin, 6 seal, 6 tern, 2 gull, 6 whale, 1 puffin, 3 seal, 1 gull, 6 whale, 1 tern, 3 seal";
 
 // Opens the ending of the 37, by way of a logbook that the page carries over.
