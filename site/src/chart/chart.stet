@@ -83,7 +83,9 @@ pub view Chart() {
   </section>
 }
 
-fn scroll_to(turn: Turn) { Window.scroll("chart", (first_swell_of(turn) - 1) * narrowest_swell, 0) }
+fn scroll_to(turn: Turn) {
+  Window.scroll("chart", (first_swell_of(turn) - 1) * narrowest_swell, 0)
+}
 
 view Passage(boat: Boat) {
   live seen = outlook(@harbor, boat)

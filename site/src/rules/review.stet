@@ -22,7 +22,12 @@ pub fn costliest_turn(costs: [Cost]) -> Turn? {
   }
 
   var worst = try costs.first()
-  for cost in costs {
+  for i, cost in costs {
+    invariant costs.has(worst)
+    invariant every seen in costs[..i] {
+      seen.coins < worst.coins or (seen.coins == worst.coins and seen.turn >= worst.turn)
+    }
+
     if cost.coins > worst.coins or (cost.coins == worst.coins and cost.turn < worst.turn) {
       worst = cost
     }
