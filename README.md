@@ -47,8 +47,8 @@ In the chart, a hoop is a bell that a boat listens for, and a dot is a ring. Try
 - Once the latest try is finished, and while a best try is showing, the page gives the most that the rolls allowed, and the chart marks each turn of that try that cost some. A turn's cost is the most that the game could have finished with before its move, less the most after it. If none cost anything, the try is called perfect.
 - The better move isn't named. None of this shows during a try, or over the harbormaster's dice or the best dice. An old best score that has no dice offers none of it.
 - "Go back to turn N" keeps the earlier dice, takes off the rest, stops the chimes and opens that turn, without asking. It's saved as a move is, and the try that follows may become the best.
-- Going back from a best try keeps that try's earlier dice. They silently take the latest try's place, even if it was under way, and the best try is no longer showing.
-- A chart that's too wide for the window comes to rest on the costliest turn, or the earliest of those that tie. It does so when costs appear with no chimes playing, and when the chimes end or are stopped. The player can scroll away from it.
+- Going back from a best try keeps that try's earlier dice. They silently take the latest try's place, even if it was under way, and the best try is no longer showing. A tab that has missed another's moves saves nothing, and shows the latest try instead, or the new best try if there is one.
+- A chart that's too wide for the window comes to rest on the costliest turn, or the earliest of those that tie. It does so when costs appear with no chimes playing, and when the chimes end or are stopped. That includes the two seconds before an ending's chimes begin. The player can scroll away from it, and a change in the window's width brings it back.
 
 ### These must always hold
 
@@ -76,6 +76,7 @@ These hold for the code in site/src/rules, on every input. The proofs stop there
 - In an evening, one or two boats pass in each turn, and the harbormaster serves them all. The target is her score.
 - A regatta has 22 to 28 boats. Each is served by some play of its rolls, and every play misses one. No play takes more than the target, and the best dice take it from half to three quarters of the boats. The dealing throws away drafts until one has those numbers, and that it always finds one is only tested.
 - There's a review exactly when the try is finished. Some play takes its most, and none takes more. After each turn, the most that could still have been reached is that, less the costs so far. The try's coins and the costs add up to the most, and no turn is listed twice or for nothing.
+- The turn that's picked as the costliest cost at least as much as any other, and is the earliest that cost so much. Scrolling to it is only tested.
 - Going back to a turn gives the same evening, open at that turn, with just the earlier dice. It's recorded as any try is, so what's said below of best scores and best tries holds for it too.
 - A recorded game's moves, played again, give the same game. A list of moves is followed up to the first that isn't allowed.
 - A game is recorded exactly when the logbook still has the moves that the player is said to have seen. Otherwise nothing changes. Passing it what's on the screen is only tested.
@@ -96,6 +97,7 @@ These hold for the code in site/src/rules, on every input. The proofs stop there
 - That regattas and evenings never change each other's saves. Each kind has a slot of its own, and choosing the slot isn't proved.
 - That a save's text reads back, and that tonight's evening follows the player's own date.
 - That an old logbook is carried over whole and never replaces newer play, and that playing a best try saves nothing. Waiting for what a kill took relies on Stet answering for files only once that's back. Its guides don't promise that, so killed.mjs checks it.
+- That the page reviews, and goes back into, the try that's showing. What's proved of costs and of going back holds for a best try too, but handing those rules the right try isn't proved. Every page test checks that the costs and the coins of the dice on the screen add up to the most.
 - That the logbook's line shows the saved score and the right turn, and which evening a reload opens.
 - All that the page does with the rules: the chart, the picture, the controls, saving, links, when the costs show, the layout on small screens, and which chimes it sends to the speaker, and when. The chart's dots, served boats and score are compared with a plain model on generated games.
 
@@ -103,9 +105,10 @@ The scripts in site/test drive the built site in Chromium, for what those tests 
 
 - colors.mjs reads the chart's boats and dots from screenshots at one window size, and checks the color of the sails in the picture.
 - chimes.mjs records six turns at the output, and finds each bell and horn by its pitch. Whether it sounds good isn't tested, and nobody has listened to it.
-- killed.mjs kills the browser five seconds after a move, in one tab or in two, and opens it again. It also holds back what the kill took, and makes a move meanwhile.
+- killed.mjs kills the browser five seconds after a move or after going back, in one tab or in two, and opens it again. It also holds back what the kill took, and makes a move meanwhile.
 - live_sound.mjs checks that the sound stops and comes back after muting or being suspended, that the swells don't bunch up after a phone call or a frozen page, and that the beat doesn't drift. The phone is simulated.
-- speed.mjs checks that a regatta, an ending and a page of the logbook each open in under half a second, with 1,000 evenings and 1,000 regattas saved. The first page of regattas is the slowest, at about 0.3 s, since each of its lines is dealt and solved.
+- scrolling.mjs checks where the chart comes to rest at 360 wide, with smooth scrolling on.
+- speed.mjs checks that a regatta, an ending, a best try and a page of the logbook each open in under half a second, with 1,000 evenings and 1,000 regattas saved. The first page of regattas is the slowest, at about 0.3 s, since each of its lines is dealt and solved.
 
 ## The code
 
