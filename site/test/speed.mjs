@@ -32,7 +32,7 @@ async function timeEverything() {
     await page.waitFor(".roll");
     await page.place(1, "tern");
     await page.run(fillLogbooks, movesOf(tryOf95), movesOf(regattaTryOf24));
-    await page.send("Page.reload");
+    await page.reopen();
     await page.waitForText("Turn 2 of");
     await page.send("Performance.enable", { timeDomain: "threadTicks" });
     const busyMs = async () => {

@@ -71,6 +71,11 @@ class Page {
     await this.waitFor("[aria-label='Your dice'], .ending");
   }
 
+  // Page.reload would answer while the old page was still there, and cut off the next call.
+  async reopen() {
+    await this.send("Page.navigate", { url: await this.run(() => location.href) });
+  }
+
   // Calls a function inside the page, so it can use nothing from here but its arguments.
   async run(code, ...args) {
     const { result, exceptionDetails } = await this.send("Runtime.evaluate", {

@@ -12,7 +12,7 @@ export async function openAfter95And37(page) {
   const best = { taken: { boats: 15, coins: 95 }, target: { boats: 16, coins: 106 } };
   const entries = [[1, { moves: movesOf(tryOf37), best, best_moves: movesOf(tryOf95) }]];
   await page.run((it) => localStorage.setItem("logbook", it), JSON.stringify({ entries }));
-  await page.send("Page.reload");
+  await page.reopen();
   await page.waitForText("You took 37 coins");
 }
 
