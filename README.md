@@ -61,7 +61,9 @@ In the chart, a hoop is a bell that a boat listens for, and a dot is a ring. Try
 
 ## What's proved
 
-These hold for the code in site/src/rules, on every input. The proofs stop there, so they say nothing about what the page draws, plays or stores, or about a call that panics.
+These hold for the code in site/src/rules, on every input. The proofs stop there, so they say nothing about what the page draws, plays or stores, or about a call that panics. That the page hands these rules the right game, and shows and saves their answers, is only tested.
+
+Bells and boats:
 
 - A buoy rings on exactly the swells that its die counts from where it was placed, until that die expires.
 - A swell's chime has exactly those bells, once each. It has a horn exactly when a served boat passes.
@@ -69,21 +71,33 @@ These hold for the code in site/src/rules, on every input. The proofs stop there
 - A served boat pays the sum of the pips on those dice, and any other boat pays nothing. The score adds up the boats that have passed, and the ranks change at the marks above.
 - A marked boat pays just what the preview said, whatever you play afterward. One that's marked out of reach stays so, and can never be served.
 - A boat isn't left waiting once it has passed, once one of its buoys will be holding a die that skips it, or once it needs more dice than there are turns left.
-- The trial of a die in your hand lists exactly the boats that placing it would serve, help or lose, and what the served ones would pay. There's a trial exactly when the move is allowed.
+- Trying a die on a buoy lists exactly the boats that placing it would serve, help or lose, and what the served ones would pay. It can be tried exactly where it can be placed.
+- However late a swell sounds, the wait for the next is at least three quarters of the usual one. A delay of up to a quarter is made up exactly.
+
+Moves and dealing:
+
 - A move is accepted exactly when its die was rolled that turn and its buoy is free. It places that one die on that buoy, and leaves the earlier ones alone. The evening ends after twelve.
-- Until then, a buoy is free exactly when none of the last three dice is on it, which is from the turn that's worked out for its last die to go. A buoy never holds two dice, and in every turn some buoy is free.
-- In every evening or regatta that's dealt, each roll has three different dice, no two boats pass together, and each listens for some bell. The target is what some play of those rolls takes, and is never 0.
+- Until then, a buoy is free exactly when none of the last three dice is on it. So it's free again four turns after it takes a die. A buoy never holds two dice, and in every turn some buoy is free.
+- In every evening or regatta that's dealt, each roll has three different dice, no two boats pass together, and each boat listens for some bell. The target is what some play of those rolls takes, and is never 0.
 - In an evening, one or two boats pass in each turn, and the harbormaster serves them all. The target is her score.
-- A regatta has 22 to 28 boats. Each is served by some play of its rolls, and every play misses one. No play takes more than the target, and the best dice take it from half to three quarters of the boats. The dealing throws away drafts until one has those numbers, and that it always finds one is only tested.
-- There's a review exactly when the try is finished. Some play takes its most, and none takes more. After each turn, the most that could still have been reached is that, less the costs so far. The try's coins and the costs add up to the most, and no turn is listed twice or for nothing.
-- The turn that's picked as the costliest cost at least as much as any other, and is the earliest that cost so much. Scrolling to it is only tested.
-- Going back to a turn gives the same evening, open at that turn, with just the earlier dice. It's recorded as any try is, so what's said below of best scores and best tries holds for it too.
+- A regatta has 22 to 28 boats. Each is served by some play of its rolls, and every play misses at least one. No play takes more than the target. The best dice take it, and serve half to three quarters of the boats. The dealing throws away drafts until one has those numbers, and that it always finds one is only tested.
+
+Costs and going back:
+
+- The most and the costs are worked out for every finished try, and for no other. Some play takes the most, and none takes more.
+- Each turn's cost is exactly what its move took off the most that could still be reached. The try's coins and its costs add up to the most, and no turn is listed twice or for nothing.
+- The turn that's picked as the costliest cost at least as much as any other, and is the earliest that cost so much.
+- Going back to a turn gives the same evening, open at that turn, with just the earlier dice.
+
+The logbook:
+
 - A recorded game's moves, played again, give the same game. A list of moves is followed up to the first that isn't allowed.
-- A game is recorded exactly when the logbook still has the moves that the player is said to have seen. Otherwise nothing changes. Passing it what's on the screen is only tested.
+- A game is recorded exactly when the logbook's latest try is still the one that the tab last knew of. Otherwise nothing changes. That needn't be the try on the screen, so going back from a best try can replace moves that were never shown in this tab.
 - A recorded try becomes the best exactly when it's finished and no earlier one took more. Recording it never lowers or removes a best score, and leaves the other evenings alone.
-- Whatever was saved, the game that's found as a best try is a finished game of that evening, and takes exactly the coins and boats of its best score. An old save's moves are found as its best try exactly when they're such a game.
-- Once a try becomes the best, it's the game that's found. Recording any other try at that evening leaves the best try as it was, an old save's included.
-- The rest that's worked out after a swell is at least three quarters of the usual one, however late that swell was. A delay of up to a quarter is made up exactly.
+- Whatever was saved, a best try is a finished game of that evening, and takes exactly the coins and boats of its best score. An old save's moves count as its best try exactly when they're such a game.
+- Once a try becomes the best, its dice are kept until another takes its place. Recording any other try at that evening, finished or not, leaves them as they were. That holds for an old save's best try too.
+
+The logbook's proofs are about one save at a time. If two tabs save within a few milliseconds of each other, one of the saves can be lost.
 
 ## What's checked as it runs
 
