@@ -3,49 +3,19 @@ import json
 import test_tabs { BoundingBox, BrowserTab, css, open_tab, wait }
 import ./audio/speaker { Speaker }
 import ./helpers {
-  Ear, costs, eleven_moves, expect_turn_5, moves_of, place, prompt, review, score, shows_no_review,
-  swells_with, try_of_37,
+  Ear, costs, eleven_moves, expect_turn_5, logbook_after, moves_of, open_with, place, play,
+  play_best, prompt, regatta_try_of_24, review, score, shows_no_review, swells_with, try_of_37,
+  try_of_95,
 }
 import ./rules/boat { Takings }
 import ./rules/evening { Evening }
-import ./rules/game { Game, Move }
+import ./rules/game { Move }
 import ./rules/logbook { Entry, Logbook, Outcome }
 
 with test_tabs, Speaker = Ear {}
 
-const try_of_95: List<Move> = eleven_moves + moves_of("5 gull")
-const regatta_try_of_24 = "1 puffin, 2 seal, 1 gull, 6 tern, 6 whale, 6 puffin, 4 seal, 1 gull, 2 tern, 4 whale, 1 seal, 3 gull"
-
-// The logbook after these tries at evening 1, as it's saved.
-fn logbook_after(tries: [List<Move>]) -> Text {
-  var book = Logbook {}
-  for moves in tries {
-    seen = book.moves_in(1)
-    expect book.record(Game(Evening(1), moves), seen)
-  }
-
-  json.encode(book)
-}
-
-fn open_with(logbook: Str) -> BrowserTab {
-  tab = open_tab("/?evening=1")
-  tab.store(:unsent, "logbook", logbook)
-  tab.reload()
-  tab
-}
-
 fn open_after_95_and_37() -> BrowserTab {
   open_with(logbook_after([try_of_95, moves_of(try_of_37)]))
-}
-
-fn play(tab: BrowserTab, moves: [Move]) {
-  for move in moves { place(tab, move.face, move.buoy.name) }
-}
-
-fn play_best(tab: BrowserTab, game: Str = "evening 1") {
-  tab.click("Logbook")
-  tab.click("Play your best try at {game}")
-  wait(100ms)
 }
 
 fn roll(tab: BrowserTab) -> List<Int> {

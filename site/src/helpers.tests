@@ -3,7 +3,8 @@ import test_tabs { BrowserTab, css, open_tab, wait }
 import ./audio/speaker { Speaker }
 import ./rules/buoy { Buoy }
 import ./rules/chime { Chime }
-import ./rules/game { Move }
+import ./rules/evening { Evening }
+import ./rules/game { Game, Move }
 import ./rules/logbook { Entry, Logbook }
 
 pub data Ear {}
@@ -89,6 +90,37 @@ pub fn shows_no_review(tab: BrowserTab) -> Bool {
 }
 
 pub const try_of_37 = "4 whale, 3 puffin, 6 seal, 6 tern, 2 gull, 6 whale, 1 puffin, 3 seal, 1 gull, 6 whale, 1 tern, 3 seal"
+
+pub const try_of_95: List<Move> = eleven_moves + moves_of("5 gull")
+pub const regatta_try_of_24 = "1 puffin, 2 seal, 1 gull, 6 tern, 6 whale, 6 puffin, 4 seal, 1 gull, 2 tern, 4 whale, 1 seal, 3 gull"
+
+// The logbook after these tries at evening 1, as it's saved.
+pub fn logbook_after(tries: [List<Move>]) -> Text {
+  var book = Logbook {}
+  for moves in tries {
+    seen = book.moves_in(1)
+    expect book.record(Game(Evening(1), moves), seen)
+  }
+
+  json.encode(book)
+}
+
+pub fn open_with(logbook: Str) -> BrowserTab {
+  tab = open_tab("/?evening=1")
+  tab.store(:unsent, "logbook", logbook)
+  tab.reload()
+  tab
+}
+
+pub fn play(tab: BrowserTab, moves: [Move]) {
+  for move in moves { place(tab, move.face, move.buoy.name) }
+}
+
+pub fn play_best(tab: BrowserTab, game: Str = "evening 1") {
+  tab.click("Logbook")
+  tab.click("Play your best try at {game}")
+  wait(100ms)
+}
 
 // Evening 1, after the first four of the eleven moves.
 pub fn expect_turn_5(tab: BrowserTab) {

@@ -1,0 +1,86 @@
+// A try that's under way loses a die only if the player agrees to that.
+import test_tabs { BrowserTab, css, open_tab, wait }
+import ./audio/speaker { Speaker }
+import ./helpers {
+  Ear, eleven_moves, expect_turn_5, logbook_after, moves_of, open_with, place, play, play_best,
+  score, try_of_95,
+}
+import ./rules/game { Move }
+
+with test_tabs, Speaker = Ear {}
+
+const try_of_97: List<Move> = eleven_moves[..4] + moves_of("6 tern") + eleven_moves[5..]
+const agree = "Go back anyway"
+
+// The turn that the page's question says the latest try is on, if it's asking.
+fn turn_asked_about(tab: BrowserTab) -> Int? {
+  wait(100ms)
+  if tab.count(css("dialog")) == 0 { return none }
+  List.filled_by(12, i => i + 1).first_where(turn => tab.has_text(css("dialog"), "on turn {turn}."))
+    else panic("the question names no turn")
+}
+
+fn is_on(tab: BrowserTab, turn: Int, coins: Int) -> Bool {
+  wait(100ms)
+  tab.is_visible("Turn {turn} of 12") and score(tab)[0] == "{coins}"
+}
+
+test "going back from the best try asks before it replaces a try that's under way" {
+  set_time_limit(120s)
+  tab = open_with(logbook_after([try_of_95]))
+  tab.click("Try again")
+  play(tab, try_of_97)
+  saved = tab.stored(:unsent, "logbook")
+  play_best(tab)
+  tab.click("Go back to turn 5")
+  expect turn_asked_about(tab) == 12
+  if each(true, false) { tab.click("Cancel") } else { tab.press("escape") }
+  expect turn_asked_about(tab) is none and tab.is_visible("Your best try")
+  expect tab.is_visible("Stop the chimes") and tab.stored(:unsent, "logbook") == saved
+  tab.click("Back to your latest try")
+  expect is_on(tab, 12, 97)
+  tab.reload()
+  expect is_on(tab, 12, 97)
+
+  play_best(tab)
+  for label in ["Go back to turn 5", agree] { tab.click(label) }
+  played = Speaker.play.calls.size
+  wait(2s)
+  expect Speaker.play.calls.size == played
+  expect_turn_5(tab)
+  tab.reload()
+  expect_turn_5(tab)
+  tab.click("Logbook")
+  expect tab.texts(css("tbody td")) == ["No. 1", "Lightkeeper", "15/16", "95", "106", ""]
+}
+
+test "it asks about the best try's own first dice only if some of them would come off" {
+  tab = open_with(logbook_after([try_of_95, try_of_95[..6]]))
+  play_best(tab)
+  tab.click("Go back to turn 5")
+  expect turn_asked_about(tab) == 7
+  for label in ["Cancel", "Go back to turn 12"] { tab.click(label) }
+  expect turn_asked_about(tab) is none and is_on(tab, 12, 95)
+}
+
+test "it asks about another tab's try, and agreeing saves nothing once that has moved on" {
+  set_time_limit(120s)
+  (first, second) = (open_with(logbook_after([try_of_95])), open_tab("/?evening=1"))
+  first.click("Try again")
+  play_best(first)
+  play(second, try_of_97[..8])
+  expect is_on(second, 9, 71)
+  first.click("Go back to turn 5")
+  expect turn_asked_about(first) == 9
+  place(second, 4, "seal")
+  first.click(agree)
+  for tab in [first, second] { expect is_on(tab, 10, 81) }
+}
+
+test "agreeing to start over doesn't take a die that another tab placed since it was asked" {
+  (first, second) = (open_with(logbook_after([try_of_97[..8]])), open_tab("/?evening=1"))
+  first.click("Start over")
+  place(second, 4, "seal")
+  first.click("Clear the harbor")
+  for tab in [first, second] { expect is_on(tab, 10, 81) }
+}
