@@ -1,11 +1,14 @@
 // A try that's under way loses a die only if the player agrees to that.
+import json
 import test_tabs { BrowserTab, css, open_tab, wait }
 import ./audio/speaker { Speaker }
 import ./helpers {
   Ear, eleven_moves, expect_turn_5, logbook_after, moves_of, open_with, place, play, play_best,
-  score, try_of_95,
+  regatta_try_of_24, score, try_of_37, try_of_95,
 }
-import ./rules/game { Move }
+import ./rules/evening { Kind, deal }
+import ./rules/game { Game, Move }
+import ./rules/logbook { Logbook }
 
 with test_tabs, Speaker = Ear {}
 
@@ -83,4 +86,71 @@ test "agreeing to start over doesn't take a die that another tab placed since it
   place(second, 4, "seal")
   first.click("Clear the harbor")
   for tab in [first, second] { expect is_on(tab, 10, 81) }
+}
+
+type DiceCount = Int where 0 <= it <= 12
+
+// A logbook with this finished game as its best try, and these moves as its latest.
+fn saved_with(best: Game, latest: [Move]) -> Text {
+  var book = Logbook {}
+  expect book.record(best, [])
+  book.entries[1].moves = latest
+  json.encode(book)
+}
+
+// The latest try has `placed` dice. They're the best try's, but for the one after the first
+// `alike`.
+test "whatever the latest try is, it's asked about just if it's at stake, and goes only on a yes" (
+  kind: Kind,
+  placed: DiceCount,
+  alike: DiceCount,
+  mark: u8,
+  was_missed: Bool,
+  moves_on: Bool,
+  agrees: Bool,
+) {
+  set_time_limit(5m)
+  (slot, dice) = if kind is :evening {
+    ("logbook", try_of_37)
+  } else {
+    ("regattas", regatta_try_of_24)
+  }
+
+  best = Game(deal(kind, 1), moves_of(dice))
+  var moves = best.moves()
+  if alike < 12 {
+    moves[alike].face = best.evening.rolls[alike].filter(face => face != moves[alike].face)[0]
+  }
+
+  tab = open_tab(if kind is :evening { "/?evening=1" } else { "/?regatta=1" })
+  tab.store(:unsent, slot, saved_with(best, []))
+  play_best(tab, game: "{kind.name} 1")
+  var latest: List<Move> = moves[..placed]
+  tab.store(:unsent, slot, saved_with(best, latest), is_heard: not was_missed)
+  labels = tab.texts(css(".cost button"))
+  label = labels[mark % labels.size]
+  kept = (label.words().list()[4].to_int() else panic("it names no turn")) - 1
+  tab.click(label)
+
+  is_at_stake = 1 <= placed <= 11 and (placed > kept or alike < placed)
+  expect turn_asked_about(tab) == if is_at_stake { some(placed + 1) } else { none }
+  if is_at_stake {
+    if moves_on {
+      latest = moves[..placed + 1]
+      tab.store(:unsent, slot, saved_with(best, latest), is_heard: not was_missed)
+    }
+
+    tab.click(if agrees { agree } else { "Cancel" })
+  }
+
+  wait(100ms)
+  goes_back = if is_at_stake { agrees and not moves_on } else { not was_missed or placed == 0 }
+  if goes_back { latest = best.moves()[..kept] }
+  expect tab.stored(:unsent, slot) == saved_with(best, latest)
+  expect tab.is_visible("Your best try") == (is_at_stake and not agrees)
+  if not tab.is_visible("Your best try") {
+    expect tab.is_visible(
+      if latest.size < 12 { "Turn {latest.size + 1} of 12" } else { "Try again" }
+    )
+  }
 }

@@ -4,6 +4,7 @@ import json { Json }
 import ./boat { Takings }
 import ./evening { Evening, Number }
 import ./game { Game, Move, its_moves_give_the_same_game }
+import ./preview { leads_to }
 import ./swells { last_swell }
 
 pub data Outcome { taken: Takings, target: Takings }
@@ -61,7 +62,13 @@ fn finished_with(taken: Takings, evening: Evening, moves: [Move]) -> Game? {
 
 // Records a game in place of the one that the player was looking at, whose moves were `seen`.
 // Returns false if the logbook has moved on from that, as it may have in another tab.
-pub fn Logbook.record(edit self, game: Game, seen: [Move]) -> Bool {
+pub fn Logbook.record(edit self, game: Game, seen: [Move], is_agreed: Bool = false) -> Bool {
+  // A try that's under way keeps every die, unless the player has agreed to give up just that try.
+  spec had = (old self).latest_try(game.evening)
+  claim if had.is_under_way() and not (is_agreed and had.moves() == seen) {
+    leads_to(had.harbor, @latest_try(game.evening).harbor)
+  }
+
   // Nobody loses moves that they haven't seen.
   claim result == (Game(game.evening, (old self).moves_in(game.evening.number)).moves() == seen)
   claim if not result { identical(self, old self) }
