@@ -46,12 +46,15 @@ In the chart, a hoop is a bell that a boat listens for, and a dot is a ring. Try
 
 - Once the latest try is finished, and while a best try is showing, the page gives the most that the rolls allowed, and the chart marks each turn of that try that cost some. A turn's cost is the most that the game could have finished with before its move, less the most after it. If none cost anything, the try is called perfect.
 - The better move isn't named. None of this shows during a try, or over the harbormaster's dice or the best dice. An old best score that has no dice offers none of it.
-- "Go back to turn N" keeps the earlier dice, takes off the rest, stops the chimes and opens that turn, without asking. It's saved as a move is, and the try that follows may become the best.
-- Going back from a best try keeps that try's earlier dice. They silently take the latest try's place, even if it was under way, and the best try is no longer showing. A tab that has missed another's moves saves nothing, and shows the latest try instead, or the new best try if there is one.
+- "Go back to turn N" keeps the earlier dice, takes off the rest, stops the chimes and opens that turn. From an ending, it doesn't ask. It's saved as a move is, and the try that follows may become the best.
+- Going back from a best try keeps that try's earlier dice. They take the latest try's place, and the best try is no longer showing. Its costs show even while the latest try is under way.
+- That asks first exactly when the latest try is under way, in any tab, and its dice aren't simply the first of those being kept. The question names the turn that it's on. Declining saves nothing, and the best try and its chimes go on. If another tab has changed the game by the time the player agrees, nothing is saved and the tab catches up. The same goes for "Start over".
+- A tab that has missed another's moves still asks about the try that's saved. If there's nothing to ask, it saves nothing, and shows the latest try instead. If it has missed a new best try, it saves nothing and shows that.
 - A chart that's too wide for the window comes to rest on the costliest turn, or the earliest of those that tie. It does so when costs appear with no chimes playing, and when the chimes end or are stopped. That includes the two seconds before an ending's chimes begin. The player can scroll away from it, and a change in the window's width brings it back.
 
 ### These must always hold
 
+- A try that's under way never loses a die unless the player agrees to that.
 - The dice that are played as a best try take exactly the coins and boats that the logbook shows for it.
 - Neither carrying over an old logbook nor playing a best try loses a move or lowers a best score.
 - The most that the page names can be taken, and no play takes more. A try's coins and its turns' costs add up to exactly that.
@@ -92,7 +95,8 @@ Costs and going back:
 The logbook:
 
 - A recorded game's moves, played again, give the same game. A list of moves is followed up to the first that isn't allowed.
-- A game is recorded exactly when the logbook's latest try is still the one that the tab last knew of. Otherwise nothing changes. That needn't be the try on the screen, so going back from a best try can replace moves that were never shown in this tab.
+- A game is recorded exactly when the logbook's latest try is still the one that the tab last knew of, and either the player has agreed to give that up, or it isn't under way, or it keeps all of its dice. Otherwise nothing changes.
+- So a try that's under way loses no die unless the logbook is told that the player agreed. That the page tells it so only after a yes is only tested.
 - A recorded try becomes the best exactly when it's finished and no earlier one took more. Recording it never lowers or removes a best score, and leaves the other evenings alone.
 - Whatever was saved, a best try is a finished game of that evening, and takes exactly the coins and boats of its best score. An old save's moves count as its best try exactly when they're such a game.
 - Once a try becomes the best, its dice are kept until another takes its place. Recording any other try at that evening, finished or not, leaves them as they were. That holds for an old save's best try too.

@@ -67,9 +67,11 @@ test "going back from the best try silently opens its turn, and can lead to a pe
 test "the best try can be gone back into, however little of the latest has been played" {
   tab = open_with(logbook_after([try_of_95]))
   tab.click("Try again")
-  if each(false, true) { place(tab, 1, "gull") }
+  is_under_way = each(false, true)
+  if is_under_way { place(tab, 1, "gull") }
   play_best(tab)
   tab.click("Go back to turn 12")
+  if is_under_way { tab.click("Go back anyway") }
   expect score(tab) == ["95", "15/16", "106"] and roll(tab) == [1, 3, 5]
   expect tab.stored(:unsent, "logbook") == logbook_after([try_of_95, eleven_moves])
   place(tab, 5, "tern")
@@ -124,7 +126,7 @@ test "when two tabs go back from the best try, each keeps showing it until its o
   other.click("Go back to turn 12")
   wait(100ms)
   expect tab.is_visible("Stop the chimes") and costs(tab).size == 2
-  tab.click("Go back to turn 5")
+  for label in ["Go back to turn 5", "Go back anyway"] { tab.click(label) }
   wait(100ms)
   for each_tab in [tab, other] { expect_turn_5(each_tab) }
 }
@@ -135,7 +137,7 @@ test "a best try's tab that has missed another's moves saves nothing, and shows 
   has_new_best = each(false, true)
   missed = logbook_after([
     try_of_95,
-    if has_new_best { eleven_moves + moves_of("5 tern") } else { moves_of("1 gull") },
+    if has_new_best { eleven_moves + moves_of("5 tern") } else { moves_of("4 whale") },
   ])
   tab.store(:unsent, "logbook", missed, is_heard: false)
   tab.click("Go back to turn 5")
@@ -297,7 +299,12 @@ test "another tab's moves don't move the chart of a best try, and the way out sh
   tab.store(:unsent, "logbook", logbook_after([moves_of(try_of_37), eleven_moves]))
   wait(100ms)
   expect tab.bounding_box(css(".sheet")).x == left
-  tab.click(each("Back to your latest try", "Go back to turn 11"))
+  if each(true, false) {
+    tab.click("Back to your latest try")
+  } else {
+    for label in ["Go back to turn 11", "Go back anyway"] { tab.click(label) }
+  }
+
   wait(100ms)
   expect is_in_view(tab, tab.bounding_box(css(".this-turn")))
 }

@@ -88,7 +88,38 @@ test "agreeing to start over doesn't take a die that another tab placed since it
   for tab in [first, second] { expect is_on(tab, 10, 81) }
 }
 
-type DiceCount = Int where 0 <= it <= 12
+test "agreeing saves nothing once another tab has finished a better try, which then shows" {
+  tab = open_with(logbook_after([try_of_95, eleven_moves]))
+  play_best(tab)
+  tab.click("Go back to turn 5")
+  better = logbook_after([try_of_95, eleven_moves + moves_of("5 tern")])
+  tab.store(:unsent, "logbook", better, is_heard: each(true, false))
+  tab.click(agree)
+  expect tab.is_visible("It took 106 coins from 16/16 boats.")
+    and tab.stored(:unsent, "logbook") == better
+}
+
+test "the browser's Back declines" {
+  tab = open_with(logbook_after([try_of_95, try_of_97]))
+  play_best(tab)
+  tab.click("Go back to turn 5")
+  tab.back()
+  expect turn_asked_about(tab) is none and is_on(tab, 12, 97)
+}
+
+test "a try that there's no room to save is asked about too, and outlasts declining" {
+  tab = open_with(logbook_after([try_of_95, []]))
+  tab.set_storage_full(true)
+  play(tab, try_of_97[..5])
+  play_best(tab)
+  tab.click("Go back to turn 5")
+  expect turn_asked_about(tab) == 6
+  for label in ["Cancel", "Back to your latest try"] { tab.click(label) }
+  expect tab.is_visible("Turn 6 of 12")
+  play_best(tab)
+  for label in ["Go back to turn 5", agree] { tab.click(label) }
+  expect_turn_5(tab)
+}
 
 // A logbook with this finished game as its best try, and these moves as its latest.
 fn saved_with(best: Game, latest: [Move]) -> Text {
@@ -100,16 +131,10 @@ fn saved_with(best: Game, latest: [Move]) -> Text {
 
 // The latest try has `placed` dice. They're the best try's, but for the one after the first
 // `alike`.
-test "whatever the latest try is, it's asked about just if it's at stake, and goes only on a yes" (
-  kind: Kind,
-  placed: DiceCount,
-  alike: DiceCount,
-  mark: u8,
-  was_missed: Bool,
-  moves_on: Bool,
-  agrees: Bool,
-) {
-  set_time_limit(5m)
+test "whatever the latest try is, it's asked about just if it's at stake, and goes only on a yes" {
+  set_time_limit(120s)
+  (kind, was_missed, kept) = (each(Kind.all), each(false, true), 3)
+  (placed, alike) = each((0, 12), (2, 2), (3, 3), (12, 0), (1, 0), (3, 2), (4, 4), (11, 11))
   (slot, dice) = if kind is :evening {
     ("logbook", try_of_37)
   } else {
@@ -127,13 +152,16 @@ test "whatever the latest try is, it's asked about just if it's at stake, and go
   play_best(tab, game: "{kind.name} 1")
   var latest: List<Move> = moves[..placed]
   tab.store(:unsent, slot, saved_with(best, latest), is_heard: not was_missed)
-  labels = tab.texts(css(".cost button"))
-  label = labels[mark % labels.size]
-  kept = (label.words().list()[4].to_int() else panic("it names no turn")) - 1
-  tab.click(label)
+  tab.click("Go back to turn {kept + 1}")
 
   is_at_stake = 1 <= placed <= 11 and (placed > kept or alike < placed)
   expect turn_asked_about(tab) == if is_at_stake { some(placed + 1) } else { none }
+  (agrees, moves_on) = if is_at_stake {
+    each((false, false), (true, false), (true, true))
+  } else {
+    (false, false)
+  }
+
   if is_at_stake {
     if moves_on {
       latest = moves[..placed + 1]

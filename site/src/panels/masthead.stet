@@ -1,5 +1,4 @@
 import icons { Icon }
-import widgets/dialog
 import ../state/hand
 import ../state/session
 import ../state/volume
@@ -24,7 +23,7 @@ pub view Masthead() {
           "Go to {@other.name} {session.number}"
         </a>
         if session.current.is_under_way() and not session.shows_best {
-          <button class="ghost small" on.click={await ask_to_start_over()}>"Start over"</button>
+          <button class="ghost small" on.click={hand.start_over()}>"Start over"</button>
         }
       </div>
     </hgroup>
@@ -54,15 +53,4 @@ pub view Masthead() {
   </header>
   if @shows_help { <HelpDialog on.close={@shows_help = false}/> }
   if @shows_logbook { <LogbookDialog on.close={@shows_logbook = false}/> }
-}
-
-fn ask_to_start_over() {
-  detail = "Your dice come off the buoys. The boats and the rolls will be the same."
-  if await dialog.confirm(
-    "Start this {session.kind.name} over?",
-    detail: detail,
-    accept: "Clear the harbor",
-  ) {
-    hand.start_over()
-  }
 }

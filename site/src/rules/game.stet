@@ -90,6 +90,13 @@ pub fn Game.is_under_way(self) -> Bool {
   @swells_played() > 0 and not @is_over()
 }
 
+// Whether this try is under way, and has a die that it would lose if `next` took its place.
+pub fn Game.loses_dice_to(self, next: Game) -> Bool {
+  claim result == (@harbor.dice.size < 12 and not leads_to(@harbor, next.harbor))
+
+  @is_under_way() and not next.harbor.dice.starts_with(@harbor.dice)
+}
+
 pub fn Game.swells_played(self) -> Int {
   // The score counts each turn that's been played, and none of the next.
   claim every swell: Swell { (swell <= result) == (turn_of(swell) <= @harbor.dice.size) }

@@ -61,7 +61,8 @@ fn finished_with(taken: Takings, evening: Evening, moves: [Move]) -> Game? {
 }
 
 // Records a game in place of the one that the player was looking at, whose moves were `seen`.
-// Returns false if the logbook has moved on from that, as it may have in another tab.
+// Returns false if the logbook has moved on from that, as it may have in another tab, or if that
+// try would lose dice and the player hasn't agreed.
 pub fn Logbook.record(edit self, game: Game, seen: [Move], is_agreed: Bool = false) -> Bool {
   // A try that's under way keeps every die, unless the player has agreed to give up just that try.
   spec had = (old self).latest_try(game.evening)
@@ -69,8 +70,8 @@ pub fn Logbook.record(edit self, game: Game, seen: [Move], is_agreed: Bool = fal
     leads_to(had.harbor, @latest_try(game.evening).harbor)
   }
 
-  // Nobody loses moves that they haven't seen.
-  claim result == (Game(game.evening, (old self).moves_in(game.evening.number)).moves() == seen)
+  // Nobody loses moves that they haven't seen, and nothing else is refused.
+  claim result == (had.moves() == seen and (is_agreed or not had.loses_dice_to(game)))
   claim if not result { identical(self, old self) }
 
   // Trying an evening again can't cost anyone a best score, on that evening or any other.
@@ -104,7 +105,8 @@ pub fn Logbook.record(edit self, game: Game, seen: [Move], is_agreed: Bool = fal
     if is_best { some(game) } else { (old self).best_try(game.evening) },
   )
 
-  if @latest_try(game.evening).moves() != seen { return false }
+  latest = @latest_try(game.evening)
+  if latest.moves() != seen or (latest.loses_dice_to(game) and not is_agreed) { return false }
 
   proof its_moves_give_the_same_game(game)
   taken = game.takings_by(last_swell)

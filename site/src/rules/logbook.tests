@@ -26,7 +26,7 @@ fn ending_with(eleventh: Face, last: Face) -> Game {
 
 fn best_moves_after(edit book: Logbook, game: Game) -> List<Move>? {
   seen = book.moves_in(1)
-  expect book.record(game, seen)
+  expect book.record(game, seen, is_agreed: true)
   book.best_try(Evening(1))?.moves()
 }
 
@@ -50,6 +50,19 @@ test "saved moves are the best try only if they finish with just its coins and b
   expect best_moves_after(edit book, Game(Evening(1), []))
     == if (coins, boats) == (106, 16) { some(moves) } else { none }
   expect book.entries.get(1)?.best == best
+}
+
+test "a try that's under way gives way to its own next moves, and to others only by agreement" {
+  (hers, is_agreed) = (ending_with(6, 5), each(false, true))
+  (next, is_hers) = each(
+    (hers, true),
+    (hers.back_to(12), true),
+    (hers.back_to(11), false),
+    (ending_with(4, 5), false),
+  )
+  var book = Logbook {}
+  expect book.record(hers.back_to(12), [])
+  expect book.record(next, hers.moves()[..11], is_agreed: is_agreed) == (is_hers or is_agreed)
 }
 
 test "a logbook reads back as it was written" (book: Logbook) {

@@ -5,6 +5,7 @@ import locale
 import router
 import storage
 import time
+import widgets/dialog
 import widgets/toasts
 import ../rules/calendar { evening_of }
 import ../rules/evening { Evening, Kind, Number, deal, last_number }
@@ -145,34 +146,78 @@ tested claim if @review is some(found) {
   @shown.takings_by(36).coins + found.costs.sum(cost => cost.coins) == found.most
 }
 
+// A game to save as the latest try, and the tries that the tab knew of when the player chose it.
+pub type Change { game: Game, seen: List<Move>, best_seen: List<Move>?, is_agreed: Bool = false }
+
+fn change_to(take game: Game) -> Change {
+  Change { game, seen: @current.moves(), best_seen: @best_try?.moves() }
+}
+
 // Returns false if the move isn't allowed, or another tab has moved first.
 pub fn play(move: Move) -> Bool {
   var next = copy @current
-  next.play(move) and await save(next)
+  next.play(move) and await save(change_to(next))
 }
 
-// Opens a turn of the try that's showing, as the latest try.
-pub action go_back_to(turn: Turn) {
+// The change that opens a turn of the try that's showing. If a try that's under way would lose dice
+// by it, the player is asked, and there's none unless they agree.
+pub fn way_back_to(turn: Turn) -> Change? {
+  change = change_to((@best_try else @current).back_to(turn))
+
+  // A best try hides the latest, so the question is about what's saved, even if this tab missed it.
+  if @shows_best {
+    @saved.read_again()
+    @saved_regattas.read_again()
+  }
+
+  if @best_try?.moves() != change.best_seen or not @current.loses_dice_to(change.game) {
+    return change
+  }
+
+  at_stake = @current.moves()
+  if not await agrees_to_lose_dice() { return none }
+  Change { ..change, seen: at_stake, is_agreed: true }
+}
+
+fn agrees_to_lose_dice() -> Bool {
+  if @shows_best {
+    turn = @current.harbor.turn() else panic("the try is under way")
+    await dialog.confirm(
+      "Give up your latest try?",
+      detail: "It's still on turn {turn}. Your best try's earlier dice will take its place.",
+      accept: "Go back anyway",
+    )
+  } else {
+    await dialog.confirm(
+      "Start this {@kind.name} over?",
+      detail: "Your dice come off the buoys. The boats and the rolls will be the same.",
+      accept: "Clear the harbor",
+    )
+  }
+}
+
+pub action go_back(change: Change) {
   skip if running
 
-  best = copy @best_try
-  is_saved = await save((best else @current).back_to(turn))
+  is_saved = await save(change)
 
   // A tab that was behind has saved nothing. It shows what it missed, which may be a new best try.
-  if best is not none and (is_saved or @best_try == best) { show_latest() }
+  if change.best_seen is not none and (is_saved or @best_try?.moves() == change.best_seen) {
+    show_latest()
+  }
 }
 
 // If this tab turns out to be behind the logbook, it saves nothing, and catches up instead.
-fn save(played: Game) -> Bool {
+fn save(change: Change) -> Bool {
   hide_harbormaster()
-  (seen, best_seen) = (@current.moves(), @best_try?.moves())
   await until @has_recovered
-  if (played.evening.kind, played.evening.number) != (@kind, @number) { return false }
+  Change { game, seen, best_seen, is_agreed } = change
+  if (game.evening.kind, game.evening.number) != (@kind, @number) { return false }
   if @best_try?.moves() != best_seen { return false }
 
-  is_recorded = match played.evening.kind {
-    :evening => @saved.change(book => book.record(played, seen))
-    :regatta => @saved_regattas.change(book => book.record(played, seen))
+  is_recorded = match game.evening.kind {
+    :evening => @saved.change(book => book.record(game, seen, is_agreed: is_agreed))
+    :regatta => @saved_regattas.change(book => book.record(game, seen, is_agreed: is_agreed))
   }
 
   if is_recorded { @known = @logbooks }
