@@ -1,10 +1,12 @@
 // A player who places a twelfth die gets that try's ending and chimes, however they came to it.
 import clock { FakeClock }
-import test_tabs { BrowserTab, open_tab, wait }
+import json
+import test_tabs { BrowserTab, css, open_tab, wait }
 import ./audio/speaker { Speaker }
 import ./helpers { Ear, moves_of, place, play, play_best, prompt, regatta_try_of_24, try_of_95 }
-import ./rules/evening { Evening }
+import ./rules/evening { Evening, Kind, deal }
 import ./rules/game { Game, Move }
+import ./rules/logbook { Entry, Logbook }
 
 // 23:00 UTC on January 8, 2027.
 with Clock = FakeClock { ms: 1_799_449_200_000 }, test_tabs, Speaker = Ear {}
@@ -49,4 +51,49 @@ test "tonight's evening has its ending, though Back led to it from last night's 
   moves = Game.of_harbormaster(Evening(9)).moves()
   play(tab, moves[..11])
   expect ending_after(tab, moves[11]).starts_with("Harbormaster You took")
+}
+
+type Step = paste_best | go_back | go_back_and_forward | reload | play_tonight | change_kind
+
+fn follow(tab: BrowserTab, step: Step) {
+  match step {
+    :paste_best =>
+      tab.visit(Href.on_this_site("{tab.address().cut('#').0}#best") else panic("it's a path"))
+    :go_back => tab.back()
+    :go_back_and_forward => {
+      tab.back()
+      tab.forward()
+    }
+    :reload => tab.reload()
+    :play_tonight => for label in ["Logbook", "Play tonight's"] { tab.click(label) }
+    :change_kind => tab.click(css(".ways a"))
+  }
+
+  wait(100ms)
+}
+
+// The route starts just after midnight, on last night's best try. No other game has one.
+test "whatever route leads to a game, its twelfth die is followed by its ending and its chimes" {
+  set_time_limit(120s)
+  var books = [Logbook {}, Logbook {}]
+  expect books[0].record(Game.of_harbormaster(Evening(8)), [])
+  tab = open_tab("/?regatta=9")
+  tab.visit("/")
+  tab.store(:unsent, "logbook", json.encode(books[0]))
+  play_best(tab, game: "evening 8")
+  wait(1h)
+  for _ in 0..2 { follow(tab, each(Step.all)) }
+  if tab.is_visible("Your best try") {
+    for label in ["Logbook", "No. 8"] { tab.click(label) }
+  }
+
+  // Another tab plays the first eleven turns of whichever game that is.
+  heading = tab.texts(css("#evening"))[0].words().list()
+  kind = if heading[0] == "Evening" { Kind.evening } else { :regatta }
+  game = Game.of_harbormaster(deal(kind, heading[1].to_int() else panic("it has no number")))
+  edit book = books[Int(kind)]
+  book.entries.get_or_insert(game.evening.number, Entry {}).moves = game.moves()[..11]
+  tab.store(:unsent, ["logbook", "regattas"][Int(kind)], json.encode(book))
+  expect ending_after(tab, game.moves()[11])
+    .contains("You took {game.evening.target().coins} coins")
 }
