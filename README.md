@@ -26,7 +26,7 @@ In the chart, a hoop is a bell that a boat listens for, and a dot is a ring. Try
 - With no number in the address, a reload returns to the tab's game if that has a die placed and isn't finished, however much later. Once the date has changed, it isn't called tonight's harbor. Otherwise a reload opens tonight's evening, as a new tab and "Play tonight's" always do. Coming back to the page in the same tab, or duplicating the tab, counts as a reload.
 - The browser keeps your latest moves and your best score for each evening. Until there's a best score, the logbook names the turn on which that evening would open, or says that it's finished.
 - The logbook keeps the dice of each evening's best try, so "Try again" doesn't ask. A finished try becomes the best unless an earlier one took more, and a tie goes to the later.
-- A best try can be shown and played from its line of the logbook. No die can be placed meanwhile, and nothing that's saved changes unless you go back to one of its turns. The page's button or a reload gives that evening's latest try, and the browser's Back gives whatever was showing before.
+- A best try can be shown and played from its line of the logbook. No die can be placed meanwhile, and nothing that's saved changes unless you go back to one of its turns. The page's button or a reload gives that evening's latest try, and the browser's Back gives whatever was showing before. An address with `#best` loses that if its game has no best try to show, so one that's made later shows only when it's asked for.
 - A move or a best score that was made five seconds or more before the browser was killed is there when the page is next opened. It may come back a moment after the page appears, silently. A move that's made in that moment waits, and is dropped if a different game comes back.
 - An older version's logbook is carried over, with every evening's moves and best score, and never replaces newer play. An older build doesn't see the new saves, and what it saves afterward isn't taken in. The old logbook is left in place, so one of over about 6,000 evenings leaves no room for its copy. It still opens, and the player is told that nothing can be saved.
 - An old best score has no dice, unless the saved moves are a finished game with just those coins and boats. Without dice, its line keeps its score and rank, and offers no chimes until a try equals or beats it.
@@ -55,6 +55,7 @@ In the chart, a hoop is a bell that a boat listens for, and a dot is a ring. Try
 ### These must always hold
 
 - A try that's under way never loses a die unless the player agrees to that.
+- A player who places a twelfth die always gets that try's ending and chimes, however they reached the game.
 - The dice that are played as a best try take exactly the coins and boats that the logbook shows for it.
 - Neither carrying over an old logbook nor playing a best try loses a move or lowers a best score.
 - The most that the page names can be taken, and no play takes more. A try's coins and its turns' costs add up to exactly that.

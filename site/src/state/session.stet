@@ -124,6 +124,14 @@ task open_with_latest_try {
   if @wants_best { router.replace(latest_address()) }
 }
 
+// An address can't be left waiting for a best try, or the twelfth die would bring one up in place
+// of its own ending.
+task leave_missing_best_try {
+  run while @wants_best and not @shows_best
+
+  router.replace(latest_address())
+}
+
 var wants_harbormaster = false
 
 // The harbormaster's dice would spoil the evening, so they're shown only once it's over.
