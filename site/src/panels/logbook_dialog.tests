@@ -1,9 +1,10 @@
 import json
-import test_tabs { BrowserTab, css, in_row, open_blank_tab, open_tab }
+import test_tabs { BrowserTab, css, in_row, open_blank_tab, open_tab, wait }
 import ../audio/speaker { Speaker }
 import ../helpers { Ear, open_at_last_turn, place }
 import ../rules/evening { Evening }
 import ../rules/game { Game, Move }
+import ../rules/logbook { Logbook }
 
 with test_tabs, Speaker = Ear {}
 
@@ -112,4 +113,56 @@ test "whatever moves are saved, the logbook names the turn on which the evening 
     opened = tab.texts(css(".tray .eyebrow")).first()
     expect said == (opened.map(it => "Still on turn {it.words().list()[1]}") else "Finished")
   }
+}
+
+// Opens a window of this size, with the evenings from 1 to `count` finished in order.
+fn open_after_finishing(count: Number, width: Int, height: Int) -> BrowserTab {
+  var book = Logbook {}
+  for number in 1..=count {
+    expect book.record(Game.of_harbormaster(Evening(number)), [])
+  }
+
+  tab = open_blank_tab()
+  tab.store(:local, "logbook", json.encode(book))
+  tab.set_reduced_motion(true)
+  tab.resize(width, height)
+  tab.visit("/?evening=1")
+  tab
+}
+
+fn is_in_dialogs_view(tab: BrowserTab, target: Str) -> Bool {
+  wait(100ms)
+  (frame, box) = (tab.bounding_box(css("dialog")), tab.bounding_box(target))
+  box.y >= max(frame.y, 0.0) and box.y + box.height <= frame.y + frame.height
+}
+
+test "a long logbook opens at its top, even if it was last closed at its foot" {
+  set_time_limit(120s)
+  (count, width, height) = each((10, 390, 800), (30, 1280, 900))
+  tab = open_after_finishing(count, width, height)
+  for _ in 0..2 {
+    tab.click("Logbook")
+    expect is_in_dialogs_view(tab, css("dialog h2")) and is_in_dialogs_view(tab, "No. {count}")
+    tab.scroll_by(css("dialog"), 0, 5000)
+    expect is_in_dialogs_view(tab, "Close") and not is_in_dialogs_view(tab, css("dialog h2"))
+    tab.press("escape")
+    expect tab.count(css("dialog")) == 0
+  }
+}
+
+test "the keys reach each of a long logbook's buttons, and bring it into view" {
+  set_time_limit(120s)
+  tab = open_after_finishing(10, 390, 800)
+  tab.press_in("Logbook", "enter")
+  lines = List.filled_by(10, i => "Play your best try at evening {10 - i}")
+  for label in lines + ["Play tonight's", "Play a new one", "Close"] {
+    for _ in 0..10 {
+      if not tab.is_focused(label) { tab.press("tab") }
+    }
+
+    expect tab.is_focused(label) and is_in_dialogs_view(tab, label)
+  }
+
+  tab.press("enter")
+  expect tab.count(css("dialog")) == 0 and tab.is_focused("Logbook")
 }
