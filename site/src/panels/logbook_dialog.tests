@@ -166,3 +166,32 @@ test "the keys reach each of a long logbook's buttons, and bring it into view" {
   tab.press("enter")
   expect tab.count(css("dialog")) == 0 and tab.is_focused("Logbook")
 }
+
+type Input = mouse | finger | keys
+
+test "every dialog opens at its heading, in any window, by mouse, finger or keys" {
+  set_time_limit(120s)
+  (width, height) = each((320, 568), (568, 320), (768, 1024), (1920, 1080))
+  tab = open_after_finishing(30, width, height)
+  tab.click("Try again")
+  place(tab, 1, "gull")
+  for opener in ["How to play", "Logbook", "Start over", "Go back to turn 5"] {
+    if opener.starts_with("Go back") {
+      tab.visit("/?evening=1#best")
+      wait(100ms)
+    }
+
+    for input in Input.all {
+      match input {
+        :mouse => tab.click(opener)
+        :finger => tab.tap(opener)
+        :keys => tab.press_in(opener, "enter")
+      }
+
+      expect is_in_dialogs_view(tab, css("dialog h2"))
+      if opener == "Logbook" { expect is_in_dialogs_view(tab, "No. 30") }
+      tab.press("escape")
+      expect tab.count(css("dialog")) == 0
+    }
+  }
+}
