@@ -24,7 +24,7 @@ In the chart, a hoop is a bell that a boat listens for, and a dot is a ring. Try
 - An evening's target is what the harbormaster takes. She has the same rolls and serves every boat, though not always for the most coins. The ranks are at 35%, 60%, 85% and 100% of her score, and above it.
 - Each date has its own evening, and `?evening=N` opens any from 1 to 999,999. An evening always has the same boats and rolls, so you can try it again or send it to a friend.
 - With no number in the address, a reload returns to the tab's game if that has a die placed and isn't finished, however much later. Once the date has changed, it isn't called tonight's harbor. Otherwise a reload opens tonight's evening, as a new tab and "Play tonight's" always do. Coming back to the page in the same tab, or duplicating the tab, counts as a reload.
-- The browser keeps your latest moves and your best score for each evening. Until there's a best score, the logbook names the turn on which that evening would open, or says that it's finished.
+- The browser keeps your latest moves and your best score for each evening. Until there's a best score, the logbook names the turn on which that evening would open, or says that it's finished. It opens at its top, with the newest lines first.
 - The logbook keeps the dice of each evening's best try, so "Try again" doesn't ask. A finished try becomes the best unless an earlier one took more, and a tie goes to the later.
 - A best try can be shown and played from its line of the logbook. No die can be placed meanwhile, and nothing that's saved changes unless you go back to one of its turns. The page's button or a reload gives that evening's latest try, and the browser's Back gives whatever was showing before. An address with `#best` loses that if its game has no best try to show, so one that's made later shows only when it's asked for.
 - A move or a best score that was made five seconds or more before the browser was killed is there when the page is next opened. It may come back a moment after the page appears, silently. A move that's made in that moment waits, and is dropped if a different game comes back.

@@ -69,7 +69,7 @@ main:has([id="review"]) { --review-room: calc(var(--costs-height) + 0.8rem) }
 
 dialog { border: 1px solid var(--hairline); background: var(--panel); color: var(--ivory) }
 dialog.roomy { width: min(40rem, 100vw - 1rem); max-width: none }
-dialog h2 { font: 600 1.6rem var(--font-heading) }
+dialog h2 { font: 600 1.6rem var(--font-heading); outline: none }
 
 @media (max-width: 1180px) {
   :root { --tray-height: 6.7rem }

@@ -1,4 +1,3 @@
-h2 { outline: none }
 figure { margin: 0.8rem 0; padding: 0.4rem 0.4rem 0.6rem; border-radius: 12px; background: var(--night) }
 figcaption { color: var(--mist); font-size: 0.85rem; text-align: center }
 ul { display: grid; gap: 0.5rem; margin: 0; padding: 0; color: #bcc8e0; list-style: none }

@@ -63,7 +63,8 @@ pub view LogbookDialog(on.close) {
   live table = data_table.table(@lines, line => "{line.kind.name} {line.evening}", @columns)
 
   <dialog.Dialog class="roomy" aria-label="Your logbook" on.close={on.close()}>
-    <h2>"Logbook"</h2>
+    // A dialog opens scrolled to whatever has the focus.
+    <h2 tabindex="-1" autofocus>"Logbook"</h2>
     if @lines.is_empty() {
       <p>
         "Nothing is written here yet. Place a die, and this {session.kind.name} will be the first."
@@ -116,7 +117,7 @@ pub view LogbookDialog(on.close) {
       >
         "Play a new one"
       </button>
-      <button class="primary" autofocus on.click={on.close()}>"Close"</button>
+      <button class="primary" on.click={on.close()}>"Close"</button>
     </footer>
   </dialog.Dialog>
 }
