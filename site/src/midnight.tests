@@ -112,3 +112,11 @@ test "a tab that showed only a linked evening doesn't take up another tab's game
   tab.visit("/")
   expect_evening_9(tab)
 }
+
+test "a tab that's left open keeps its game, but within a minute it's no longer tonight's" {
+  tab = open_at("/")
+  turn = each(1, 2)
+  if turn == 2 { place(tab, 5, "puffin") }
+  wait(3m - 2s)
+  expect heading(tab) == "Evening 8" and tab.is_visible("Turn {turn} of 12")
+}
