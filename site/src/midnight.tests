@@ -120,3 +120,17 @@ test "a tab that's left open keeps its game, but within a minute it's no longer 
   wait(3m - 2s)
   expect heading(tab) == "Evening 8" and tab.is_visible("Turn {turn} of 12")
 }
+
+// The clock jumps as it does while a device sleeps, or when it's set right. No timer notices that.
+test "however the date changes, a minute later just that date's evening is called tonight's" {
+  (days, address) = (
+    each(-1, 0, 1, 40),
+    each("/", "/?evening=7", "/?evening=8", "/?evening=9", "/?evening=48", "/?regatta=9"),
+  )
+  tab = open_at(address)
+  game = heading(tab).replace(" · tonight's harbor", "")
+  Clock.jump_after(1s, 24h * days)
+  wait(61s)
+  expect heading(tab)
+    == if game == "Evening {8 + days}" { "{game} · tonight's harbor" } else { game }
+}

@@ -5,23 +5,26 @@ import assert from "node:assert/strict";
 import { describe, test } from "node:test";
 import { setTimeout as sleep } from "node:timers/promises";
 import { withPage } from "./support/browser.mjs";
+import { movesOf } from "./support/tries.mjs";
 
-// This runs in the page. It's noon on January 8, 2027, until the page is told that a day has passed.
+const tryOf107 = movesOf("5 puffin, 3 tern, 3 whale, 1 gull, 2 seal, 5 puffin, 4 whale, 5 gull, 6 seal, 2 puffin, 2 whale, 5 gull");
+
+// This runs in the page. It's January 8, 2027, until the tab is told that some days have passed.
 function setClock() {
+  if (location.protocol !== "http:") return;
   const realNow = Date.now;
   const shift = new Date(2027, 0, 8, 12) - realNow();
-  window.daysPassed = 0;
-  Date.now = () => realNow() + shift + window.daysPassed * 86_400_000;
+  Date.now = () => realNow() + shift + (sessionStorage.daysPassed ?? 0) * 86_400_000;
 }
 
-async function openWithNoNumber(page) {
-  await page.send("Page.navigate", { url: await page.run(() => `${location.origin}/`) });
+async function openEvening8(page, query = "") {
+  await page.send("Page.navigate", { url: `${await page.run(() => location.origin)}/${query}` });
   await page.waitForText("Evening 8 · tonight's harbor");
 }
 
 async function leaveAndComeBack(page, days, meanwhile = () => {}) {
   await page.run((it) => {
-    addEventListener("pagehide", () => (window.daysPassed = it));
+    addEventListener("pagehide", () => (sessionStorage.daysPassed = it));
     addEventListener("pageshow", () => (window.wasKeptAlive = true));
   }, days);
   await page.send("Page.navigate", { url: "data:text/html,Another site" });
@@ -40,16 +43,70 @@ const whatShows = (page) => page.texts("#evening, .prompt .eyebrow");
 describe("coming back after midnight", () => {
   test("gives the new evening, if no die was placed", () =>
     withPage(async (page) => {
-      await openWithNoNumber(page);
+      await openEvening8(page);
       await leaveAndComeBack(page, 1);
       assert.deepEqual(await whatShows(page), ["Evening 9 · tonight's harbor", "Turn 1 of 12"]);
     }, setClock));
 
   test("gives the game that was under way, and doesn't call it tonight's", () =>
     withPage(async (page) => {
-      await openWithNoNumber(page);
+      await openEvening8(page);
       await page.place(5, "puffin");
       await leaveAndComeBack(page, 1);
       assert.deepEqual(await whatShows(page), ["Evening 8", "Turn 2 of 12"]);
     }, setClock));
 });
+
+// Opens evening 8 with this many dice, by way of a logbook that the page carries over.
+async function openAfter(page, dice, query) {
+  const taken = { boats: 17, coins: 107 };
+  const best = dice === 12 ? { best: { taken, target: taken } } : {};
+  const entries = [[8, { moves: tryOf107.slice(0, dice), ...best }]];
+  await page.run((it) => localStorage.setItem("logbook", it), JSON.stringify({ entries }));
+  await openEvening8(page, query);
+}
+
+// Each sets up a tab that's about to be left, and may give what happens while it's away.
+const situations = {
+  "a finished evening": (page) => openAfter(page, 12),
+  "a broken link": (page) => openAfter(page, 0, "?evening=x"),
+  "a best try": (page) => openBestTry(page),
+  "a linked evening's best try": (page) => openBestTry(page, "?evening=8"),
+  "a game that another tab begins": (page, browser) => playedElsewhere(page, browser, 0),
+  "a game that another tab finishes": (page, browser) => playedElsewhere(page, browser, 11),
+};
+
+async function openBestTry(page, query) {
+  await openAfter(page, 12, query);
+  await page.run(() => void (location.hash = "best"));
+  await page.waitForText("From your logbook");
+}
+
+async function playedElsewhere(page, browser, dice) {
+  await openAfter(page, dice);
+  return async () => {
+    const other = await browser.openTab("?evening=8");
+    await other.place(tryOf107[dice].face, tryOf107[dice].buoy);
+  };
+}
+
+describe("coming back after midnight shows just what a reload does", () => {
+  for (const [situation, setUp] of Object.entries(situations)) {
+    test(`with ${situation}`, () =>
+      withPage(async (page, browser) => {
+        await leaveAndComeBack(page, 1, await setUp(page, browser));
+        const shown = await whatShows(page);
+        await page.run(() => void setTimeout(() => location.reload()));
+        await sleep(1000);
+        await page.until("the reload", () => !window.wasKeptAlive && !!document.querySelector(".prompt"));
+        assert.deepEqual(shown, await whatShows(page));
+      }, setClock));
+  }
+});
+
+test("coming back the same day gives the same evening, even if it's finished", () =>
+  withPage(async (page) => {
+    await openAfter(page, 12);
+    await leaveAndComeBack(page, 0);
+    assert.deepEqual(await whatShows(page), ["Evening 8 · tonight's harbor", "Your rank tonight"]);
+  }, setClock));
