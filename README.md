@@ -24,6 +24,7 @@ In the chart, a hoop is a bell that a boat listens for, and a dot is a ring. Try
 - An evening's target is what the harbormaster takes. She has the same rolls and serves every boat, though not always for the most coins. The ranks are at 35%, 60%, 85% and 100% of her score, and above it.
 - Each date has its own evening, and `?evening=N` opens any from 1 to 999,999. An evening always has the same boats and rolls, so you can try it again or send it to a friend.
 - With no number in the address, a reload returns to the tab's game if that has a die placed and isn't finished, however much later. Once the date has changed, it isn't called tonight's harbor. Otherwise a reload opens tonight's evening, as a new tab and "Play tonight's" always do. Coming back to the page in the same tab, or duplicating the tab, counts as a reload.
+- A tab that's left open keeps its game. Within a minute of midnight, or of the page waking, only the new date's evening is called tonight's harbor.
 - The browser keeps your latest moves and your best score for each evening. Until there's a best score, the logbook names the turn on which that evening would open, or says that it's finished. It opens at its top, with the newest lines first.
 - The logbook keeps the dice of each evening's best try, so "Try again" doesn't ask. A finished try becomes the best unless an earlier one took more, and a tie goes to the later.
 - A best try can be shown and played from its line of the logbook. No die can be placed meanwhile, and nothing that's saved changes unless you go back to one of its turns. The page's button or a reload gives that evening's latest try, and the browser's Back gives whatever was showing before. An address with `#best` loses that if its game has no best try to show, so one that's made later shows only when it's asked for.
@@ -56,6 +57,7 @@ In the chart, a hoop is a bell that a boat listens for, and a dot is a ring. Try
 
 - A try that's under way never loses a die unless the player agrees to that.
 - A player who places a twelfth die always gets that try's ending and chimes, however they reached the game.
+- What the page says of tonight's harbor is true.
 - The dice that are played as a best try take exactly the coins and boats that the logbook shows for it.
 - Neither carrying over an old logbook nor playing a best try loses a move or lowers a best score.
 - The most that the page names can be taken, and no play takes more. A try's coins and its turns' costs add up to exactly that.
@@ -124,10 +126,12 @@ The scripts in site/test drive the built site in Chromium, for what those tests 
 
 - colors.mjs reads the chart's boats and dots from screenshots at one window size, and checks the color of the sails in the picture.
 - chimes.mjs records six turns at the output, and finds each bell and horn by its pitch. Whether it sounds good isn't tested, and nobody has listened to it.
+- coming_back.mjs leaves for another site and comes back after midnight, to a page that Chromium kept alive, and compares that with a reload. It moves the page's date.
 - killed.mjs kills the browser five seconds after a move or after going back, in one tab or in two, and opens it again. It also holds back what the kill took, and makes a move meanwhile.
 - live_sound.mjs checks that the sound stops and comes back after muting or being suspended, that the swells don't bunch up after a phone call or a frozen page, and that the beat doesn't drift. The phone is simulated.
 - scrolling.mjs checks where the chart comes to rest at 360 wide, with smooth scrolling on.
 - speed.mjs checks that a regatta, an ending, a best try and a page of the logbook each open in under half a second, with 1,000 evenings and 1,000 regattas saved. The first page of regattas is the slowest, at about 0.3 s, since each of its lines is dealt and solved.
+- waking.mjs freezes some tabs, moves their date forward or back, and checks which are called tonight's harbor within a minute of waking.
 
 ## The code
 

@@ -5,17 +5,10 @@ import assert from "node:assert/strict";
 import { describe, test } from "node:test";
 import { setTimeout as sleep } from "node:timers/promises";
 import { withPage } from "./support/browser.mjs";
+import { setClock } from "./support/clock.mjs";
 import { movesOf } from "./support/tries.mjs";
 
 const tryOf107 = movesOf("5 puffin, 3 tern, 3 whale, 1 gull, 2 seal, 5 puffin, 4 whale, 5 gull, 6 seal, 2 puffin, 2 whale, 5 gull");
-
-// This runs in the page. It's January 8, 2027, until the tab is told that some days have passed.
-function setClock() {
-  if (location.protocol !== "http:") return;
-  const realNow = Date.now;
-  const shift = new Date(2027, 0, 8, 12) - realNow();
-  Date.now = () => realNow() + shift + (sessionStorage.daysPassed ?? 0) * 86_400_000;
-}
 
 async function openEvening8(page, query = "") {
   await page.send("Page.navigate", { url: `${await page.run(() => location.origin)}/${query}` });

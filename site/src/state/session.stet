@@ -16,6 +16,14 @@ import ../rules/swells { Turn }
 
 pub var tonight: Number = tonights_number()
 
+// One timer for midnight wouldn't do, since timers stand still while a device sleeps.
+task watch_the_date {
+  loop {
+    await sleep(30s)
+    @tonight = tonights_number()
+  }
+}
+
 // An address that names both kinds asks for the evening.
 pub live asked_for: Kind = if router.query("evening") is none
     and router.query("regatta") is not none {
@@ -92,6 +100,9 @@ fn report_damage(kind: Kind, stored: Text?) {
   }
 }
 
+// What was tonight's evening when the player came. Midnight alone doesn't change their game.
+var arrived_on = @tonight
+
 // The evening that this tab shows when the address names none.
 var unlinked: Number = evening_to_open()
 
@@ -106,8 +117,27 @@ task remember_evening {
 
 // Tonight's evening, unless this tab was in the middle of another.
 fn evening_to_open() -> Number {
-  earlier = Number.of(Storage.get(:tab, unlinked_key)?.to_int() else 0) else return @tonight
-  if @saved.value.latest_try(Evening(earlier)).is_under_way() { earlier } else { @tonight }
+  earlier = Number.of(Storage.get(:tab, unlinked_key)?.to_int() else 0) else return @arrived_on
+  if @saved.value.latest_try(Evening(earlier)).is_under_way() { earlier } else { @arrived_on }
+}
+
+// The page may have been open since before midnight.
+fn arrive_again() {
+  @tonight = tonights_number()
+  @arrived_on = @tonight
+  @unlinked = evening_to_open()
+}
+
+// A browser may keep the page alive while the player is at another site. Coming back counts as a
+// reload all the same.
+task come_back {
+  loop {
+    await Window.wait_for(["pagehide"])
+    await Window.wait_for(["pageshow"])
+    read_logbooks_again()
+    arrive_again()
+    drop_best_from_address()
+  }
 }
 
 live dealt = deal(@kind, @number)
@@ -120,16 +150,18 @@ live wants_best = router.fragment() == "best"
 pub live best_try: Game? = if @wants_best { @logbooks[Int(@kind)].best_try(@dealt) } else { none }
 pub live shows_best = @best_try is not none
 
-task open_with_latest_try {
-  if @wants_best { router.replace(latest_address()) }
-}
+task open_with_latest_try { drop_best_from_address() }
 
 // An address can't be left waiting for a best try, or the twelfth die would bring one up in place
 // of its own ending.
 task leave_missing_best_try {
   run while @wants_best and not @shows_best
 
-  router.replace(latest_address())
+  drop_best_from_address()
+}
+
+fn drop_best_from_address() {
+  if @wants_best { router.replace(latest_address()) }
 }
 
 var wants_harbormaster = false
@@ -173,11 +205,7 @@ pub fn way_back_to(turn: Turn) -> Change? {
   change = change_to((@best_try else @current).back_to(turn))
 
   // A best try hides the latest, so the question is about what's saved, even if this tab missed it.
-  if @shows_best {
-    @saved.read_again()
-    @saved_regattas.read_again()
-  }
-
+  if @shows_best { read_logbooks_again() }
   if @best_try?.moves() != change.best_seen or not @current.loses_dice_to(change.game) {
     return change
   }
@@ -232,6 +260,11 @@ fn save(change: Change) -> Bool {
   is_recorded
 }
 
+fn read_logbooks_again() {
+  @saved.read_again()
+  @saved_regattas.read_again()
+}
+
 fn notice_outside_change() {
   if moves_shown(@logbooks[Int(@kind)]) != moves_shown(@known[Int(@kind)]) { @outside_changes += 1 }
   @known = @logbooks
@@ -267,10 +300,8 @@ pub fn hide_harbormaster() { @wants_harbormaster = false }
 
 pub fn open_another(kind: Kind) { router.push(address_of(kind, Random.below(last_number) + 1)) }
 
-// The page may have been open since before midnight.
 pub fn open_tonight() {
-  @tonight = tonights_number()
-  @unlinked = evening_to_open()
+  arrive_again()
   router.push("?evening={@tonight}")
 }
 
