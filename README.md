@@ -20,6 +20,7 @@ In the chart, a hoop is a bell that a boat listens for, and a dot is a ring. Try
 - The buoy rings at once, and then every that many swells. The die stays for four turns, and can't be moved or replaced.
 - A boat pays if all of its bells ring as it passes, whatever the others do. It pays the pips on those dice.
 - A boat is gold only if dice that are already placed will serve it. What the die in your hand would do is dashed, and never gold.
+- As the swells pass, the page tells of the turn's latest boat. Until there's been one, it says that a boat is drawing near if any is still to come, and otherwise that the last has passed.
 - An evening's rolls to come are hidden, and no mark gives them away. So a boat keeps its "?" even if the die that it needs won't be rolled.
 - An evening's target is what the harbormaster takes. She has the same rolls and serves every boat, though not always for the most coins. The ranks are at 35%, 60%, 85% and 100% of her score, and above it.
 - Each date has its own evening, and `?evening=N` opens any from 1 to 999,999. An evening always has the same boats and rolls, so you can try it again or send it to a friend.
@@ -57,7 +58,7 @@ In the chart, a hoop is a bell that a boat listens for, and a dot is a ring. Try
 
 - A try that's under way never loses a die unless the player agrees to that.
 - A player who places a twelfth die always gets that try's ending and chimes, however they reached the game.
-- What the page says of tonight's harbor is true.
+- What the page says of tonight's harbor, and of boats to come, is true.
 - The dice that are played as a best try take exactly the coins and boats that the logbook shows for it.
 - Neither carrying over an old logbook nor playing a best try loses a move or lowers a best score.
 - The most that the page names can be taken, and no play takes more. A try's coins and its turns' costs add up to exactly that.
@@ -78,6 +79,7 @@ Bells and boats:
 - A marked boat pays just what the preview said, whatever you play afterward. One that's marked out of reach stays so, and can never be served.
 - A boat isn't left waiting once it has passed, once one of its buoys will be holding a die that skips it, or once it needs more dice than there are turns left.
 - Trying a die on a buoy lists exactly the boats that placing it would serve, help or lose, and what the served ones would pay. It can be tried exactly where it can be placed.
+- The lookout tells of the latest boat that has passed in the turn, if one has. Otherwise it announces a boat exactly when one is still to come. Its words are only tested.
 - However late a swell sounds, the wait for the next is at least three quarters of the usual one. A delay of up to a quarter is made up exactly.
 
 Moves and dealing:

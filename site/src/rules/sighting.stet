@@ -30,5 +30,5 @@ pub fn sighting_on(evening: Evening, swell: Swell) -> Sighting {
     if boat.swell <= swell and turn_of(boat.swell) == turn_of(swell) { return :passed(boat) }
   }
 
-  :boat_to_come
+  if evening.boats.any(boat => boat.swell > swell) { :boat_to_come } else { :no_more_boats }
 }
