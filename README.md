@@ -58,13 +58,22 @@ In the chart, a hoop is a bell that a boat listens for, and a dot is a ring. Try
 
 - A try that's under way never loses a die unless the player agrees to that.
 - A player who places a twelfth die always gets that try's ending and chimes, however they reached the game.
-- What the page says of tonight's harbor, and of boats to come, is true.
+- What the page says of tonight's harbor, and of boats to come, is true, apart from the minute after the date changes.
 - The dice that are played as a best try take exactly the coins and boats that the logbook shows for it.
 - Neither carrying over an old logbook nor playing a best try loses a move or lowers a best score.
 - The most that the page names can be taken, and no play takes more. A try's coins and its turns' costs add up to exactly that.
 - The costs that show over a best try are that try's own.
 - Going back never changes an earlier die, lowers a best score or loses a best try. From a best try, it gives exactly that try's earlier dice.
 - Playing a regatta never changes what's saved for an evening, or the other way round.
+
+## Limits
+
+- A narrow chart's "Go back" buttons move while the chimes play, and hold still once those are stopped.
+- A regatta's marks, and a trial's count of lost boats, take no account of the rolls to come.
+- Two tabs that save in the same instant can lose one save.
+- A move waits for the browser's storage, silently, for as long as that takes.
+- On a phone, text at 150% doesn't fit the width.
+- M doesn't mute on a keyboard layout that has no M, though the button does.
 
 ## What's proved
 
@@ -106,7 +115,7 @@ The logbook:
 - Whatever was saved, a best try is a finished game of that evening, and takes exactly the coins and boats of its best score. An old save's moves count as its best try exactly when they're such a game.
 - Once a try becomes the best, its dice are kept until another takes its place. Recording any other try at that evening, finished or not, leaves them as they were. That holds for an old save's best try too.
 
-The logbook's proofs are about one save at a time. If two tabs save within a few milliseconds of each other, one of the saves can be lost.
+The logbook's proofs are about one save at a time.
 
 ## What's checked as it runs
 
@@ -122,6 +131,7 @@ The logbook's proofs are about one save at a time. If two tabs save within a few
 - That an old logbook is carried over whole and never replaces newer play, and that playing a best try saves nothing. Waiting for what a kill took relies on Stet answering for files only once that's back. Its guides don't promise that, so killed.mjs checks it.
 - That the page reviews, and goes back into, the try that's showing. What's proved of costs and of going back holds for a best try too, but handing those rules the right try isn't proved. Every page test checks that the costs and the coins of the dice on the screen add up to the most.
 - That the logbook's line shows the saved score and the right turn, and which evening a reload opens.
+- When the page asks before going back, that a twelfth die gets its ending, that dialogs open at their top, and which evening is called tonight's.
 - All that the page does with the rules: the chart, the picture, the controls, saving, links, when the costs show, the layout on small screens, and which chimes it sends to the speaker, and when. The chart's dots, served boats and score are compared with a plain model on generated games.
 
 The scripts in site/test drive the built site in Chromium, for what those tests can't see or hear. After `stet build`, each can be run by itself.

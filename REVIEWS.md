@@ -1,5 +1,7 @@
 # Reviews
 
+Nothing below is still open. The bugs are fixed, going back from a best try now asks, and the logbook opens at its top. The other questions were settled with no change, and README.md gives them as limits.
+
 ## January 8, 2027
 
 There's one small bug. I found no wrong ring, mark, score or cost, and no panic.
