@@ -63,7 +63,8 @@ async function timeEverything() {
     await page.waitFor(playBest);
     await page.run((it) => document.querySelector(it).scrollIntoView({ block: "center" }), playBest);
     await time("a best try", playBest, "These rolls allowed 75");
-    await time("going back", ".cost:last-child button", "Turn 10 of");
+    await time("the question", ".cost:last-child button", "still on turn 2");
+    await time("going back", "dialog .primary", "Turn 10 of");
   });
   return times;
 }
