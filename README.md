@@ -110,7 +110,7 @@ The logbook:
 
 - A recorded game's moves, played again, give the same game. A list of moves is followed up to the first that isn't allowed.
 - A game is recorded exactly when the logbook's latest try is still the one that the tab last knew of, and either the player has agreed to give that up, or it isn't under way, or it keeps all of its dice. Otherwise nothing changes.
-- So a try that's under way loses no die unless the logbook is told that the player agreed. That the page tells it so only after a yes is only tested.
+- So recording a game takes no die from a try that's under way, unless the logbook is told that the player agreed. That the page tells it so only after a yes is only tested.
 - A recorded try becomes the best exactly when it's finished and no earlier one took more. Recording it never lowers or removes a best score, and leaves the other evenings alone.
 - Whatever was saved, a best try is a finished game of that evening, and takes exactly the coins and boats of its best score. An old save's moves count as its best try exactly when they're such a game.
 - Once a try becomes the best, its dice are kept until another takes its place. Recording any other try at that evening, finished or not, leaves them as they were. That holds for an old save's best try too.
