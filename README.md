@@ -138,7 +138,7 @@ The scripts in site/test drive the built site in Chromium, for what those tests 
 
 - colors.mjs reads the chart's boats and dots from screenshots at one window size, and checks the color of the sails in the picture.
 - chimes.mjs records six turns at the output, and finds each bell and horn by its pitch. Whether it sounds good isn't tested, and nobody has listened to it.
-- coming_back.mjs leaves for another site and comes back after midnight, to a page that Chromium kept alive, and compares that with a reload. It moves the page's date.
+- coming_back.mjs leaves for another site and comes back after midnight, to a page that Chromium kept alive, and compares that with a reload. It moves the page's date. It also leaves just as the page opens, when Chromium may not keep it.
 - killed.mjs kills the browser five seconds after a move or after going back, in one tab or in two, and opens it again. It also holds back what the kill took, and makes a move meanwhile.
 - live_sound.mjs checks that the sound stops and comes back after muting or being suspended, that the swells don't bunch up after a phone call or a frozen page, and that the beat doesn't drift. The phone is simulated.
 - scrolling.mjs checks where the chart comes to rest at 360 wide, with smooth scrolling on.

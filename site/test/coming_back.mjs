@@ -11,23 +11,51 @@ import { movesOf } from "./support/tries.mjs";
 const tryOf107 = movesOf("5 puffin, 3 tern, 3 whale, 1 gull, 2 seal, 5 puffin, 4 whale, 5 gull, 6 seal, 2 puffin, 2 whale, 5 gull");
 
 async function openEvening8(page, query = "") {
-  await page.send("Page.navigate", { url: `${await page.run(() => location.origin)}/${query}` });
+  await page.navigateBy("Page.navigate", { url: `${await page.run(() => location.origin)}/${query}` });
   await page.waitForText("Evening 8 · tonight's harbor");
 }
 
-async function leaveAndComeBack(page, days, meanwhile = () => {}) {
+// This runs in the page. A transaction waits for all those before it, so an empty one outlasts them.
+async function isStorageIdle() {
+  for (const { name } of await indexedDB.databases()) {
+    const opening = indexedDB.open(name);
+    await new Promise((done) => (opening.onsuccess = done));
+    const database = opening.result;
+    await new Promise((done) => (database.transaction(database.objectStoreNames, "readwrite").oncomplete = done));
+    database.close();
+  }
+  const { held, pending } = await navigator.locks.query();
+  return held.length + pending.length === 0;
+}
+
+// The page's storage works in steps, so finding it idle once isn't enough.
+async function settle(page) {
+  for (let look = 0; look < 5; look++) {
+    await sleep(100);
+    await page.until("the storage to be idle", isStorageIdle);
+  }
+}
+
+async function leaveAtOnceAndComeBack(page, days, meanwhile = () => {}) {
   await page.run((it) => {
     addEventListener("pagehide", () => (sessionStorage.daysPassed = it));
     addEventListener("pageshow", () => (window.wasKeptAlive = true));
   }, days);
-  await page.send("Page.navigate", { url: "data:text/html,Another site" });
+  await page.navigateBy("Page.navigate", { url: "data:text/html,Another site" });
   await page.waitForText("Another site");
   await meanwhile();
   await page.send("Page.bringToFront");
   const { entries, currentIndex } = await page.send("Page.getNavigationHistory");
-  await page.send("Page.navigateToHistoryEntry", { entryId: entries[currentIndex - 1].id });
-  await sleep(1000);
-  await page.until("the same page to come back", () => window.wasKeptAlive);
+  await page.navigateBy("Page.navigateToHistoryEntry", { entryId: entries[currentIndex - 1].id });
+  await page.waitFor(".prompt");
+  await settle(page);
+}
+
+// Chromium may drop a page that's left while it's using storage, and coming back is then a plain load.
+async function leaveAndComeBack(page, days, meanwhile) {
+  await settle(page);
+  await leaveAtOnceAndComeBack(page, days, meanwhile);
+  assert.ok(await page.run(() => window.wasKeptAlive), "Chromium didn't keep the page alive.");
 }
 
 // The heading, and the turn or whatever is in its place.
@@ -89,9 +117,9 @@ describe("coming back after midnight shows just what a reload does", () => {
       withPage(async (page, browser) => {
         await leaveAndComeBack(page, 1, await setUp(page, browser));
         const shown = await whatShows(page);
-        await page.run(() => void setTimeout(() => location.reload()));
-        await sleep(1000);
+        await page.navigateBy("Page.reload");
         await page.until("the reload", () => !window.wasKeptAlive && !!document.querySelector(".prompt"));
+        await settle(page);
         assert.deepEqual(shown, await whatShows(page));
       }, setClock));
   }
@@ -102,4 +130,11 @@ test("coming back the same day gives the same evening, even if it's finished", (
     await openAfter(page, 12);
     await leaveAndComeBack(page, 0);
     assert.deepEqual(await whatShows(page), ["Evening 8 · tonight's harbor", "Your rank tonight"]);
+  }, setClock));
+
+// Whether this page is kept alive is up to Chromium. The player gets the same game either way.
+test("leaving just as the page opens loses no die, and holds up no other tab", () =>
+  withPage(async (page, browser) => {
+    await leaveAtOnceAndComeBack(page, 0, await playedElsewhere(page, browser, 4));
+    assert.deepEqual(await whatShows(page), ["Evening 8 · tonight's harbor", "Turn 6 of 12"]);
   }, setClock));

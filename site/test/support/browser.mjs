@@ -1,6 +1,6 @@
 // Opens the built site in Chromium, for what a page test can't do: see pixels, and hear sound.
 import { spawn, spawnSync } from "node:child_process";
-import { once } from "node:events";
+import { EventEmitter, once } from "node:events";
 import { mkdtemp, readFile, rm } from "node:fs/promises";
 import { createServer } from "node:http";
 import { tmpdir } from "node:os";
@@ -34,11 +34,14 @@ async function visit(url, profile, steps, prepare = () => {}) {
   const chromium = launch(profile);
   const exited = once(chromium, "exit");
   try {
-    const send = connect(chromium);
+    const { send, next } = connect(chromium);
     const openTab = async (address) => {
       const { targetId } = await send("Target.createTarget", { url: "about:blank" });
       const { sessionId } = await send("Target.attachToTarget", { targetId, flatten: true });
-      const page = new Page((method, params) => send(method, params, sessionId));
+      const page = new Page(
+        (method, params) => send(method, params, sessionId),
+        (event) => next(event, sessionId),
+      );
       await page.open(new URL(address, url).href, prepare);
       return page;
     };
@@ -52,8 +55,9 @@ async function visit(url, profile, steps, prepare = () => {}) {
 }
 
 class Page {
-  constructor(send) {
+  constructor(send, next) {
     this.send = send;
+    this.next = next;
   }
 
   async open(url, prepare) {
@@ -74,6 +78,11 @@ class Page {
   // Page.reload would answer while the old page was still there, and cut off the next call.
   async reopen() {
     await this.send("Page.navigate", { url: await this.run(() => location.href) });
+  }
+
+  // Sends a command that changes the tab's page, and waits until the old page has gone.
+  async navigateBy(method, params) {
+    await Promise.all([this.next("Page.frameNavigated"), this.send(method, params)]);
   }
 
   // Calls a function inside the page, so it can use nothing from here but its arguments.
@@ -172,18 +181,27 @@ function launch(profile) {
 function connect(chromium) {
   const [commands, replies] = chromium.stdio.slice(3);
   const calls = [];
+  const events = new EventEmitter();
   const gone = once(chromium, "exit").then(() => ({ error: { message: "Chromium has exited" } }));
   let unread = "";
   replies.setEncoding("utf8").on("data", (text) => {
     const messages = (unread + text).split("\0");
     unread = messages.pop();
-    for (const message of messages.map((it) => JSON.parse(it))) calls[message.id]?.(message);
+    for (const message of messages.map((it) => JSON.parse(it))) {
+      if (message.method) events.emit(`${message.sessionId} ${message.method}`);
+      else calls[message.id]?.(message);
+    }
   });
 
-  return async (method, params = {}, sessionId) => {
+  const send = async (method, params = {}, sessionId) => {
     commands.write(JSON.stringify({ id: calls.length, method, params, sessionId }) + "\0");
     const { result, error } = await Promise.race([new Promise((done) => calls.push(done)), gone]);
     if (error) throw new Error(`${method}: ${error.message}`);
     return result;
   };
+
+  const next = (event, sessionId) =>
+    once(events, `${sessionId} ${event}`, { signal: AbortSignal.timeout(patienceMs) });
+
+  return { send, next };
 }
