@@ -69,6 +69,7 @@ In the chart, a hoop is a bell that a boat listens for, and a dot is a ring. Try
 ## Limits
 
 - A narrow chart's "Go back" buttons move while the chimes play, and hold still once those are stopped.
+- If a best try's address is entered again while that try is showing, leaving it takes a second press. "Go back to turn N" then saves, but leaves the best try showing.
 - A regatta's marks, and a trial's count of lost boats, take no account of the rolls to come.
 - Two tabs that save in the same instant can lose one save.
 - A move waits for the browser's storage, silently, for as long as that takes.
