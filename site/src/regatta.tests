@@ -2,7 +2,9 @@
 import json
 import test_tabs { BrowserTab, css, open_blank_tab, open_tab, role, wait }
 import ./audio/speaker { Speaker }
-import ./helpers { Ear, begin_turn, moves_of, open_at_last_turn, place, prompt, score, swells_with }
+import ./helpers {
+  Ear, begin_turn, moves_of, open_at_last_turn, place, play, try_of_37, prompt, score, swells_with,
+}
 import ./rules/buoy { Buoy }
 import ./rules/game { Move }
 import ./rules/logbook { Entry, Logbook }
@@ -250,4 +252,75 @@ test "the logbook ranks a regatta by a regatta's marks" {
 test "a regatta survives being used at random" {
   set_time_limit(3m)
   open_regatta_after(moves_of("4 tern") + moves_of(best_moves)[1..]).run_random_steps(40)
+}
+
+test "a regatta is called one by an empty logbook, and by the question about starting over" {
+  tab = open_tab("/?regatta=1")
+  tab.click("Logbook")
+  expect tab.texts(css("dialog p"))
+    == ["Nothing is written here yet. Place a die, and this regatta will be the first."]
+  tab.click("Close")
+  place(tab, 1, "tern")
+  tab.click("Start over")
+  expect tab.is_visible("Start this regatta over?")
+  tab.click("Cancel")
+  expect tab.is_visible("Turn 2 of 12")
+  for label in ["Start over", "Clear the harbor"] { tab.click(label) }
+  expect heading(tab) == "Regatta 1" and tab.is_visible("Turn 1 of 12")
+}
+
+test "a regatta's logbook offers a new evening, and tonight's" {
+  tab = open_tab("/?regatta=1")
+  tab.click("Logbook")
+  if each(true, false) {
+    tab.click("Play a new one")
+    expect tab.address().starts_with("/?evening=") and heading(tab).starts_with("Evening ")
+  } else {
+    // A test starts on March 1, 2027, which is the 60th day of the year.
+    tab.click("Play tonight's")
+    expect tab.address() == "/?evening=60" and heading(tab) == "Evening 60 · tonight's harbor"
+  }
+
+  expect tab.count(css(".roll")) == 0
+}
+
+const regatta_try_of_73 = "1 tern, 2 whale, 5 puffin, 6 gull, 2 seal, 3 tern, 5 whale, 1 gull, 2 puffin, 1 seal, 1 tern, 1 whale"
+
+test "a regatta that's just short of the target makes the player Harbormaster" {
+  set_time_limit(120s)
+  tab = open_tab("/?regatta=1")
+  play(tab, moves_of(regatta_try_of_73))
+  expect prompt(tab) == "Harbormaster You took 73 coins, 2 short of the target."
+  expect tab.texts(css(".cost b")) == ["Turn 11 cost 2"]
+  tab.click("Logbook")
+  expect tab.texts(css("tbody td")) == ["Regatta 1", "Harbormaster", "15/23", "73", "75", ""]
+}
+
+test "sorting by coins puts evenings and regattas in one order" {
+  set_time_limit(120s)
+  tab = open_tab("/?regatta=1")
+  play(tab, moves_of(regatta_try_of_73))
+  tab.click("Go to evening 1")
+  play(tab, moves_of(try_of_37))
+  evening: List<Text> = ["No. 1", "Deckhand", "7/16", "37", "106", ""]
+  regatta: List<Text> = ["Regatta 1", "Harbormaster", "15/23", "73", "75", ""]
+  tab.click("Logbook")
+  expect tab.texts(css("tbody td")) == evening + regatta
+  tab.click(role(:button, "Coins"))
+  expect tab.texts(css("tbody td")) == evening + regatta
+  tab.click(role(:button, "Coins"))
+  expect tab.texts(css("tbody td")) == regatta + evening
+}
+
+test "a regatta's marks, and a trial's lost boats, take no account of the rolls to come" {
+  tab = open_tab("/?regatta=8")
+  tab.click("Pick up the 3")
+  tab.hover(css("#lane-seal"))
+  expect prompt(tab).starts_with("This helps 1 boat and loses 1 boat.")
+  place(tab, 3, "seal")
+
+  // This boat now needs a 1 in turn 2.
+  expect tab.name_of(css(".passage[data-swell='5']")).starts_with("The skiff on swell 5 ")
+  expect tab.texts(css(".passage[data-swell='5'] .fare")) == ["?"]
+  expect tab.is_visible("Turn 2 of 12") and roll_shown(tab, 2) == [2, 3, 6]
 }

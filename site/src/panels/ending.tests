@@ -1,6 +1,8 @@
-import test_tabs { wait }
+import test_tabs { open_tab, wait }
 import ../audio/speaker { Speaker }
-import ../helpers { Ear, open_at_last_turn, place, play_eleven_turns, prompt, score, swells_with }
+import ../helpers {
+  Ear, moves_of, play, open_at_last_turn, place, play_eleven_turns, prompt, score, swells_with,
+}
 
 with test_tabs, Speaker = Ear {}
 
@@ -42,4 +44,22 @@ test "the copied result is the player's own, even while the harbormaster's dice 
     "Lightkeeper: 95 coins to the harbormaster's 106",
   ]
   expect lines[3].starts_with("http") and lines[3].ends_with("/?evening=1")
+}
+
+test "a try that beats the harbormaster says so, and its result has a wave for each missed boat" {
+  tab = open_tab("/?evening=1")
+  play(
+    tab,
+    moves_of(
+      "4 whale, 3 puffin, 3 seal, 6 gull, 6 tern, 6 whale, 1 puffin, 4 gull, 4 seal, 6 whale, 6 puffin, 5 tern"
+    ),
+  )
+  expect prompt(tab) == "Legend of the Sound You took 108 coins, 2 more than the harbormaster."
+  tab.click("Copy result")
+  wait(100ms)
+  copied = tab.copied() else ""
+  expect copied.lines()[1..3] == [
+    "🔔".repeat(7) + "🌊🔔🌊" + "🔔".repeat(6),
+    "Legend of the Sound: 108 coins to the harbormaster's 106",
+  ]
 }

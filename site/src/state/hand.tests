@@ -1,6 +1,6 @@
 import test_tabs { css, open_blank_tab, open_tab, wait }
 import ../audio/speaker { Speaker }
-import ../helpers { Ear, place, prompt, swells_with }
+import ../helpers { Ear, eleven_moves, place, play, prompt, swells_with }
 
 with test_tabs, Speaker = Ear {}
 
@@ -83,4 +83,16 @@ test "starting over asks first, and then clears the harbor and the hand" {
   tab.click("Start over")
   tab.click("Clear the harbor")
   expect swells_with(tab, ".dot").is_empty() and prompt(tab).starts_with("Pick a die.")
+}
+
+test "late in the evening, a die stays all night, and another may make no difference" {
+  tab = open_tab("/?evening=1")
+  play(tab, eleven_moves[..10])
+  expect tab.texts(css(".lane small")) == ["free", "1 turn", "free", "all night", "all night"]
+  tab.click(css("#lane-seal"))
+  expect prompt(tab) == "Seal is still ringing its 4. That die stays for the rest of the evening."
+  tab.click("Pick up the 6")
+  tab.hover(css("#lane-puffin"))
+  expect prompt(tab)
+    == "This makes no difference to any boat. Puffin would ring on swell 31. Click to place the 6."
 }
