@@ -314,3 +314,29 @@ test "the rules say that a best try shows its costs" {
   tab.click("How to play")
   expect tab.has_text(css("dialog"), "the same when you play your best try from the logbook.")
 }
+
+test "a tab that has missed a new best try shows it silently, and doesn't ask about the latest" {
+  tab = open_after_95_and_37()
+  play_best(tab)
+  missed = logbook_after([try_of_95, eleven_moves + moves_of("5 tern"), moves_of("1 gull")])
+  tab.store(:unsent, "logbook", missed, is_heard: false)
+  tab.click("Go back to turn 5")
+  played = Speaker.play.calls.size
+  wait(2s)
+  expect tab.count(css("dialog")) == 0 and Speaker.play.calls.size == played
+  expect prompt(tab) == "Your best try It took 106 coins from 16/16 boats."
+  expect tab.stored(:unsent, "logbook") == missed
+}
+
+// README.md gives this as a limit.
+test "a best try whose address is entered again takes a second press to leave" {
+  tab = open_after_95_and_37()
+  play_best(tab)
+  tab.visit("/?evening=1#best")
+  tab.click("Go back to turn 5")
+  wait(100ms)
+  expect tab.is_visible("Your best try")
+  expect tab.stored(:unsent, "logbook") == logbook_after([try_of_95, try_of_95[..4]])
+  tab.click("Back to your latest try")
+  expect_turn_5(tab)
+}
