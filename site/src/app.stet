@@ -22,11 +22,11 @@ with Speaker = Synthesizer {}
 
 // What was under way belongs to the game that was showing, so it ends if another takes its place.
 task begin_afresh {
-  restart on session.kind, session.number, session.shows_best, session.outside_changes
+  restart on session.kind, session.number, session.shows_best_try, session.outside_changes
 
   tide.stop()
   hand.put_down()
-  session.hide_harbormaster()
+  session.hide_target_dice()
 }
 
 view Page() {

@@ -1,8 +1,8 @@
 import test_tabs { css, open_tab, wait }
 import ./audio/speaker { Speaker }
-import ./helpers { Ear, begin_turn, place, prompt, score, swells_with }
+import ./helpers { SilentSpeaker, begin_turn, place, prompt, score, swells_with }
 
-with test_tabs, Speaker = Ear {}
+with test_tabs, Speaker = SilentSpeaker {}
 
 test "the chart has every boat, and a hoop for each bell that it listens for" {
   tab = open_tab("/?evening=1")

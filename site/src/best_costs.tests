@@ -3,16 +3,16 @@ import json
 import test_tabs { BoundingBox, BrowserTab, css, open_tab, wait }
 import ./audio/speaker { Speaker }
 import ./helpers {
-  Ear, costs, eleven_moves, expect_turn_5, logbook_after, moves_of, open_with, place, play,
-  play_best, prompt, regatta_try_of_24, review, score, shows_no_review, swells_with, try_of_37,
-  try_of_95,
+  SilentSpeaker, costs, eleven_moves, expect_turn_5, logbook_after, moves_of, open_with, place,
+  play, play_best, prompt, regatta_try_of_24, review, score, shows_no_review, swells_with,
+  try_of_37, try_of_95,
 }
 import ./rules/boat { Takings }
 import ./rules/evening { Evening }
 import ./rules/game { Move }
 import ./rules/logbook { Entry, Logbook, Outcome }
 
-with test_tabs, Speaker = Ear {}
+with test_tabs, Speaker = SilentSpeaker {}
 
 fn open_after_95_and_37() -> BrowserTab {
   open_with(logbook_after([try_of_95, moves_of(try_of_37)]))

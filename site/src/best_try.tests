@@ -2,11 +2,11 @@
 import test_tabs { BrowserTab, css, open_blank_tab, open_tab, wait }
 import ./audio/speaker { Speaker }
 import ./helpers {
-  Ear, begin_turn, eleven_moves, notation, open_at_last_turn, place, play_eleven_turns, prompt,
-  score, swells_with,
+  SilentSpeaker, begin_turn, eleven_moves, notation, open_at_last_turn, place, play_eleven_turns,
+  prompt, score, swells_with,
 }
 
-with test_tabs, Speaker = Ear {}
+with test_tabs, Speaker = SilentSpeaker {}
 
 const play_best = "Play your best try at evening 1"
 const way_back = "Back to your latest try"

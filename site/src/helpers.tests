@@ -7,9 +7,9 @@ import ./rules/evening { Evening }
 import ./rules/game { Game, Move }
 import ./rules/logbook { Entry, Logbook }
 
-pub data Ear {}
+pub data SilentSpeaker {}
 
-pub Ear is Speaker {
+pub SilentSpeaker is Speaker {
   fn play(self, _chime: Chime) {}
   fn hush(self) {}
 }

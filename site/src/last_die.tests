@@ -3,13 +3,15 @@ import clock { FakeClock }
 import json
 import test_tabs { BrowserTab, css, open_tab, wait }
 import ./audio/speaker { Speaker }
-import ./helpers { Ear, moves_of, place, play, play_best, prompt, regatta_try_of_24, try_of_95 }
+import ./helpers {
+  SilentSpeaker, moves_of, place, play, play_best, prompt, regatta_try_of_24, try_of_95,
+}
 import ./rules/evening { Evening, Kind, deal }
 import ./rules/game { Game, Move }
 import ./rules/logbook { Entry, Logbook }
 
 // 23:00 UTC on January 8, 2027.
-with Clock = FakeClock { ms: 1_799_449_200_000 }, test_tabs, Speaker = Ear {}
+with Clock = FakeClock { ms: 1_799_449_200_000 }, test_tabs, Speaker = SilentSpeaker {}
 
 // Places the twelfth die, and gives what the ending then says.
 fn ending_after(tab: BrowserTab, last: Move) -> Text {

@@ -3,14 +3,14 @@ import json
 import test_tabs { BrowserTab, css, open_tab, wait }
 import ./audio/speaker { Speaker }
 import ./helpers {
-  Ear, eleven_moves, expect_turn_5, logbook_after, moves_of, open_with, place, play, play_best,
-  regatta_try_of_24, score, try_of_37, try_of_95,
+  SilentSpeaker, eleven_moves, expect_turn_5, logbook_after, moves_of, open_with, place, play,
+  play_best, regatta_try_of_24, score, try_of_37, try_of_95,
 }
 import ./rules/evening { Kind, deal }
 import ./rules/game { Game, Move }
 import ./rules/logbook { Logbook }
 
-with test_tabs, Speaker = Ear {}
+with test_tabs, Speaker = SilentSpeaker {}
 
 const try_of_97: List<Move> = eleven_moves[..4] + moves_of("6 tern") + eleven_moves[5..]
 const agree = "Go back anyway"

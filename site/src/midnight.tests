@@ -3,7 +3,7 @@ import clock { FakeClock }
 import json
 import test_tabs { BrowserTab, css, open_blank_tab, wait }
 import ./audio/speaker { Speaker }
-import ./helpers { Ear, place, score }
+import ./helpers { SilentSpeaker, place, score }
 import ./rules/evening { Evening }
 import ./rules/game { Game }
 import ./rules/logbook { Logbook }
@@ -11,7 +11,7 @@ import ./rules/logbook { Logbook }
 // 23:58 UTC on January 8, 2027.
 const two_minutes_to_midnight = 1_799_452_680_000
 
-with Clock = FakeClock { ms: two_minutes_to_midnight }, test_tabs, Speaker = Ear {}
+with Clock = FakeClock { ms: two_minutes_to_midnight }, test_tabs, Speaker = SilentSpeaker {}
 
 fn open_at(address: Str) -> BrowserTab {
   tab = open_blank_tab()

@@ -3,13 +3,14 @@ import json
 import test_tabs { BrowserTab, css, open_blank_tab, open_tab, role, wait }
 import ./audio/speaker { Speaker }
 import ./helpers {
-  Ear, begin_turn, moves_of, open_at_last_turn, place, play, try_of_37, prompt, score, swells_with,
+  SilentSpeaker, begin_turn, moves_of, open_at_last_turn, place, play, try_of_37, prompt, score,
+  swells_with,
 }
 import ./rules/buoy { Buoy }
 import ./rules/game { Move }
 import ./rules/logbook { Entry, Logbook }
 
-with test_tabs, Speaker = Ear {}
+with test_tabs, Speaker = SilentSpeaker {}
 
 fn heading(tab: BrowserTab) -> Text { tab.texts(css("#evening"))[0] }
 
@@ -144,7 +145,7 @@ fn open_regatta_after(moves: [Move]) -> BrowserTab {
 }
 
 // A play of regatta 1 that takes the target.
-const best_moves = "1 tern, 2 whale, 5 puffin, 6 gull, 2 seal, 3 tern, 5 whale, 1 gull, 2 puffin, 1 seal, 1 whale, 1 tern"
+const regatta_try_of_75 = "1 tern, 2 whale, 5 puffin, 6 gull, 2 seal, 3 tern, 5 whale, 1 gull, 2 puffin, 1 seal, 1 whale, 1 tern"
 
 // The moves that the chart shows, by the dot that each die has on the swell when it's placed.
 fn moves_shown(tab: BrowserTab) -> List<Move> {
@@ -180,7 +181,7 @@ test "the best dice, played by hand, take the target and are perfect, but miss s
 }
 
 test "a regatta's costs lead back to its own turns" {
-  tab = open_regatta_after(moves_of("4 tern") + moves_of(best_moves)[1..])
+  tab = open_regatta_after(moves_of("4 tern") + moves_of(regatta_try_of_75)[1..])
   expect prompt(tab) == "Pilot You took 52 coins, 23 short of the target."
   expect tab.texts(css(".cost b")) == ["Turn 1 cost 23"]
   tab.click("Go back to turn 1")
@@ -188,7 +189,7 @@ test "a regatta's costs lead back to its own turns" {
 }
 
 test "a regatta's result names it and links to it, and its ending offers another" {
-  tab = open_regatta_after(moves_of(best_moves))
+  tab = open_regatta_after(moves_of(regatta_try_of_75))
   tab.click("Copy result")
   wait(100ms)
   copied = tab.copied() else ""
@@ -227,7 +228,7 @@ test "a regatta has its own line in the logbook, and the kind that's showing com
 
 test "a regatta's best try outlasts going back, and plays from the logbook of either kind" {
   set_time_limit(120s)
-  tab = open_regatta_after(moves_of("4 tern") + moves_of(best_moves)[1..11])
+  tab = open_regatta_after(moves_of("4 tern") + moves_of(regatta_try_of_75)[1..11])
   place(tab, 1, "tern")
   tab.click("Go back to turn 1")
   if each(true, false) { tab.click("Go to evening 1") }
@@ -243,7 +244,7 @@ test "a regatta's best try outlasts going back, and plays from the logbook of ei
 }
 
 test "the logbook ranks a regatta by a regatta's marks" {
-  tab = open_regatta_after(moves_of(best_moves)[..11])
+  tab = open_regatta_after(moves_of(regatta_try_of_75)[..11])
   place(tab, 1, "tern")
   tab.click("Logbook")
   expect tab.texts(css("tbody td")) == ["Regatta 1", "Legend of the Sound", "16/23", "75", "75", ""]
@@ -251,7 +252,7 @@ test "the logbook ranks a regatta by a regatta's marks" {
 
 test "a regatta survives being used at random" {
   set_time_limit(3m)
-  open_regatta_after(moves_of("4 tern") + moves_of(best_moves)[1..]).run_random_steps(40)
+  open_regatta_after(moves_of("4 tern") + moves_of(regatta_try_of_75)[1..]).run_random_steps(40)
 }
 
 test "a regatta is called one by an empty logbook, and by the question about starting over" {

@@ -3,12 +3,12 @@ import json
 import test_tabs { BrowserTab, css, open_tab, wait }
 import ./audio/speaker { Speaker }
 import ./helpers {
-  Ear, begin_turn, costs, eleven_moves, expect_turn_5, moves_of, open_after, open_at_last_turn,
-  place, prompt, review, score, shows_no_review, swells_with, try_of_37,
+  SilentSpeaker, begin_turn, costs, eleven_moves, expect_turn_5, moves_of, open_after,
+  open_at_last_turn, place, prompt, review, score, shows_no_review, swells_with, try_of_37,
 }
 import ./rules/logbook { Entry, Logbook }
 
-with test_tabs, Speaker = Ear {}
+with test_tabs, Speaker = SilentSpeaker {}
 
 fn open_after_95() -> BrowserTab {
   tab = open_at_last_turn()

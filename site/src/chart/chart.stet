@@ -54,11 +54,10 @@ pub view Chart() {
     if @resting_turn is none { scroll_to(turn_of(tide.now)) }
   }
 
-  // This is a task of its own so that the chart stays put when the harbormaster's dice hide the
-  // costs.
+  // This is a task of its own so that the chart stays put when the target's dice hide the costs.
   task rest_on_the_costliest {
     run while @resting_turn is not none
-    restart on session.shown, session.shows_best, tide.is_playing_back, @window_width
+    restart on session.shown, session.shows_best_try, tide.is_playing_back, @window_width
 
     await next_draw()
     if @resting_turn is some(turn) { scroll_to(turn) }

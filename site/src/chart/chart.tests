@@ -2,13 +2,13 @@ import json
 import random
 import test_tabs { BrowserTab, css, open_blank_tab, open_tab }
 import ../audio/speaker { Speaker }
-import ../helpers { Ear, place, score, swells_with }
+import ../helpers { SilentSpeaker, place, score, swells_with }
 import ../rules/evening { Evening, Number }
 import ../rules/game { Move }
 import ../rules/logbook { Entry, Logbook }
 import ../rules/swells { Turn }
 
-with test_tabs, Speaker = Ear {}
+with test_tabs, Speaker = SilentSpeaker {}
 
 // The swells whose numbers on the ruler are under one of these marks, as they're really laid out.
 fn swells_under(tab: BrowserTab, mark: Str) -> List<Int> {

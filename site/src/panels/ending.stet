@@ -30,8 +30,8 @@ pub view Ending() {
       </button>
       <button
         class="small"
-        aria-pressed={session.shows_harbormaster}
-        on.click={session.toggle_harbormaster()}
+        aria-pressed={session.shows_target_dice}
+        on.click={session.toggle_target_dice()}
       >
         <Icon name={icons.anchor}/>
         if session.kind is :evening { "Harbormaster's dice" } else { "Best dice" }

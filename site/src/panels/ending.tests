@@ -1,10 +1,11 @@
 import test_tabs { open_tab, wait }
 import ../audio/speaker { Speaker }
 import ../helpers {
-  Ear, moves_of, play, open_at_last_turn, place, play_eleven_turns, prompt, score, swells_with,
+  SilentSpeaker, moves_of, play, open_at_last_turn, place, play_eleven_turns, prompt, score,
+  swells_with,
 }
 
-with test_tabs, Speaker = Ear {}
+with test_tabs, Speaker = SilentSpeaker {}
 
 test "the harbormaster's dice can be compared with the player's" {
   tab = open_at_last_turn()

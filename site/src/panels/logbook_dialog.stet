@@ -10,7 +10,7 @@ import ../state/tide
 
 data Line {
   kind: Kind,
-  evening: Number,
+  number: Number,
   rank: Text? = none,
   boats: Text = "",
   coins: Int? = none,
@@ -19,11 +19,11 @@ data Line {
 
 Line is fields.Fields
 
-fn line_for(kind: Kind, evening: Number, entry: Entry) -> Line {
-  best = entry.best else return Line { kind, evening }
+fn line_for(kind: Kind, number: Number, entry: Entry) -> Line {
+  best = entry.best else return Line { kind, number }
   Line {
     kind,
-    evening,
+    number,
     rank: rank_for(kind, best.taken.coins, best.target.coins).title,
     boats: "{best.taken.boats}/{best.target.boats}",
     coins: best.taken.coins,
@@ -40,27 +40,27 @@ fn lines_of(kind: Kind) -> List<Line> {
 // Dealing is slow, so these two are worked out only for the lines that are drawn, and no line needs
 // to be dealt for both.
 fn progress_in(line: Line) -> Text {
-  latest = session.logbooks[Int(line.kind)].latest_try(deal(line.kind, line.evening))
+  latest = session.logbooks[Int(line.kind)].latest_try(deal(line.kind, line.number))
   turn = latest.harbor.turn() else return "Finished"
   "Still on turn {turn}"
 }
 
 fn has_chimes(line: Line) -> Bool {
   line.rank is not none
-    and session.logbooks[Int(line.kind)].best_try(deal(line.kind, line.evening)) is not none
+    and session.logbooks[Int(line.kind)].best_try(deal(line.kind, line.number)) is not none
 }
 
 pub view LogbookDialog(on.close) {
   live lines = lines_of(session.kind) + lines_of(session.kind.other())
   live columns = [
-    data_table.column("evening", "Evening"),
+    data_table.column("number", "Evening"),
     data_table.column("rank", "Rank", sortable: false),
     data_table.column("boats", "Boats", sortable: false, numeric: true),
     data_table.column("coins", "Coins", numeric: true),
     data_table.column("target", "Target", numeric: true),
     data_table.actions_column("Chimes"),
   ]
-  live table = data_table.table(@lines, line => "{line.kind.name} {line.evening}", @columns)
+  live table = data_table.table(@lines, line => "{line.kind.name} {line.number}", @columns)
 
   <dialog.Dialog class="roomy" aria-label="Your logbook" on.close={on.close()}>
     // A dialog opens scrolled to whatever has the focus.
@@ -74,20 +74,17 @@ pub view LogbookDialog(on.close) {
       <data_table.Table table={@table} label="Evenings and regattas">
         view cell(line, field) {
           match field {
-            "evening" => <a
-              href={session.address_of(line.kind, line.evening)}
-              on.click={on.close()}
-            >
-              if line.kind is :evening { "No. {line.evening}" } else { "Regatta {line.evening}" }
+            "number" => <a href={session.address_of(line.kind, line.number)} on.click={on.close()}>
+              if line.kind is :evening { "No. {line.number}" } else { "Regatta {line.number}" }
             </a>
             "rank" => "{line.rank else progress_in(line)}"
             "actions" => if has_chimes(line) {
               <button
                 class="icon"
-                aria-label="Play your best try at {line.kind.name} {line.evening}"
+                aria-label="Play your best try at {line.kind.name} {line.number}"
                 data-tip="Play your best try"
                 on.click={
-                  tide.play_best(line.kind, line.evening)
+                  tide.play_best_try(line.kind, line.number)
                   on.close()
                 }
               >

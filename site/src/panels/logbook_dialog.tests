@@ -1,12 +1,12 @@
 import json
 import test_tabs { BrowserTab, css, in_row, open_blank_tab, open_tab, wait }
 import ../audio/speaker { Speaker }
-import ../helpers { Ear, open_at_last_turn, place }
+import ../helpers { SilentSpeaker, open_at_last_turn, place }
 import ../rules/evening { Evening }
 import ../rules/game { Game, Move }
 import ../rules/logbook { Logbook }
 
-with test_tabs, Speaker = Ear {}
+with test_tabs, Speaker = SilentSpeaker {}
 
 test "the logbook starts empty, and then leads back to an unfinished evening" {
   tab = open_tab("/?evening=1")

@@ -1,8 +1,8 @@
 import test_tabs { css, open_tab, wait }
 import ../audio/speaker { Speaker }
-import ../helpers { Ear, begin_turn, moves_of, prompt }
+import ../helpers { SilentSpeaker, begin_turn, moves_of, prompt }
 
-with test_tabs, Speaker = Ear {}
+with test_tabs, Speaker = SilentSpeaker {}
 
 test "no boat is announced once the last has passed" {
   tab = open_tab("/?regatta=73")

@@ -22,7 +22,7 @@ pub view Masthead() {
         <a class="button ghost small" href={session.address_of(@other, session.number)}>
           "Go to {@other.name} {session.number}"
         </a>
-        if session.current.is_under_way() and not session.shows_best {
+        if session.current.is_under_way() and not session.shows_best_try {
           <button class="ghost small" on.click={hand.start_over()}>"Start over"</button>
         }
       </div>

@@ -9,7 +9,7 @@ pub view Score() {
   <dl>
     <div>
       <dt class="eyebrow">
-        if not session.shows_harbormaster {
+        if not session.shows_target_dice {
           "Coins"
         } else if session.kind is :evening {
           "Hers"

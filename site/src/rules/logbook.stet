@@ -70,7 +70,8 @@ pub fn Logbook.record(edit self, game: Game, seen: [Move], is_agreed: Bool = fal
     leads_to(had.harbor, @latest_try(game.evening).harbor)
   }
 
-  // Nobody loses moves that they haven't seen, and nothing else is refused.
+  // A game is refused only if it would replace moves that the player hasn't seen, or take dice that
+  // they haven't agreed to lose.
   claim result == (had.moves() == seen and (is_agreed or not had.loses_dice_to(game)))
   claim if not result { identical(self, old self) }
 

@@ -101,6 +101,7 @@ pub fn review_of(game: Game) -> Review? {
   Review { most, costs }
 }
 
+// The most that the whole game could still have finished with, after its first turns.
 fn most_after(solver: Solver, game: Game, turns: Int) -> Int {
   proved require 0 <= turns <= game.harbor.dice.size
   proved require identical(solver.rolls, game.evening.rolls)

@@ -103,7 +103,8 @@ spec fn worth(afloat: Afloat, choice: Choice, ears: [Ear], later: [i32]) -> Int 
   fares(ears, afloat, choice) + later[afloat.then(choice).index()]
 }
 
-fn most_after(afloat: Afloat, ears: [Ear], later: [i32]) -> i32 {
+// The most that this turn and the later ones can take, with these dice afloat.
+fn most_ahead(afloat: Afloat, ears: [Ear], later: [i32]) -> i32 {
   proved require is_stage(later)
   claim result >= 0 and is_most(result, afloat, ears, later)
 
@@ -183,7 +184,7 @@ fn stage_before(turn: Turn, ears: [Ear], later: [i32]) -> List<i32> {
         )
 
         afloat = Afloat { oldest, middle, newest }
-        if afloat.can_open(turn) { stage[afloat.index()] = most_after(afloat, ears, later) }
+        if afloat.can_open(turn) { stage[afloat.index()] = most_ahead(afloat, ears, later) }
       }
     }
   }

@@ -1,8 +1,8 @@
 import test_tabs { css, open_tab, wait }
 import ../audio/speaker { Speaker }
-import ../helpers { Ear, open_at_last_turn, place, swells_with }
+import ../helpers { SilentSpeaker, open_at_last_turn, place, swells_with }
 
-with test_tabs, Speaker = Ear {}
+with test_tabs, Speaker = SilentSpeaker {}
 
 test "a house lights up as each boat is served" {
   tab = open_tab("/?evening=1")

@@ -8,7 +8,7 @@ import ./session
 import ./tide
 
 // The turn that's waiting for the player, if one is.
-pub live open_turn: Turn? = if tide.passing is none and not session.shows_best {
+pub live open_turn: Turn? = if tide.passing is none and not session.shows_best_try {
   session.current.harbor.turn()
 } else {
   none

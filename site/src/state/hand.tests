@@ -1,8 +1,8 @@
 import test_tabs { css, open_blank_tab, open_tab, wait }
 import ../audio/speaker { Speaker }
-import ../helpers { Ear, eleven_moves, place, play, prompt, swells_with }
+import ../helpers { SilentSpeaker, eleven_moves, place, play, prompt, swells_with }
 
-with test_tabs, Speaker = Ear {}
+with test_tabs, Speaker = SilentSpeaker {}
 
 test "a buoy that's pressed with no die in hand asks for one" {
   tab = open_tab("/?evening=1")

@@ -1,8 +1,8 @@
 import test_tabs { css, open_tab, wait }
 import ../audio/speaker { Speaker }
-import ../helpers { Ear, place, prompt, swells_with }
+import ../helpers { SilentSpeaker, place, prompt, swells_with }
 
-with test_tabs, Speaker = Ear {}
+with test_tabs, Speaker = SilentSpeaker {}
 
 test "turns can be played by keys alone, and the arrows skip buoys that are taken" {
   tab = open_tab("/?evening=1")

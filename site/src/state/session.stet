@@ -144,42 +144,48 @@ live dealt = deal(@kind, @number)
 pub live current = @logbooks[Int(@kind)].latest_try(@dealt)
 
 // The best try has an address of its own, so that the browser's Back leaves it.
-live wants_best = router.fragment() == "best"
+live wants_best_try = router.fragment() == "best"
 
 // The evening's best try, while the player is looking at it.
-pub live best_try: Game? = if @wants_best { @logbooks[Int(@kind)].best_try(@dealt) } else { none }
-pub live shows_best = @best_try is not none
+pub live best_try: Game? = if @wants_best_try {
+  @logbooks[Int(@kind)].best_try(@dealt)
+} else {
+  none
+}
+
+pub live shows_best_try = @best_try is not none
 
 task open_with_latest_try { drop_best_from_address() }
 
 // An address can't be left waiting for a best try, or the twelfth die would bring one up in place
 // of its own ending.
 task leave_missing_best_try {
-  run while @wants_best and not @shows_best
+  run while @wants_best_try and not @shows_best_try
 
   drop_best_from_address()
 }
 
 fn drop_best_from_address() {
-  if @wants_best { router.replace(latest_address()) }
+  if @wants_best_try { router.replace(latest_address()) }
 }
 
-var wants_harbormaster = false
+var wants_target_dice = false
 
-// The harbormaster's dice would spoil the evening, so they're shown only once it's over.
-pub live shows_harbormaster = @wants_harbormaster and @current.is_over()
+// The dice that take the target are the harbormaster's in an evening, and "Best dice" in a regatta.
+// They would spoil the game, so they're shown only once it's over.
+pub live shows_target_dice = @wants_target_dice and @current.is_over()
 
 // The game that the page draws and sounds.
 pub live shown: Game = if @best_try is some(game) {
   game
-} else if @shows_harbormaster {
+} else if @shows_target_dice {
   Game.of_harbormaster(@current.evening)
 } else {
   @current
 }
 
 // Where the coins went in the try that's showing, once it's finished.
-pub live review: Review? = if @shows_harbormaster { none } else { review_of(@shown) }
+pub live review: Review? = if @shows_target_dice { none } else { review_of(@shown) }
 
 // The costs account for every coin that the dice on the screen didn't take.
 tested claim if @review is some(found) {
@@ -205,7 +211,7 @@ pub fn way_back_to(turn: Turn) -> Change? {
   change = change_to((@best_try else @current).back_to(turn))
 
   // A best try hides the latest, so the question is about what's saved, even if this tab missed it.
-  if @shows_best { read_logbooks_again() }
+  if @shows_best_try { read_logbooks_again() }
   if @best_try?.moves() != change.best_seen or not @current.loses_dice_to(change.game) {
     return change
   }
@@ -216,7 +222,7 @@ pub fn way_back_to(turn: Turn) -> Change? {
 }
 
 fn agrees_to_lose_dice() -> Bool {
-  if @shows_best {
+  if @shows_best_try {
     turn = @current.harbor.turn() else panic("the try is under way")
     await dialog.confirm(
       "Give up your latest try?",
@@ -245,7 +251,7 @@ pub action go_back(change: Change) {
 
 // If this tab turns out to be behind the logbook, it saves nothing, and catches up instead.
 fn save(change: Change) -> Bool {
-  hide_harbormaster()
+  hide_target_dice()
   await until @has_recovered
   Change { game, seen, best_seen, is_agreed } = change
   if (game.evening.kind, game.evening.number) != (@kind, @number) { return false }
@@ -271,21 +277,19 @@ fn notice_outside_change() {
 }
 
 fn moves_shown(book: Logbook) -> List<Move> {
-  if @wants_best and book.best_try(@dealt) is some(game) { return game.moves() }
+  if @wants_best_try and book.best_try(@dealt) is some(game) { return game.moves() }
   book.moves_in(@number)
 }
 
-pub fn show_best(kind: Kind, evening: Number) {
-  if (kind, evening) != (@kind, @number) {
+pub fn show_best_try(kind: Kind, number: Number) {
+  if (kind, number) != (@kind, @number) {
     // `show_latest` would take an evening's address for the regatta's, if it named that too.
-    if kind is :regatta and router.query("regatta") == "{evening}" {
+    if kind is :regatta and router.query("regatta") == "{number}" {
       router.replace(address_of(@kind, @number))
     }
 
-    router.push(
-      if kind is :evening { "?evening={evening}#best" } else { "?regatta={evening}#best" }
-    )
-  } else if not @wants_best {
+    router.push(if kind is :evening { "?evening={number}#best" } else { "?regatta={number}#best" })
+  } else if not @wants_best_try {
     router.push("#best")
   }
 }
@@ -294,9 +298,9 @@ pub fn show_latest() { router.return_to(latest_address()) }
 
 fn latest_address() -> Href { router.with_current_query("?") }
 
-pub fn toggle_harbormaster() { @wants_harbormaster = not @wants_harbormaster }
+pub fn toggle_target_dice() { @wants_target_dice = not @wants_target_dice }
 
-pub fn hide_harbormaster() { @wants_harbormaster = false }
+pub fn hide_target_dice() { @wants_target_dice = false }
 
 pub fn open_another(kind: Kind) { router.push(address_of(kind, Random.below(last_number) + 1)) }
 

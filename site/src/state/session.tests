@@ -2,11 +2,12 @@ import json
 import test_tabs { BrowserTab, css, open_blank_tab, open_tab, wait }
 import ../audio/speaker { Speaker }
 import ../helpers {
-  Ear, begin_turn, eleven_moves, notation, open_at_last_turn, place, prompt, score, swells_with,
+  SilentSpeaker, begin_turn, eleven_moves, notation, open_at_last_turn, place, prompt, score,
+  swells_with,
 }
 import ../rules/logbook { Entry }
 
-with test_tabs, Speaker = Ear {}
+with test_tabs, Speaker = SilentSpeaker {}
 
 test "a reload in the middle of a turn keeps the die that was placed" {
   tab = open_tab("/?evening=1")
@@ -181,9 +182,9 @@ fn what_follows(stage: Stage, meanwhile: fn(BrowserTab)) -> List<Text> {
 }
 
 // Saves these moves as another tab would.
-fn save_elsewhere(tab: BrowserTab, evening: Number, moves: [Move]) {
+fn save_elsewhere(tab: BrowserTab, number: Number, moves: [Move]) {
   var book = json.decode<Logbook>(tab.stored(:unsent, "logbook") else panic("nothing was saved"))
-  book.entries[evening] = Entry { moves }
+  book.entries[number] = Entry { moves }
   tab.store(:unsent, "logbook", json.encode(book))
 }
 
@@ -204,7 +205,7 @@ test "a move is heard in full, even if saving it brings news of another evening"
   expect tab.texts(css("tbody a")) == ["No. 1", "No. 999999"]
 }
 
-fn finished_moves(evening: Number) -> List<Move> { Game.of_harbormaster(Evening(evening)).moves() }
+fn finished_moves(number: Number) -> List<Move> { Game.of_harbormaster(Evening(number)).moves() }
 
 test "a finished evening opens with the player's own dice, even after hers were showing" {
   tab = open_at_last_turn()

@@ -22,7 +22,7 @@ pub var echoes: List<Chime> = []
 tested claim every chime in @echoes { chime == chime_on(session.shown, chime.swell) }
 
 task forget_echoes {
-  restart on session.shows_harbormaster
+  restart on session.shows_target_dice
 
   @echoes.clear()
 }
@@ -55,10 +55,10 @@ pub fn toggle_playback() {
   if @is_playing_back { stop() } else { play_back(0s) }
 }
 
-pub action play_best(kind: Kind, evening: Number) {
+pub action play_best_try(kind: Kind, number: Number) {
   restart if running
 
-  session.show_best(kind, evening)
+  session.show_best_try(kind, number)
 
   // A change of game stops the swells, so that has to be over before these begin.
   await next_draw()

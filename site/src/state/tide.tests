@@ -1,11 +1,11 @@
 import test_tabs { open_tab, wait }
 import ../audio/speaker { Speaker }
 import ../helpers {
-  Ear, begin_turn, notation, open_at_last_turn, place, play_eleven_turns, prompt, score,
+  SilentSpeaker, begin_turn, notation, open_at_last_turn, place, play_eleven_turns, prompt, score,
   swells_with,
 }
 
-with test_tabs, Speaker = Ear {}
+with test_tabs, Speaker = SilentSpeaker {}
 
 test "a turn's swells pass one at a time, and a boat pays only as it goes by" {
   tab = open_tab("/?evening=1")
