@@ -5,6 +5,7 @@ import widgets/toasts
 import ../rules/game { Game }
 import ../rules/rank { rank_for }
 import ../rules/swells { last_swell }
+import ../state/address
 import ../state/hand
 import ../state/session
 import ../state/tide
@@ -22,7 +23,7 @@ pub view Ending() {
       <p>{words.about_result(session.kind, @coins, @target)}</p>
     </div>
     <div class="choices">
-      <button class="small" on.click={session.open_another(session.kind)}>
+      <button class="small" on.click={address.open_another(session.kind)}>
         <Icon name={icons.sailboat}/>"Another {session.kind.name}"
       </button>
       <button class="small" on.click={hand.start_over()}>
@@ -55,7 +56,7 @@ pub view BestTry(game: Game) {
       <h2>"Your best try"</h2>
       <p>"It took {@taken.coins.with_noun("coin", "coins")} from {@taken.boats}/{@boats} boats."</p>
     </div>
-    <button class="way-back" on.click={session.show_latest()}>
+    <button class="way-back" on.click={address.leave_best_try()}>
       <Icon name={icons.arrow_left}/>"Back to your latest try"
     </button>
     <Verdict/>
@@ -82,8 +83,7 @@ view PlayButton() {
 }
 
 fn copy_result() {
-  link =
-    "{window.origin}{window.location.pathname}{session.address_of(session.kind, session.number)}"
+  link = "{window.origin}{window.location.pathname}{address.of(session.kind, session.number)}"
   if await Clipboard.write("{words.postcard(session.current)}\n{link}") {
     toasts.show("Copied, with a link to the same boats and dice.", kind: :success)
   } else {

@@ -5,6 +5,7 @@ import widgets/dialog
 import ../rules/evening { Kind, Number, deal }
 import ../rules/logbook { Entry }
 import ../rules/rank { rank_for }
+import ../state/address
 import ../state/session
 import ../state/tide
 
@@ -74,7 +75,7 @@ pub view LogbookDialog(on.close) {
       <data_table.Table table={@table} label="Evenings and regattas">
         view cell(line, field) {
           match field {
-            "number" => <a href={session.address_of(line.kind, line.number)} on.click={on.close()}>
+            "number" => <a href={address.of(line.kind, line.number)} on.click={on.close()}>
               if line.kind is :evening { "No. {line.number}" } else { "Regatta {line.number}" }
             </a>
             "rank" => "{line.rank else progress_in(line)}"
@@ -108,7 +109,7 @@ pub view LogbookDialog(on.close) {
       </button>
       <button
         on.click={
-          session.open_another(:evening)
+          address.open_another(:evening)
           on.close()
         }
       >

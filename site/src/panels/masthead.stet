@@ -1,4 +1,5 @@
 import icons { Icon }
+import ../state/address
 import ../state/hand
 import ../state/session
 import ../state/volume
@@ -16,10 +17,12 @@ pub view Masthead() {
       <p id="evening">
         "{session.kind.title} {session.number}"
         if session.kind is :evening and session.number == session.tonight { " · tonight's harbor" }
-        if session.is_link_broken { ", since the link's {session.asked_for.name} doesn't exist" }
+        if address.is_broken {
+          ", since the link's {address.kind_asked_for.name} doesn't exist"
+        }
       </p>
       <div class="ways">
-        <a class="button ghost small" href={session.address_of(@other, session.number)}>
+        <a class="button ghost small" href={address.of(@other, session.number)}>
           "Go to {@other.name} {session.number}"
         </a>
         if session.current.is_under_way() and not session.shows_best_try {

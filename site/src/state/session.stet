@@ -2,17 +2,17 @@
 // logbook has its moves.
 import json
 import locale
-import router
 import storage
 import time
 import widgets/dialog
 import widgets/toasts
 import ../rules/calendar { evening_of }
-import ../rules/evening { Evening, Kind, Number, deal, last_number }
+import ../rules/evening { Evening, Kind, Number, deal }
 import ../rules/game { Game, Move }
 import ../rules/logbook { Logbook, read_logbook }
 import ../rules/review { Review, review_of }
 import ../rules/swells { Turn }
+import ./address
 
 pub var tonight: Number = tonights_number()
 
@@ -24,22 +24,8 @@ task watch_the_date {
   }
 }
 
-// An address that names both kinds asks for the evening.
-pub live asked_for: Kind = if router.query("evening") is none
-    and router.query("regatta") is not none {
-  :regatta
-} else {
-  :evening
-}
-
-live linked: Number? = Number.of(router.query(@asked_for.name)?.to_int() else 0)
-pub live kind: Kind = if @linked is none { :evening } else { @asked_for }
-pub live number: Number = @linked else @unlinked
-pub live is_link_broken = router.query(@asked_for.name) is not none and @linked is none
-
-pub fn address_of(kind: Kind, number: Number) -> Href {
-  if kind is :evening { "?evening={number}" } else { "?regatta={number}" }
-}
+pub live kind: Kind = if address.number is none { :evening } else { address.kind_asked_for }
+pub live number: Number = address.number else @unlinked
 
 // Each kind has a slot of its own, so that saving one never writes over the other, even from a tab
 // that's still running an older version.
@@ -109,7 +95,7 @@ var unlinked: Number = evening_to_open()
 const unlinked_key = "evening"
 
 task remember_evening {
-  run while @has_recovered and @linked is none
+  run while @has_recovered and address.number is none
   restart on @unlinked
 
   _ = Storage.set(:tab, unlinked_key, "{@unlinked}")
@@ -136,18 +122,15 @@ task come_back {
     await Window.wait_for(["pageshow"])
     read_logbooks_again()
     arrive_again()
-    drop_best_from_address()
+    address.drop_best_try()
   }
 }
 
 live dealt = deal(@kind, @number)
 pub live current = @logbooks[Int(@kind)].latest_try(@dealt)
 
-// The best try has an address of its own, so that the browser's Back leaves it.
-live wants_best_try = router.fragment() == "best"
-
 // The evening's best try, while the player is looking at it.
-pub live best_try: Game? = if @wants_best_try {
+pub live best_try: Game? = if address.wants_best_try {
   @logbooks[Int(@kind)].best_try(@dealt)
 } else {
   none
@@ -155,18 +138,14 @@ pub live best_try: Game? = if @wants_best_try {
 
 pub live shows_best_try = @best_try is not none
 
-task open_with_latest_try { drop_best_from_address() }
+task open_with_latest_try { address.drop_best_try() }
 
 // An address can't be left waiting for a best try, or the twelfth die would bring one up in place
 // of its own ending.
 task leave_missing_best_try {
-  run while @wants_best_try and not @shows_best_try
+  run while address.wants_best_try and not @shows_best_try
 
-  drop_best_from_address()
-}
-
-fn drop_best_from_address() {
-  if @wants_best_try { router.replace(latest_address()) }
+  address.drop_best_try()
 }
 
 var wants_target_dice = false
@@ -245,7 +224,7 @@ pub action go_back(change: Change) {
 
   // A tab that was behind has saved nothing. It shows what it missed, which may be a new best try.
   if change.best_seen is not none and (is_saved or @best_try?.moves() == change.best_seen) {
-    show_latest()
+    address.leave_best_try()
   }
 }
 
@@ -277,36 +256,25 @@ fn notice_outside_change() {
 }
 
 fn moves_shown(book: Logbook) -> List<Move> {
-  if @wants_best_try and book.best_try(@dealt) is some(game) { return game.moves() }
+  if address.wants_best_try and book.best_try(@dealt) is some(game) { return game.moves() }
   book.moves_in(@number)
 }
 
 pub fn show_best_try(kind: Kind, number: Number) {
-  if (kind, number) != (@kind, @number) {
-    // `show_latest` would take an evening's address for the regatta's, if it named that too.
-    if kind is :regatta and router.query("regatta") == "{number}" {
-      router.replace(address_of(@kind, @number))
-    }
-
-    router.push(if kind is :evening { "?evening={number}#best" } else { "?regatta={number}#best" })
-  } else if not @wants_best_try {
-    router.push("#best")
+  if (kind, number) == (@kind, @number) {
+    address.open_best_try()
+  } else {
+    address.open_best_try_of(kind, number, address.of(@kind, @number))
   }
 }
-
-pub fn show_latest() { router.return_to(latest_address()) }
-
-fn latest_address() -> Href { router.with_current_query("?") }
 
 pub fn toggle_target_dice() { @wants_target_dice = not @wants_target_dice }
 
 pub fn hide_target_dice() { @wants_target_dice = false }
 
-pub fn open_another(kind: Kind) { router.push(address_of(kind, Random.below(last_number) + 1)) }
-
 pub fn open_tonight() {
   arrive_again()
-  router.push("?evening={@tonight}")
+  address.open(:evening, @tonight)
 }
 
 fn tonights_number() -> Number {
