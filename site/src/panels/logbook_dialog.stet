@@ -6,6 +6,7 @@ import ../rules/evening { Kind, Number, deal }
 import ../rules/logbook { Entry }
 import ../rules/rank { rank_for }
 import ../state/address
+import ../state/saves
 import ../state/session
 import ../state/tide
 
@@ -33,22 +34,20 @@ fn line_for(kind: Kind, number: Number, entry: Entry) -> Line {
 }
 
 fn lines_of(kind: Kind) -> List<Line> {
-  session.logbooks[Int(kind)].entries
-    .map((number, entry) => line_for(kind, number, entry))
-    .reversed()
+  saves.logbooks.of(kind).entries.map((number, entry) => line_for(kind, number, entry)).reversed()
 }
 
 // Dealing is slow, so these two are worked out only for the lines that are drawn, and no line needs
 // to be dealt for both.
 fn progress_in(line: Line) -> Text {
-  latest = session.logbooks[Int(line.kind)].latest_try(deal(line.kind, line.number))
+  latest = saves.logbooks.of(line.kind).latest_try(deal(line.kind, line.number))
   turn = latest.harbor.turn() else return "Finished"
   "Still on turn {turn}"
 }
 
 fn has_chimes(line: Line) -> Bool {
   line.rank is not none
-    and session.logbooks[Int(line.kind)].best_try(deal(line.kind, line.number)) is not none
+    and saves.logbooks.of(line.kind).best_try(deal(line.kind, line.number)) is not none
 }
 
 pub view LogbookDialog(on.close) {

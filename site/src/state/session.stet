@@ -1,18 +1,16 @@
 // The game that's being played. The address says which evening or regatta it is, and that kind's
 // logbook has its moves.
-import json
 import locale
-import storage
 import time
 import widgets/dialog
-import widgets/toasts
 import ../rules/calendar { evening_of }
 import ../rules/evening { Evening, Kind, Number, deal }
 import ../rules/game { Game, Move }
-import ../rules/logbook { Logbook, read_logbook }
+import ../rules/logbook { Logbook }
 import ../rules/review { Review, review_of }
 import ../rules/swells { Turn }
 import ./address
+import ./saves
 
 pub var tonight: Number = tonights_number()
 
@@ -27,63 +25,14 @@ task watch_the_date {
 pub live kind: Kind = if address.number is none { :evening } else { address.kind_asked_for }
 pub live number: Number = address.number else @unlinked
 
-// Each kind has a slot of its own, so that saving one never writes over the other, even from a tab
-// that's still running an older version.
-const saved_key = "logbook"
-const regattas_key = "regattas"
-
-// Earlier versions kept the logbook in :local, where a killed browser can lose a minute of saves.
-// Theirs stands in until this version has one, and is never changed.
-var inherited: Logbook? = logbook_to_carry_over()
-
-live saved = storage.slot(
-  saved_key,
-  @inherited else Logbook {},
-  from_text: read_logbook,
-  area: :unsent,
-  on.outside_change: notice_outside_change(),
-)
-
-live saved_regattas = storage.slot(
-  regattas_key,
-  Logbook {},
-  from_text: read_logbook,
-  area: :unsent,
-  on.outside_change: notice_outside_change(),
-)
-
-// A logbook for each kind, in the order of `Kind.all`.
-pub live logbooks: List<Logbook> = [@saved.value, @saved_regattas.value]
-
-// How often another tab has changed the game that this one was showing.
-pub var outside_changes = 0
-
-// The logbooks as this tab last saved them or heard of them.
-var known = @logbooks
-
 // What a kill took comes back a moment after the page opens, unless something has been saved over
 // it by then. So nothing is saved until this is true.
 var has_recovered = false
 
 task recover {
-  // There's no such file, but files are answered only once :unsent has been put back.
-  _ = await Storage.get_file(saved_key)
-  report_damage(:evening, Storage.get(:unsent, saved_key) else Storage.get(:local, saved_key))
-  report_damage(:regatta, Storage.get(:unsent, regattas_key))
-  if logbook_to_carry_over() is some(older) { @saved.set(older) }
+  await saves.recover()
   @unlinked = evening_to_open()
   @has_recovered = true
-}
-
-fn logbook_to_carry_over() -> Logbook? {
-  if Storage.get(:unsent, saved_key) is not none { return none }
-  read_logbook(try Storage.get(:local, saved_key))
-}
-
-fn report_damage(kind: Kind, stored: Text?) {
-  if stored is some(text) and json.try_decode<Logbook>(text) is none {
-    toasts.show("Some of your saved {kind.name}s couldn't be read.", kind: :warning, duration: 10s)
-  }
 }
 
 // What was tonight's evening when the player came. Midnight alone doesn't change their game.
@@ -104,7 +53,11 @@ task remember_evening {
 // Tonight's evening, unless this tab was in the middle of another.
 fn evening_to_open() -> Number {
   earlier = Number.of(Storage.get(:tab, unlinked_key)?.to_int() else 0) else return @arrived_on
-  if @saved.value.latest_try(Evening(earlier)).is_under_way() { earlier } else { @arrived_on }
+  if saves.logbooks.of(:evening).latest_try(Evening(earlier)).is_under_way() {
+    earlier
+  } else {
+    @arrived_on
+  }
 }
 
 // The page may have been open since before midnight.
@@ -120,18 +73,18 @@ task come_back {
   loop {
     await Window.wait_for(["pagehide"])
     await Window.wait_for(["pageshow"])
-    read_logbooks_again()
+    saves.read_again()
     arrive_again()
     address.drop_best_try()
   }
 }
 
 live dealt = deal(@kind, @number)
-pub live current = @logbooks[Int(@kind)].latest_try(@dealt)
+pub live current = saves.logbooks.of(@kind).latest_try(@dealt)
 
 // The evening's best try, while the player is looking at it.
 pub live best_try: Game? = if address.wants_best_try {
-  @logbooks[Int(@kind)].best_try(@dealt)
+  saves.logbooks.of(@kind).best_try(@dealt)
 } else {
   none
 }
@@ -190,7 +143,7 @@ pub fn way_back_to(turn: Turn) -> Change? {
   change = change_to((@best_try else @current).back_to(turn))
 
   // A best try hides the latest, so the question is about what's saved, even if this tab missed it.
-  if @shows_best_try { read_logbooks_again() }
+  if @shows_best_try { saves.read_again() }
   if @best_try?.moves() != change.best_seen or not @current.loses_dice_to(change.game) {
     return change
   }
@@ -236,23 +189,25 @@ fn save(change: Change) -> Bool {
   if (game.evening.kind, game.evening.number) != (@kind, @number) { return false }
   if @best_try?.moves() != best_seen { return false }
 
-  is_recorded = match game.evening.kind {
-    :evening => @saved.change(book => book.record(game, seen, is_agreed: is_agreed))
-    :regatta => @saved_regattas.change(book => book.record(game, seen, is_agreed: is_agreed))
-  }
-
-  if is_recorded { @known = @logbooks }
+  is_recorded = saves.record(game, seen, is_agreed)
+  if is_recorded { @known = saves.logbooks }
   is_recorded
 }
 
-fn read_logbooks_again() {
-  @saved.read_again()
-  @saved_regattas.read_again()
-}
+// How often another tab has changed the game that this one was showing.
+pub var outside_changes = 0
 
-fn notice_outside_change() {
-  if moves_shown(@logbooks[Int(@kind)]) != moves_shown(@known[Int(@kind)]) { @outside_changes += 1 }
-  @known = @logbooks
+// The logbooks as this tab last saved them or heard of them.
+var known = saves.logbooks
+
+task notice_outside_changes {
+  restart on saves.outside_writes
+
+  if moves_shown(saves.logbooks.of(@kind)) != moves_shown(@known.of(@kind)) {
+    @outside_changes += 1
+  }
+
+  @known = saves.logbooks
 }
 
 fn moves_shown(book: Logbook) -> List<Move> {
