@@ -6,6 +6,7 @@ import ../rules/evening { Kind, Number, deal }
 import ../rules/logbook { Entry }
 import ../rules/rank { rank_for }
 import ../state/address
+import ../state/arrival
 import ../state/saves
 import ../state/session
 import ../state/tide
@@ -100,7 +101,7 @@ pub view LogbookDialog(on.close) {
     <footer>
       <button
         on.click={
-          session.open_tonight()
+          arrival.open_tonight()
           on.close()
         }
       >

@@ -1,5 +1,6 @@
 import icons { Icon }
 import ../state/address
+import ../state/arrival
 import ../state/hand
 import ../state/session
 import ../state/volume
@@ -16,7 +17,7 @@ pub view Masthead() {
       <h1>"Dice for Bell Buoys"</h1>
       <p id="evening">
         "{session.kind.title} {session.number}"
-        if session.kind is :evening and session.number == session.tonight { " · tonight's harbor" }
+        if session.kind is :evening and session.number == arrival.tonight { " · tonight's harbor" }
         if address.is_broken {
           ", since the link's {address.kind_asked_for.name} doesn't exist"
         }

@@ -1,83 +1,17 @@
 // The game that's being played. The address says which evening or regatta it is, and that kind's
 // logbook has its moves.
-import locale
-import time
 import widgets/dialog
-import ../rules/calendar { evening_of }
-import ../rules/evening { Evening, Kind, Number, deal }
+import ../rules/evening { Kind, Number, deal }
 import ../rules/game { Game, Move }
 import ../rules/logbook { Logbook }
 import ../rules/review { Review, review_of }
 import ../rules/swells { Turn }
 import ./address
+import ./arrival
 import ./saves
 
-pub var tonight: Number = tonights_number()
-
-// One timer for midnight wouldn't do, since timers stand still while a device sleeps.
-task watch_the_date {
-  loop {
-    await sleep(30s)
-    @tonight = tonights_number()
-  }
-}
-
 pub live kind: Kind = if address.number is none { :evening } else { address.kind_asked_for }
-pub live number: Number = address.number else @unlinked
-
-// What a kill took comes back a moment after the page opens, unless something has been saved over
-// it by then. So nothing is saved until this is true.
-var has_recovered = false
-
-task recover {
-  await saves.recover()
-  @unlinked = evening_to_open()
-  @has_recovered = true
-}
-
-// What was tonight's evening when the player came. Midnight alone doesn't change their game.
-var arrived_on = @tonight
-
-// The evening that this tab shows when the address names none.
-var unlinked: Number = evening_to_open()
-
-const unlinked_key = "evening"
-
-task remember_evening {
-  run while @has_recovered and address.number is none
-  restart on @unlinked
-
-  _ = Storage.set(:tab, unlinked_key, "{@unlinked}")
-}
-
-// Tonight's evening, unless this tab was in the middle of another.
-fn evening_to_open() -> Number {
-  earlier = Number.of(Storage.get(:tab, unlinked_key)?.to_int() else 0) else return @arrived_on
-  if saves.logbooks.of(:evening).latest_try(Evening(earlier)).is_under_way() {
-    earlier
-  } else {
-    @arrived_on
-  }
-}
-
-// The page may have been open since before midnight.
-fn arrive_again() {
-  @tonight = tonights_number()
-  @arrived_on = @tonight
-  @unlinked = evening_to_open()
-}
-
-// A browser may keep the page alive while the player is at another site. Coming back counts as a
-// reload all the same.
-task come_back {
-  loop {
-    await Window.wait_for(["pagehide"])
-    await Window.wait_for(["pageshow"])
-    saves.read_again()
-    arrive_again()
-    address.drop_best_try()
-  }
-}
+pub live number: Number = address.number else arrival.default_evening
 
 live dealt = deal(@kind, @number)
 pub live current = saves.logbooks.of(@kind).latest_try(@dealt)
@@ -90,8 +24,6 @@ pub live best_try: Game? = if address.wants_best_try {
 }
 
 pub live shows_best_try = @best_try is not none
-
-task open_with_latest_try { address.drop_best_try() }
 
 // An address can't be left waiting for a best try, or the twelfth die would bring one up in place
 // of its own ending.
@@ -184,7 +116,7 @@ pub action go_back(change: Change) {
 // If this tab turns out to be behind the logbook, it saves nothing, and catches up instead.
 fn save(change: Change) -> Bool {
   hide_target_dice()
-  await until @has_recovered
+  await until arrival.has_recovered
   Change { game, seen, best_seen, is_agreed } = change
   if (game.evening.kind, game.evening.number) != (@kind, @number) { return false }
   if @best_try?.moves() != best_seen { return false }
@@ -226,13 +158,3 @@ pub fn show_best_try(kind: Kind, number: Number) {
 pub fn toggle_target_dice() { @wants_target_dice = not @wants_target_dice }
 
 pub fn hide_target_dice() { @wants_target_dice = false }
-
-pub fn open_tonight() {
-  arrive_again()
-  address.open(:evening, @tonight)
-}
-
-fn tonights_number() -> Number {
-  now = Clock.now()
-  evening_of(locale.local_date(now) else time.date(now))
-}

@@ -5,6 +5,7 @@ import ../helpers {
   SilentSpeaker, begin_turn, eleven_moves, notation, open_at_last_turn, place, prompt, score,
   swells_with,
 }
+import ../rules/evening { Evening }
 import ../rules/logbook { Entry }
 
 with test_tabs, Speaker = SilentSpeaker {}
