@@ -151,6 +151,19 @@ describe("a killed browser", { concurrency: true }, () => {
       await page.waitForText("Turn 5 of");
     }, stallDisk)));
 
+  test("answers a second going back while the first is waiting, but saves only the first", () =>
+    withProfile((visit) => visit(async (page) => {
+      await openAfter95And37(page);
+      await playBestTry(page);
+      await page.click(".cost button");
+      await page.click("[aria-label='Play the chimes']");
+      await page.waitFor("[aria-label='Stop the chimes']");
+      await page.click(".cost:last-child button");
+      assert.equal((await page.texts("[aria-label='Play the chimes']")).length, 1);
+      await page.run(() => window.wakeDisk());
+      await page.waitForText("Turn 5 of");
+    }, stallDisk)));
+
   test("keeps newer play from the old logbook, and from a move that's made before it's back", () =>
     withProfile(async (visit) => {
       await visit(saveOldLogbook);

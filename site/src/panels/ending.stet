@@ -6,7 +6,7 @@ import ../rules/game { Game }
 import ../rules/rank { rank_for }
 import ../rules/swells { last_swell }
 import ../state/address
-import ../state/hand
+import ../state/going_back
 import ../state/session
 import ../state/tide
 import ../words
@@ -26,7 +26,7 @@ pub view Ending() {
       <button class="small" on.click={address.open_another(session.kind)}>
         <Icon name={icons.sailboat}/>"Another {session.kind.name}"
       </button>
-      <button class="small" on.click={hand.start_over()}>
+      <button class="small" on.click={going_back.start_over()}>
         <Icon name={icons.rotate_ccw}/>"Try again"
       </button>
       <button

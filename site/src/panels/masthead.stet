@@ -1,7 +1,7 @@
 import icons { Icon }
 import ../state/address
 import ../state/arrival
-import ../state/hand
+import ../state/going_back
 import ../state/session
 import ../state/volume
 import ./help { HelpDialog }
@@ -27,7 +27,7 @@ pub view Masthead() {
           "Go to {@other.name} {session.number}"
         </a>
         if session.current.is_under_way() and not session.shows_best_try {
-          <button class="ghost small" on.click={hand.start_over()}>"Start over"</button>
+          <button class="ghost small" on.click={going_back.start_over()}>"Start over"</button>
         }
       </div>
     </hgroup>

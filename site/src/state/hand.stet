@@ -77,14 +77,3 @@ pub action press(buoy: Buoy) {
 }
 
 pub fn put_down() { (@held, @aimed, @pressed) = (none, none, none) }
-
-pub action go_back_to(turn: Turn) {
-  skip if running
-
-  change = await session.way_back_to(turn) else return
-  put_down()
-  tide.stop()
-  session.go_back(change)
-}
-
-pub fn start_over() { go_back_to(1) }
