@@ -1,6 +1,5 @@
 import test_tabs { css, open_tab, wait }
-import ./audio/speaker { Speaker }
-import ./helpers { SilentSpeaker, begin_turn, place, prompt, score, swells_with }
+import ./support/helpers { SilentSpeaker, begin_turn, place, prompt, score, swells_with }
 
 with test_tabs, Speaker = SilentSpeaker {}
 

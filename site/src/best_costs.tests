@@ -2,21 +2,21 @@
 import json
 import test_tabs { BoundingBox, BrowserTab, css, open_tab, wait }
 import ./audio/speaker { Speaker }
-import ./helpers {
-  SilentSpeaker, costs, eleven_moves, expect_turn_5, logbook_after, moves_of, open_with, place,
-  play, play_best, prompt, regatta_try_of_24, review, score, shows_no_review, swells_with,
-  try_of_37, try_of_95,
-}
 import ./rules/boat { Takings }
 import ./rules/evening { Evening }
 import ./rules/game { Move }
 import ./rules/logbook { Entry, Logbook, Outcome }
+import ./support/helpers {
+  SilentSpeaker, costs, expect_turn_5, logbook_after, open_with, place, play, play_best, prompt,
+  review, score, shows_no_review, swells_with,
+}
+import ./support/tries {
+  eleven_moves, moves_of, regatta_try_of_24, try_of_106, try_of_108, try_of_37, try_of_95,
+}
 
 with test_tabs, Speaker = SilentSpeaker {}
 
-fn open_after_95_and_37() -> BrowserTab {
-  open_with(logbook_after([try_of_95, moves_of(try_of_37)]))
-}
+fn open_after_95_and_37() -> BrowserTab { open_with(logbook_after([try_of_95, try_of_37])) }
 
 fn roll(tab: BrowserTab) -> List<Int> {
   [1, 2, 3, 4, 5, 6].filter(face => tab.is_visible("Pick up the {face}"))
@@ -27,7 +27,7 @@ test "the best try and the latest each show their own costs" {
   tab = open_tab("/?evening=1")
   play(tab, try_of_95)
   tab.click("Try again")
-  play(tab, moves_of(try_of_37))
+  play(tab, try_of_37)
   if each(false, true) { tab.click("Harbormaster's dice") }
   play_best(tab)
   expect prompt(tab) == "Your best try It took 95 coins from 15/16 boats."
@@ -57,7 +57,7 @@ test "going back from the best try silently opens its turn, and can lead to a pe
   expect tab.texts(css("tbody td")) == ["No. 1", "Lightkeeper", "15/16", "95", "106", ""]
   tab.click("Close")
 
-  play(tab, moves_of("6 tern, 6 whale, 1 puffin, 4 gull, 4 seal, 6 whale, 6 puffin, 5 tern"))
+  play(tab, try_of_108[4..])
   play_best(tab)
   expect prompt(tab) == "Your best try It took 108 coins from 14/16 boats."
   expect review(tab) == "These rolls allowed 108 coins at most, so your try was perfect."
@@ -85,7 +85,7 @@ test "a regatta's best try leads back to its own turn from an evening, which is 
   tab = open_after_95_and_37()
   evenings = tab.stored(:unsent, "logbook")
   tab.click("Go to regatta 1")
-  play(tab, moves_of(regatta_try_of_24))
+  play(tab, regatta_try_of_24)
   for label in ["Try again", "Go to evening 1"] { tab.click(label) }
   play_best(tab, game: "regatta 1")
   expect prompt(tab).starts_with("Your best try It took 24 coins")
@@ -102,7 +102,7 @@ test "a regatta's best try leads back to its own turn from an evening, which is 
 test "a regatta's best try leads to the regatta, even from an evening's address that names it" {
   set_time_limit(120s)
   tab = open_tab("/?regatta=1")
-  play(tab, moves_of(regatta_try_of_24))
+  play(tab, regatta_try_of_24)
   tab.visit(each("/?evening=1&regatta=1", "/?evening=x&regatta=1"))
   play_best(tab, game: "regatta 1")
   tab.click(each("Go back to turn 7", "Back to your latest try"))
@@ -135,10 +135,7 @@ test "a best try's tab that has missed another's moves saves nothing, and shows 
   tab = open_after_95_and_37()
   play_best(tab)
   has_new_best = each(false, true)
-  missed = logbook_after([
-    try_of_95,
-    if has_new_best { eleven_moves + moves_of("5 tern") } else { moves_of("4 whale") },
-  ])
+  missed = logbook_after([try_of_95, if has_new_best { try_of_106 } else { moves_of("4 whale") }])
   tab.store(:unsent, "logbook", missed, is_heard: false)
   tab.click("Go back to turn 5")
   expect tab.stored(:unsent, "logbook") == missed
@@ -240,7 +237,7 @@ fn scroll_away(tab: BrowserTab, pixels: F64) {
 
 test "on a phone, the chart follows the chimes and then rests on the costliest turn" {
   set_time_limit(120s)
-  tab = open_with(logbook_after([try_of_95, moves_of(try_of_37)[..11]]))
+  tab = open_with(logbook_after([try_of_95, try_of_37[..11]]))
   narrow(tab)
   place(tab, 3, "seal")
   expect shows_cost_of(tab, 4)
@@ -263,7 +260,7 @@ test "on a phone, the chart follows the chimes and then rests on the costliest t
 
 test "chimes that are stopped before they begin also bring the costliest turn back" {
   set_time_limit(120s)
-  tab = open_with(logbook_after([moves_of(try_of_37)[..11]]))
+  tab = open_with(logbook_after([try_of_37[..11]]))
   narrow(tab)
   place(tab, 3, "seal")
   scroll_away(tab, 400.0)
@@ -289,14 +286,14 @@ test "the player can scroll away from the costliest turn, until the costs next a
 
 test "another tab's moves don't move the chart of a best try, and the way out shows the open turn" {
   set_time_limit(120s)
-  tab = open_with(logbook_after([moves_of(try_of_37)]))
+  tab = open_with(logbook_after([try_of_37]))
   narrow(tab)
   play_best(tab)
   tab.click("Stop the chimes")
   expect shows_cost_of(tab, 4)
   scroll_away(tab, -200.0)
   left = tab.bounding_box(css(".sheet")).x
-  tab.store(:unsent, "logbook", logbook_after([moves_of(try_of_37), eleven_moves]))
+  tab.store(:unsent, "logbook", logbook_after([try_of_37, eleven_moves]))
   wait(100ms)
   expect tab.bounding_box(css(".sheet")).x == left
   if each(true, false) {
@@ -318,7 +315,7 @@ test "the rules say that a best try shows its costs" {
 test "a tab that has missed a new best try shows it silently, and doesn't ask about the latest" {
   tab = open_after_95_and_37()
   play_best(tab)
-  missed = logbook_after([try_of_95, eleven_moves + moves_of("5 tern"), moves_of("1 gull")])
+  missed = logbook_after([try_of_95, try_of_106, moves_of("1 gull")])
   tab.store(:unsent, "logbook", missed, is_heard: false)
   tab.click("Go back to turn 5")
   played = Speaker.play.calls.size

@@ -1,10 +1,10 @@
 // Playing an evening's best try from the logbook.
 import test_tabs { BrowserTab, css, open_blank_tab, open_tab, wait }
 import ./audio/speaker { Speaker }
-import ./helpers {
-  SilentSpeaker, begin_turn, eleven_moves, notation, open_at_last_turn, place, play_eleven_turns,
-  prompt, score, swells_with,
+import ./support/helpers {
+  SilentSpeaker, begin_turn, notation, open_at_last_turn, place, play, prompt, score, swells_with,
 }
+import ./support/tries { eleven_moves }
 
 with test_tabs, Speaker = SilentSpeaker {}
 
@@ -104,7 +104,7 @@ test "a worse try leaves the best one's chimes alone, and an equal one takes the
   tab = open_at_last_turn()
   place(tab, 5, "tern")
   tab.click("Try again")
-  play_eleven_turns(tab)
+  play(tab, eleven_moves)
   place(tab, 5, "gull")
   tab.click("Harbormaster's dice")
   expect_perfect_best(tab)
@@ -112,7 +112,7 @@ test "a worse try leaves the best one's chimes alone, and an equal one takes the
   expect score(tab)[0] == "95"
 
   tab.click("Try again")
-  for move in eleven_moves[..10] { place(tab, move.face, move.buoy.name) }
+  play(tab, eleven_moves[..10])
   place(tab, 4, "puffin")
   place(tab, 5, "tern")
   expect hear_best(tab)[30..].join(" ") == "31P 32 33S! 34TW! 35P 36"
@@ -127,7 +127,7 @@ test "another tab's moves don't disturb the best try, until they replace it" {
   place(other, 4, "whale")
   expect tab.is_visible("Stop the chimes")
 
-  for move in eleven_moves[1..] { place(other, move.face, move.buoy.name) }
+  play(other, eleven_moves[1..])
   tab.click("Play the chimes")
   place(other, 5, "tern")
   expect tab.is_visible("Play the chimes") and score(tab)[0] == "106"
@@ -172,7 +172,7 @@ test "an old best score with no dice has no chimes until a try equals it" {
   for last_face in [1, 3] {
     expect_104_without_chimes(tab)
     tab.click("Try again")
-    play_eleven_turns(tab)
+    play(tab, eleven_moves)
     place(tab, last_face, "tern")
   }
 

@@ -3,12 +3,11 @@ import clock { FakeClock }
 import json
 import test_tabs { BrowserTab, css, open_tab, wait }
 import ./audio/speaker { Speaker }
-import ./helpers {
-  SilentSpeaker, moves_of, place, play, play_best, prompt, regatta_try_of_24, try_of_95,
-}
 import ./rules/evening { Evening, Kind, deal }
 import ./rules/game { Game, Move }
 import ./rules/logbook { Entry, Logbook }
+import ./support/helpers { SilentSpeaker, place, play, play_best, prompt }
+import ./support/tries { regatta_try_of_24, try_of_95 }
 
 // 23:00 UTC on January 8, 2027.
 with Clock = FakeClock { ms: 1_799_449_200_000 }, test_tabs, Speaker = SilentSpeaker {}
@@ -36,7 +35,7 @@ test "an evening has its ending, though the address of a best try was pasted bef
 }
 
 test "so does a regatta" {
-  (tab, moves) = (open_tab("/?regatta=1"), moves_of(regatta_try_of_24))
+  (tab, moves) = (open_tab("/?regatta=1"), regatta_try_of_24)
   tab.visit("/?regatta=1#best")
   play(tab, moves[..11])
   expect ending_after(tab, moves[11]).ends_with("You took 24 coins, 51 short of the target.")

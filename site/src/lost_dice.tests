@@ -2,17 +2,18 @@
 import json
 import test_tabs { BrowserTab, css, open_tab, wait }
 import ./audio/speaker { Speaker }
-import ./helpers {
-  SilentSpeaker, eleven_moves, expect_turn_5, logbook_after, moves_of, open_with, place, play,
-  play_best, regatta_try_of_24, score, try_of_37, try_of_95,
-}
 import ./rules/evening { Kind, deal }
 import ./rules/game { Game, Move }
 import ./rules/logbook { Logbook }
+import ./support/helpers {
+  SilentSpeaker, expect_turn_5, logbook_after, open_with, place, play, play_best, score,
+}
+import ./support/tries {
+  eleven_moves, regatta_try_of_24, try_of_106, try_of_108, try_of_37, try_of_95,
+}
 
 with test_tabs, Speaker = SilentSpeaker {}
 
-const try_of_97: List<Move> = eleven_moves[..4] + moves_of("6 tern") + eleven_moves[5..]
 const agree = "Go back anyway"
 
 // The turn that the page's question says the latest try is on, if it's asking.
@@ -32,7 +33,7 @@ test "going back from the best try asks before it replaces a try that's under wa
   set_time_limit(120s)
   tab = open_with(logbook_after([try_of_95]))
   tab.click("Try again")
-  play(tab, try_of_97)
+  play(tab, try_of_108[..11])
   saved = tab.stored(:unsent, "logbook")
   play_best(tab)
   tab.click("Go back to turn 5")
@@ -71,7 +72,7 @@ test "it asks about another tab's try, and agreeing saves nothing once that has 
   (first, second) = (open_with(logbook_after([try_of_95])), open_tab("/?evening=1"))
   first.click("Try again")
   play_best(first)
-  play(second, try_of_97[..8])
+  play(second, try_of_108[..8])
   expect is_on(second, 9, 71)
   first.click("Go back to turn 5")
   expect turn_asked_about(first) == 9
@@ -81,7 +82,7 @@ test "it asks about another tab's try, and agreeing saves nothing once that has 
 }
 
 test "agreeing to start over doesn't take a die that another tab placed since it was asked" {
-  (first, second) = (open_with(logbook_after([try_of_97[..8]])), open_tab("/?evening=1"))
+  (first, second) = (open_with(logbook_after([try_of_108[..8]])), open_tab("/?evening=1"))
   first.click("Start over")
   place(second, 4, "seal")
   first.click("Clear the harbor")
@@ -92,7 +93,7 @@ test "agreeing saves nothing once another tab has finished a better try, which t
   tab = open_with(logbook_after([try_of_95, eleven_moves]))
   play_best(tab)
   tab.click("Go back to turn 5")
-  better = logbook_after([try_of_95, eleven_moves + moves_of("5 tern")])
+  better = logbook_after([try_of_95, try_of_106])
   tab.store(:unsent, "logbook", better, is_heard: each(true, false))
   tab.click(agree)
   expect tab.is_visible("It took 106 coins from 16/16 boats.")
@@ -100,7 +101,7 @@ test "agreeing saves nothing once another tab has finished a better try, which t
 }
 
 test "the browser's Back declines" {
-  tab = open_with(logbook_after([try_of_95, try_of_97]))
+  tab = open_with(logbook_after([try_of_95, try_of_108[..11]]))
   play_best(tab)
   tab.click("Go back to turn 5")
   tab.back()
@@ -110,7 +111,7 @@ test "the browser's Back declines" {
 test "a try that there's no room to save is asked about too, and outlasts declining" {
   tab = open_with(logbook_after([try_of_95, []]))
   tab.set_storage_full(true)
-  play(tab, try_of_97[..5])
+  play(tab, try_of_108[..5])
   play_best(tab)
   tab.click("Go back to turn 5")
   expect turn_asked_about(tab) == 6
@@ -141,7 +142,7 @@ test "whatever the latest try is, it's asked about just if it's at stake, and go
     ("regattas", regatta_try_of_24)
   }
 
-  best = Game(deal(kind, 1), moves_of(dice))
+  best = Game(deal(kind, 1), dice)
   var moves = best.moves()
   if alike < 12 {
     moves[alike].face = best.evening.rolls[alike].filter(face => face != moves[alike].face)[0]

@@ -3,10 +3,10 @@ import clock { FakeClock }
 import json
 import test_tabs { BrowserTab, css, open_blank_tab, wait }
 import ./audio/speaker { Speaker }
-import ./helpers { SilentSpeaker, place, score }
 import ./rules/evening { Evening }
 import ./rules/game { Game }
 import ./rules/logbook { Logbook }
+import ./support/helpers { SilentSpeaker, place, score }
 
 // 23:58 UTC on January 8, 2027.
 const two_minutes_to_midnight = 1_799_452_680_000

@@ -2,13 +2,15 @@
 import json
 import test_tabs { BrowserTab, css, open_blank_tab, open_tab, role, wait }
 import ./audio/speaker { Speaker }
-import ./helpers {
-  SilentSpeaker, begin_turn, moves_of, open_at_last_turn, place, play, try_of_37, prompt, score,
-  swells_with,
-}
 import ./rules/buoy { Buoy }
 import ./rules/game { Move }
 import ./rules/logbook { Entry, Logbook }
+import ./support/helpers {
+  SilentSpeaker, begin_turn, open_at_last_turn, place, play, prompt, score, swells_with,
+}
+import ./support/tries {
+  moves_of, regatta_try_of_52, regatta_try_of_73, regatta_try_of_75, try_of_37,
+}
 
 with test_tabs, Speaker = SilentSpeaker {}
 
@@ -144,9 +146,6 @@ fn open_regatta_after(moves: [Move]) -> BrowserTab {
   tab
 }
 
-// A play of regatta 1 that takes the target.
-const regatta_try_of_75 = "1 tern, 2 whale, 5 puffin, 6 gull, 2 seal, 3 tern, 5 whale, 1 gull, 2 puffin, 1 seal, 1 whale, 1 tern"
-
 // The moves that the chart shows, by the dot that each die has on the swell when it's placed.
 fn moves_shown(tab: BrowserTab) -> List<Move> {
   var moves = List<Move>()
@@ -174,14 +173,14 @@ test "the best dice, played by hand, take the target and are perfect, but miss s
   expect tab.is_visible("Best") and score(tab)[0] == "75" and tab.count(css(".cost")) == 0
   moves = moves_shown(tab)
   tab.click("Try again")
-  for move in moves { place(tab, move.face, move.buoy.name) }
+  play(tab, moves)
   expect score(tab) == ["75", "16/23", "75"]
   expect prompt(tab) == "Legend of the Sound You took 75 coins, which is the target."
   expect tab.has_text(css("#review"), "75 coins at most, so your try was perfect.")
 }
 
 test "a regatta's costs lead back to its own turns" {
-  tab = open_regatta_after(moves_of("4 tern") + moves_of(regatta_try_of_75)[1..])
+  tab = open_regatta_after(regatta_try_of_52)
   expect prompt(tab) == "Pilot You took 52 coins, 23 short of the target."
   expect tab.texts(css(".cost b")) == ["Turn 1 cost 23"]
   tab.click("Go back to turn 1")
@@ -189,7 +188,7 @@ test "a regatta's costs lead back to its own turns" {
 }
 
 test "a regatta's result names it and links to it, and its ending offers another" {
-  tab = open_regatta_after(moves_of(regatta_try_of_75))
+  tab = open_regatta_after(regatta_try_of_75)
   tab.click("Copy result")
   wait(100ms)
   copied = tab.copied() else ""
@@ -228,7 +227,7 @@ test "a regatta has its own line in the logbook, and the kind that's showing com
 
 test "a regatta's best try outlasts going back, and plays from the logbook of either kind" {
   set_time_limit(120s)
-  tab = open_regatta_after(moves_of("4 tern") + moves_of(regatta_try_of_75)[1..11])
+  tab = open_regatta_after(regatta_try_of_52[..11])
   place(tab, 1, "tern")
   tab.click("Go back to turn 1")
   if each(true, false) { tab.click("Go to evening 1") }
@@ -244,7 +243,7 @@ test "a regatta's best try outlasts going back, and plays from the logbook of ei
 }
 
 test "the logbook ranks a regatta by a regatta's marks" {
-  tab = open_regatta_after(moves_of(regatta_try_of_75)[..11])
+  tab = open_regatta_after(regatta_try_of_75[..11])
   place(tab, 1, "tern")
   tab.click("Logbook")
   expect tab.texts(css("tbody td")) == ["Regatta 1", "Legend of the Sound", "16/23", "75", "75", ""]
@@ -252,7 +251,7 @@ test "the logbook ranks a regatta by a regatta's marks" {
 
 test "a regatta survives being used at random" {
   set_time_limit(3m)
-  open_regatta_after(moves_of("4 tern") + moves_of(regatta_try_of_75)[1..]).run_random_steps(40)
+  open_regatta_after(regatta_try_of_52).run_random_steps(40)
 }
 
 test "a regatta is called one by an empty logbook, and by the question about starting over" {
@@ -285,12 +284,10 @@ test "a regatta's logbook offers a new evening, and tonight's" {
   expect tab.count(css(".roll")) == 0
 }
 
-const regatta_try_of_73 = "1 tern, 2 whale, 5 puffin, 6 gull, 2 seal, 3 tern, 5 whale, 1 gull, 2 puffin, 1 seal, 1 tern, 1 whale"
-
 test "a regatta that's just short of the target makes the player Harbormaster" {
   set_time_limit(120s)
   tab = open_tab("/?regatta=1")
-  play(tab, moves_of(regatta_try_of_73))
+  play(tab, regatta_try_of_73)
   expect prompt(tab) == "Harbormaster You took 73 coins, 2 short of the target."
   expect tab.texts(css(".cost b")) == ["Turn 11 cost 2"]
   tab.click("Logbook")
@@ -300,9 +297,9 @@ test "a regatta that's just short of the target makes the player Harbormaster" {
 test "sorting by coins puts evenings and regattas in one order" {
   set_time_limit(120s)
   tab = open_tab("/?regatta=1")
-  play(tab, moves_of(regatta_try_of_73))
+  play(tab, regatta_try_of_73)
   tab.click("Go to evening 1")
-  play(tab, moves_of(try_of_37))
+  play(tab, try_of_37)
   evening: List<Text> = ["No. 1", "Deckhand", "7/16", "37", "106", ""]
   regatta: List<Text> = ["Regatta 1", "Harbormaster", "15/23", "73", "75", ""]
   tab.click("Logbook")

@@ -2,11 +2,12 @@
 import json
 import test_tabs { BrowserTab, css, open_tab, wait }
 import ./audio/speaker { Speaker }
-import ./helpers {
-  SilentSpeaker, begin_turn, costs, eleven_moves, expect_turn_5, moves_of, open_after,
-  open_at_last_turn, place, prompt, review, score, shows_no_review, swells_with, try_of_37,
-}
 import ./rules/logbook { Entry, Logbook }
+import ./support/helpers {
+  SilentSpeaker, begin_turn, costs, expect_turn_5, open_after, open_at_last_turn, place, play,
+  prompt, review, score, shows_no_review, swells_with,
+}
+import ./support/tries { moves_of, try_of_100, try_of_108, try_of_37 }
 
 with test_tabs, Speaker = SilentSpeaker {}
 
@@ -34,14 +35,14 @@ test "a try that takes the target may still have cost some" {
 }
 
 test "a turn is charged for what it ruled out, even if those boats pass much later" {
-  tab = open_after(moves_of(try_of_37))
+  tab = open_after(try_of_37)
   expect score(tab)[0] == "37"
   expect costs(tab)
     == ["Turn 3 cost 21", "Turn 4 cost 35", "Turn 5 cost 3", "Turn 8 cost 8", "Turn 11 cost 4"]
 }
 
 test "a try that serves every boat may have cost some too" {
-  tab = open_after(moves_of("1 whale") + eleven_moves[1..] + moves_of("5 tern"))
+  tab = open_after(try_of_100)
   expect score(tab)[..2] == ["100", "16/16"] and costs(tab) == ["Turn 1 cost 6", "Turn 5 cost 2"]
 }
 
@@ -88,9 +89,7 @@ test "going back opens that turn and keeps the best try, which the new one may t
   expect prompt(tab) == "Your best try It took 95 coins from 15/16 boats."
   tab.click("Back to your latest try")
 
-  for move in moves_of("6 tern, 6 whale, 1 puffin, 4 gull, 4 seal, 6 whale, 6 puffin, 5 tern") {
-    place(tab, move.face, move.buoy.name)
-  }
+  play(tab, try_of_108[4..])
 
   expect prompt(tab).starts_with("Legend of the Sound") and score(tab) == ["108", "14/16", "106"]
   expect review(tab) == "These rolls allowed 108 coins at most, so your try was perfect."
@@ -100,7 +99,7 @@ test "going back opens that turn and keeps the best try, which the new one may t
 }
 
 test "going back to turn 1 gives an empty harbor" {
-  tab = open_after(moves_of("1 whale") + eleven_moves[1..] + moves_of("5 tern"))
+  tab = open_after(try_of_100)
   tab.click("Go back to turn 1")
   expect tab.is_visible("Turn 1 of 12") and tab.count(css(".dot")) == 0
   expect score(tab) == ["0", "0/16", "106"]
@@ -150,7 +149,7 @@ test "the keys alone can go back, and then play on" {
 
 test "on a phone that's 360 wide, a finger can go back to either of two turns in a row" {
   set_time_limit(120s)
-  tab = open_after(moves_of(try_of_37))
+  tab = open_after(try_of_37)
   tab.set_reduced_motion(true)
   tab.resize(360, 740)
   expect not tab.overflows_horizontally(css("html"))

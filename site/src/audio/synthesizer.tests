@@ -1,5 +1,5 @@
 import test_tabs { open_tab, role }
-import ../helpers { place, score }
+import ../support/helpers { place, score }
 
 // The other page tests fake the speaker. Here, a mistake that made Web Audio throw would panic.
 test "the real synthesizer plays, and starts again after being muted" with test_tabs {

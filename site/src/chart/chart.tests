@@ -2,11 +2,10 @@ import json
 import random
 import test_tabs { BrowserTab, css, open_blank_tab, open_tab }
 import ../audio/speaker { Speaker }
-import ../helpers { SilentSpeaker, place, score, swells_with }
 import ../rules/evening { Evening, Number }
 import ../rules/game { Move }
 import ../rules/logbook { Entry, Logbook }
-import ../rules/swells { Turn }
+import ../support/helpers { SilentSpeaker, place, score, swells_with }
 
 with test_tabs, Speaker = SilentSpeaker {}
 

@@ -1,9 +1,9 @@
 import test_tabs { open_tab, wait }
 import ../audio/speaker { Speaker }
-import ../helpers {
-  SilentSpeaker, moves_of, play, open_at_last_turn, place, play_eleven_turns, prompt, score,
-  swells_with,
+import ../support/helpers {
+  SilentSpeaker, open_at_last_turn, place, play, prompt, score, swells_with,
 }
+import ../support/tries { eleven_moves, try_of_108 }
 
 with test_tabs, Speaker = SilentSpeaker {}
 
@@ -26,7 +26,7 @@ test "trying again in the middle of the chimes gives a silent harbor and the sam
   played = Speaker.play.calls.size
   wait(20s)
   expect Speaker.play.calls.size == played and swells_with(tab, ".dot").is_empty()
-  play_eleven_turns(tab)
+  play(tab, eleven_moves)
   place(tab, 3, "tern")
   expect score(tab) == ["104", "16/16", "106"]
 }
@@ -49,12 +49,7 @@ test "the copied result is the player's own, even while the harbormaster's dice 
 
 test "a try that beats the harbormaster says so, and its result has a wave for each missed boat" {
   tab = open_tab("/?evening=1")
-  play(
-    tab,
-    moves_of(
-      "4 whale, 3 puffin, 3 seal, 6 gull, 6 tern, 6 whale, 1 puffin, 4 gull, 4 seal, 6 whale, 6 puffin, 5 tern"
-    ),
-  )
+  play(tab, try_of_108)
   expect prompt(tab) == "Legend of the Sound You took 108 coins, 2 more than the harbormaster."
   tab.click("Copy result")
   wait(100ms)

@@ -1,10 +1,10 @@
 import json
 import test_tabs { BrowserTab, css, in_row, open_blank_tab, open_tab, wait }
 import ../audio/speaker { Speaker }
-import ../helpers { SilentSpeaker, open_at_last_turn, place }
 import ../rules/evening { Evening }
 import ../rules/game { Game, Move }
 import ../rules/logbook { Logbook }
+import ../support/helpers { SilentSpeaker, open_at_last_turn, place }
 
 with test_tabs, Speaker = SilentSpeaker {}
 

@@ -1,6 +1,7 @@
 import test_tabs { css, open_tab, wait }
 import ../audio/speaker { Speaker }
-import ../helpers { SilentSpeaker, begin_turn, moves_of, prompt }
+import ../support/helpers { SilentSpeaker, begin_turn, prompt }
+import ../support/tries { moves_of }
 
 with test_tabs, Speaker = SilentSpeaker {}
 

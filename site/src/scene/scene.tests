@@ -1,6 +1,6 @@
 import test_tabs { css, open_tab, wait }
 import ../audio/speaker { Speaker }
-import ../helpers { SilentSpeaker, open_at_last_turn, place, swells_with }
+import ../support/helpers { SilentSpeaker, open_at_last_turn, place, swells_with }
 
 with test_tabs, Speaker = SilentSpeaker {}
 

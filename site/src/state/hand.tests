@@ -1,6 +1,7 @@
 import test_tabs { css, open_blank_tab, open_tab, wait }
 import ../audio/speaker { Speaker }
-import ../helpers { SilentSpeaker, eleven_moves, place, play, prompt, swells_with }
+import ../support/helpers { SilentSpeaker, place, play, prompt, swells_with }
+import ../support/tries { eleven_moves }
 
 with test_tabs, Speaker = SilentSpeaker {}
 

@@ -1,6 +1,6 @@
 import test_tabs { css, open_tab, wait }
 import ../audio/speaker { Speaker }
-import ../helpers { SilentSpeaker, place, prompt, swells_with }
+import ../support/helpers { SilentSpeaker, prompt, swells_with }
 
 with test_tabs, Speaker = SilentSpeaker {}
 

@@ -1,12 +1,12 @@
 import json
 import test_tabs { BrowserTab, css, open_blank_tab, open_tab, wait }
 import ../audio/speaker { Speaker }
-import ../helpers {
-  SilentSpeaker, begin_turn, eleven_moves, notation, open_at_last_turn, place, prompt, score,
-  swells_with,
-}
 import ../rules/evening { Evening }
 import ../rules/logbook { Entry }
+import ../support/helpers {
+  SilentSpeaker, begin_turn, notation, open_at_last_turn, place, prompt, score, swells_with,
+}
+import ../support/tries { eleven_moves }
 
 with test_tabs, Speaker = SilentSpeaker {}
 

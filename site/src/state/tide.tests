@@ -1,9 +1,9 @@
 import test_tabs { open_tab, wait }
 import ../audio/speaker { Speaker }
-import ../helpers {
-  SilentSpeaker, begin_turn, notation, open_at_last_turn, place, play_eleven_turns, prompt, score,
-  swells_with,
+import ../support/helpers {
+  SilentSpeaker, begin_turn, notation, open_at_last_turn, place, play, prompt, score, swells_with,
 }
+import ../support/tries { eleven_moves }
 
 with test_tabs, Speaker = SilentSpeaker {}
 
@@ -54,7 +54,7 @@ test "muting stops the sound at once, and is remembered" {
 
 test "the finished evening plays back by itself, exactly as it was heard" {
   tab = open_tab("/?evening=1")
-  play_eleven_turns(tab)
+  play(tab, eleven_moves)
   place(tab, 5, "tern")
   expect prompt(tab) == "Harbormaster You took 106 coins, just as many as the harbormaster."
   expect tab.is_visible("Stop the chimes")

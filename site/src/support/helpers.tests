@@ -1,11 +1,12 @@
 import json
 import test_tabs { BrowserTab, css, open_tab, wait }
-import ./audio/speaker { Speaker }
-import ./rules/buoy { Buoy }
-import ./rules/chime { Chime }
-import ./rules/evening { Evening }
-import ./rules/game { Game, Move }
-import ./rules/logbook { Entry, Logbook }
+import ../audio/speaker { Speaker }
+import ../rules/buoy { Buoy }
+import ../rules/chime { Chime }
+import ../rules/evening { Evening }
+import ../rules/game { Game, Move }
+import ../rules/logbook { Entry, Logbook }
+import ./tries { eleven_moves }
 
 pub data SilentSpeaker {}
 
@@ -40,27 +41,7 @@ pub fn prompt(tab: BrowserTab) -> Text { tab.texts(css(".prompt h2, .prompt p"))
 
 pub fn score(tab: BrowserTab) -> List<Text> { tab.texts(css("#coins, #boats, #target")) }
 
-// Evening 1 as the harbormaster plays it, up to the last turn. That takes 95 coins from 15 boats.
-// The last boat pays 6 for Whale, and whatever is put on Tern.
-pub const eleven_moves: List<Move> = [
-  Move { face: 4, buoy: :whale },
-  Move { face: 3, buoy: :puffin },
-  Move { face: 3, buoy: :seal },
-  Move { face: 6, buoy: :gull },
-  Move { face: 2, buoy: :tern },
-  Move { face: 6, buoy: :whale },
-  Move { face: 1, buoy: :puffin },
-  Move { face: 4, buoy: :gull },
-  Move { face: 4, buoy: :seal },
-  Move { face: 6, buoy: :whale },
-  Move { face: 6, buoy: :puffin },
-]
-
-pub fn play_eleven_turns(tab: BrowserTab) {
-  for move in eleven_moves { place(tab, move.face, move.buoy.name) }
-}
-
-// This gets to the same place as `play_eleven_turns` more quickly, by way of a saved game.
+// This gets to the same place as playing `eleven_moves` more quickly, by way of a saved game.
 pub fn open_at_last_turn() -> BrowserTab { open_after(eleven_moves) }
 
 // Opens evening 1 with these moves saved.
@@ -73,14 +54,6 @@ pub fn open_after(moves: [Move]) -> BrowserTab {
   tab
 }
 
-// Reads moves such as "4 whale, 3 puffin".
-pub fn moves_of(text: Str) -> List<Move> {
-  text.split_text(", ").list().map(move => Move {
-    face: move.first_bytes(1).to_int() else panic("no face"),
-    buoy: Buoy.from_name(move[2..]) else panic("no buoy"),
-  })
-}
-
 pub fn costs(tab: BrowserTab) -> List<Text> { tab.texts(css(".cost b")) }
 
 pub fn review(tab: BrowserTab) -> Text { tab.texts(css("#review")).join("") }
@@ -88,11 +61,6 @@ pub fn review(tab: BrowserTab) -> Text { tab.texts(css("#review")).join("") }
 pub fn shows_no_review(tab: BrowserTab) -> Bool {
   review(tab) == "" and tab.count(css(".cost, .costly-turn")) == 0
 }
-
-pub const try_of_37 = "4 whale, 3 puffin, 6 seal, 6 tern, 2 gull, 6 whale, 1 puffin, 3 seal, 1 gull, 6 whale, 1 tern, 3 seal"
-
-pub const try_of_95: List<Move> = eleven_moves + moves_of("5 gull")
-pub const regatta_try_of_24 = "1 puffin, 2 seal, 1 gull, 6 tern, 6 whale, 6 puffin, 4 seal, 1 gull, 2 tern, 4 whale, 1 seal, 3 gull"
 
 // The logbook after these tries at evening 1, as it's saved.
 pub fn logbook_after(tries: [List<Move>]) -> Text {
