@@ -7,8 +7,8 @@ import ./rules/evening { Evening }
 import ./rules/game { Move }
 import ./rules/logbook { Entry, Logbook, Outcome }
 import ./support/helpers {
-  SilentSpeaker, costs, expect_turn_5, logbook_after, open_with, place, play, play_best, prompt,
-  review, score, shows_no_review, swells_with,
+  SilentSpeaker, costs, dice_in_tray, expect_turn_5, logbook_after, open_with, place, play,
+  play_best, prompt, review, score, shows_no_review, swells_with, tab_to,
 }
 import ./support/tries {
   eleven_moves, moves_of, regatta_try_of_24, try_of_106, try_of_108, try_of_37, try_of_95,
@@ -17,10 +17,6 @@ import ./support/tries {
 with test_tabs, Speaker = SilentSpeaker {}
 
 fn open_after_95_and_37() -> BrowserTab { open_with(logbook_after([try_of_95, try_of_37])) }
-
-fn roll(tab: BrowserTab) -> List<Int> {
-  [1, 2, 3, 4, 5, 6].filter(face => tab.is_visible("Pick up the {face}"))
-}
 
 test "the best try and the latest each show their own costs" {
   set_time_limit(120s)
@@ -72,7 +68,7 @@ test "the best try can be gone back into, however little of the latest has been 
   play_best(tab)
   tab.click("Go back to turn 12")
   if is_under_way { tab.click("Go back anyway") }
-  expect score(tab) == ["95", "15/16", "106"] and roll(tab) == [1, 3, 5]
+  expect score(tab) == ["95", "15/16", "106"] and dice_in_tray(tab) == [1, 3, 5]
   expect tab.stored(:unsent, "logbook") == logbook_after([try_of_95, eleven_moves])
   place(tab, 5, "tern")
   play_best(tab)
@@ -95,7 +91,7 @@ test "a regatta's best try leads back to its own turn from an evening, which is 
   )
   tab.click("Go back to turn 7")
   expect tab.address() == "/?regatta=1" and tab.is_visible("Turn 7 of 12")
-  expect score(tab) == ["11", "3/23", "75"] and roll(tab) == [1, 4, 5]
+  expect score(tab) == ["11", "3/23", "75"] and dice_in_tray(tab) == [1, 4, 5]
   expect tab.stored(:unsent, "logbook") == evenings
 }
 
@@ -184,10 +180,7 @@ test "a question about starting over can't be answered from the best try" {
 test "the keys alone can go back from the best try, and then play on" {
   tab = open_after_95_and_37()
   for label in ["Logbook", "Play your best try at evening 1", "Go back to turn 5"] {
-    for _ in 0..30 {
-      if not tab.is_focused(label) { tab.press("tab") }
-    }
-
+    tab_to(tab, label)
     tab.press("enter")
     wait(100ms)
   }

@@ -1,25 +1,22 @@
 // Playing an evening's best try from the logbook.
 import test_tabs { BrowserTab, css, open_blank_tab, open_tab, wait }
 import ./audio/speaker { Speaker }
+import ./rules/evening { Evening }
+import ./rules/logbook { Logbook }
 import ./support/helpers {
-  SilentSpeaker, begin_turn, notation, open_at_last_turn, place, play, prompt, score, swells_with,
+  SilentSpeaker, begin_turn, heading, notation, open_at_last_turn, place, play, play_best, prompt,
+  score, swells_with, tab_to,
 }
 import ./support/tries { eleven_moves }
 
 with test_tabs, Speaker = SilentSpeaker {}
 
-const play_best = "Play your best try at evening 1"
+const best_try_button = "Play your best try at evening 1"
 const way_back = "Back to your latest try"
-
-fn show_best(tab: BrowserTab) {
-  tab.click("Logbook")
-  tab.click(play_best)
-  wait(100ms)
-}
 
 fn hear_best(tab: BrowserTab) -> List<Text> {
   played = Speaker.play.calls.size
-  show_best(tab)
+  play_best(tab)
   wait(20s)
   Speaker.play.calls[played..].map(call => notation(call.args.chime))
 }
@@ -73,7 +70,7 @@ test "nothing can be placed or cleared while the best try is showing" {
   saved = tab.stored(:unsent, "logbook")
   expect tab.is_visible("Start over")
   tab.click("Pick up the 3")
-  show_best(tab)
+  play_best(tab)
   tab.click("Stop the chimes")
   for key in ["3", "down"] { tab.press(key) }
   for target in ["#lane-seal", "#buoy-seal"] { tab.double_click(css(target)) }
@@ -96,7 +93,7 @@ test "another evening's best try leads back to that evening's latest" {
   tab.visit(if each(true, false) { "/" } else { "/?evening=2" })
   expect_perfect_best(tab)
   tab.click(way_back)
-  expect tab.texts(css("#evening")) == ["Evening 1"] and tab.is_visible("Turn 2 of 12")
+  expect heading(tab) == "Evening 1" and tab.is_visible("Turn 2 of 12")
 }
 
 test "a worse try leaves the best one's chimes alone, and an equal one takes their place" {
@@ -123,7 +120,7 @@ test "another tab's moves don't disturb the best try, until they replace it" {
   (tab, other) = (open_at_last_turn(), open_tab("/?evening=1"))
   place(tab, 3, "tern")
   tab.click("Try again")
-  show_best(tab)
+  play_best(tab)
   place(other, 4, "whale")
   expect tab.is_visible("Stop the chimes")
 
@@ -162,7 +159,7 @@ test "an old save's finished game is its best try, even once it's been begun aga
 fn expect_104_without_chimes(tab: BrowserTab) {
   tab.click("Logbook")
   expect tab.texts(css("tbody td")) == ["No. 1", "Lightkeeper", "16/16", "104", "106", ""]
-  expect not tab.is_visible(play_best)
+  expect not tab.is_visible(best_try_button)
   tab.click("Close")
 }
 
@@ -181,14 +178,11 @@ test "an old best score with no dice has no chimes until a try equals it" {
 
 test "the best try can be played and left by the keys alone" {
   tab = open_on_second_try()
-  for label in ["Logbook", play_best, way_back] {
-    for _ in 0..20 {
-      if not tab.is_focused(label) { tab.press("tab") }
-    }
-
+  for label in ["Logbook", best_try_button, way_back] {
+    tab_to(tab, label)
     tab.press("enter")
     wait(100ms)
-    expect tab.is_visible("Stop the chimes") == (label == play_best)
+    expect tab.is_visible("Stop the chimes") == (label == best_try_button)
   }
 
   expect tab.is_visible("Turn 2 of 12")
@@ -201,7 +195,7 @@ test "on a phone that's 360 wide, the best try's controls fit and take a finger"
   tab.set_reduced_motion(true)
   tab.tap("Logbook")
   expect not tab.overflows_horizontally(css("dialog"))
-  for label in [play_best, way_back] {
+  for label in [best_try_button, way_back] {
     box = tab.bounding_box(label)
     expect box.x >= 0.0 and box.x + box.width <= 360.0 and min(box.width, box.height) >= 32.0
     expect not tab.overflows_horizontally(css("html"))

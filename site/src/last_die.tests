@@ -6,7 +6,7 @@ import ./audio/speaker { Speaker }
 import ./rules/evening { Evening, Kind, deal }
 import ./rules/game { Game, Move }
 import ./rules/logbook { Entry, Logbook }
-import ./support/helpers { SilentSpeaker, place, play, play_best, prompt }
+import ./support/helpers { SilentSpeaker, heading, place, play, play_best, prompt }
 import ./support/tries { regatta_try_of_24, try_of_95 }
 
 // 23:00 UTC on January 8, 2027.
@@ -89,9 +89,9 @@ test "whatever route leads to a game, its twelfth die is followed by its ending 
   }
 
   // Another tab plays the first eleven turns of whichever game that is.
-  heading = tab.texts(css("#evening"))[0].words().list()
-  kind = if heading[0] == "Evening" { Kind.evening } else { :regatta }
-  game = Game.of_harbormaster(deal(kind, heading[1].to_int() else panic("it has no number")))
+  words = heading(tab).words().list()
+  kind = if words[0] == "Evening" { Kind.evening } else { :regatta }
+  game = Game.of_harbormaster(deal(kind, words[1].to_int() else panic("it has no number")))
   edit book = books[Int(kind)]
   book.entries.get_or_insert(game.evening.number, Entry {}).moves = game.moves()[..11]
   tab.store(:unsent, ["logbook", "regattas"][Int(kind)], json.encode(book))

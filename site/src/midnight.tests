@@ -1,12 +1,12 @@
 // Which evening a tab opens once the date has changed, with none in its address.
 import clock { FakeClock }
 import json
-import test_tabs { BrowserTab, css, open_blank_tab, wait }
+import test_tabs { BrowserTab, open_blank_tab, wait }
 import ./audio/speaker { Speaker }
 import ./rules/evening { Evening }
 import ./rules/game { Game }
 import ./rules/logbook { Logbook }
-import ./support/helpers { SilentSpeaker, place, score }
+import ./support/helpers { SilentSpeaker, heading, place, score }
 
 // 23:58 UTC on January 8, 2027.
 const two_minutes_to_midnight = 1_799_452_680_000
@@ -19,8 +19,6 @@ fn open_at(address: Str) -> BrowserTab {
   tab.visit(address)
   tab
 }
-
-fn heading(tab: BrowserTab) -> Text { tab.texts(css("#evening"))[0] }
 
 fn begin_evening_8() -> BrowserTab {
   tab = open_at("/")

@@ -3,18 +3,18 @@ import json
 import test_tabs { BrowserTab, css, open_blank_tab, open_tab, role, wait }
 import ./audio/speaker { Speaker }
 import ./rules/buoy { Buoy }
+import ./rules/evening { Evening }
 import ./rules/game { Move }
 import ./rules/logbook { Entry, Logbook }
 import ./support/helpers {
-  SilentSpeaker, begin_turn, open_at_last_turn, place, play, prompt, score, swells_with,
+  SilentSpeaker, begin_turn, costs, dice_in_tray, heading, open_at_last_turn, place, play, prompt,
+  score, swells_with,
 }
 import ./support/tries {
   moves_of, regatta_try_of_52, regatta_try_of_73, regatta_try_of_75, try_of_37,
 }
 
 with test_tabs, Speaker = SilentSpeaker {}
-
-fn heading(tab: BrowserTab) -> Text { tab.texts(css("#evening"))[0] }
 
 // The pips on the three dice that the chart shows for a turn.
 fn roll_shown(tab: BrowserTab, turn: Int) -> List<Int> {
@@ -29,7 +29,7 @@ test "all twelve rolls show from the start, and each turn offers the one that wa
   expect tab.name_of(css(".roll:nth-child(2)")) == "Turn 2 rolls 1, 2 and 5."
   shown = List.filled_by(12, i => roll_shown(tab, i + 1))
   for i, roll in shown {
-    expect [1, 2, 3, 4, 5, 6].filter(face => tab.is_visible("Pick up the {face}")) == roll
+    expect dice_in_tray(tab) == roll
     place(tab, roll[0], ["tern", "gull", "puffin", "seal"][i % 4])
   }
 
@@ -182,7 +182,7 @@ test "the best dice, played by hand, take the target and are perfect, but miss s
 test "a regatta's costs lead back to its own turns" {
   tab = open_regatta_after(regatta_try_of_52)
   expect prompt(tab) == "Pilot You took 52 coins, 23 short of the target."
-  expect tab.texts(css(".cost b")) == ["Turn 1 cost 23"]
+  expect costs(tab) == ["Turn 1 cost 23"]
   tab.click("Go back to turn 1")
   expect heading(tab) == "Regatta 1" and tab.is_visible("Turn 1 of 12")
 }
@@ -289,7 +289,7 @@ test "a regatta that's just short of the target makes the player Harbormaster" {
   tab = open_tab("/?regatta=1")
   play(tab, regatta_try_of_73)
   expect prompt(tab) == "Harbormaster You took 73 coins, 2 short of the target."
-  expect tab.texts(css(".cost b")) == ["Turn 11 cost 2"]
+  expect costs(tab) == ["Turn 11 cost 2"]
   tab.click("Logbook")
   expect tab.texts(css("tbody td")) == ["Regatta 1", "Harbormaster", "15/23", "73", "75", ""]
 }

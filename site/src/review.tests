@@ -3,9 +3,10 @@ import json
 import test_tabs { BrowserTab, css, open_tab, wait }
 import ./audio/speaker { Speaker }
 import ./rules/logbook { Entry, Logbook }
+import ./rules/swells { Turn }
 import ./support/helpers {
   SilentSpeaker, begin_turn, costs, expect_turn_5, open_after, open_at_last_turn, place, play,
-  prompt, review, score, shows_no_review, swells_with,
+  prompt, review, score, shows_no_review, swells_with, tab_to,
 }
 import ./support/tries { moves_of, try_of_100, try_of_108, try_of_37 }
 
@@ -137,10 +138,7 @@ test "a tab that has missed another's moves catches up, and doesn't go back over
 
 test "the keys alone can go back, and then play on" {
   tab = open_after_95()
-  for _ in 0..20 {
-    if not tab.is_focused("Go back to turn 5") { tab.press("tab") }
-  }
-
+  tab_to(tab, "Go back to turn 5")
   tab.press("enter")
   expect_turn_5(tab)
   for key in ["6", "down", "enter"] { tab.press(key) }

@@ -4,7 +4,7 @@ import ../audio/speaker { Speaker }
 import ../rules/evening { Evening }
 import ../rules/game { Game, Move }
 import ../rules/logbook { Logbook }
-import ../support/helpers { SilentSpeaker, open_at_last_turn, place }
+import ../support/helpers { SilentSpeaker, open_at_last_turn, place, tab_to }
 
 with test_tabs, Speaker = SilentSpeaker {}
 
@@ -156,11 +156,8 @@ test "the keys reach each of a long logbook's buttons, and bring it into view" {
   tab.press_in("Logbook", "enter")
   lines = List.filled_by(10, i => "Play your best try at evening {10 - i}")
   for label in lines + ["Play tonight's", "Play a new one", "Close"] {
-    for _ in 0..10 {
-      if not tab.is_focused(label) { tab.press("tab") }
-    }
-
-    expect tab.is_focused(label) and is_in_dialogs_view(tab, label)
+    tab_to(tab, label, most_presses: 10)
+    expect is_in_dialogs_view(tab, label)
   }
 
   tab.press("enter")

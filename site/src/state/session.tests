@@ -4,7 +4,8 @@ import ../audio/speaker { Speaker }
 import ../rules/evening { Evening }
 import ../rules/logbook { Entry }
 import ../support/helpers {
-  SilentSpeaker, begin_turn, notation, open_at_last_turn, place, prompt, score, swells_with,
+  SilentSpeaker, begin_turn, dice_in_tray, heading, notation, open_at_last_turn, place, prompt,
+  score, swells_with,
 }
 import ../support/tries { eleven_moves }
 
@@ -21,12 +22,12 @@ test "a reload in the middle of a turn keeps the die that was placed" {
 
 test "each day has the next evening, which also stands in for a broken link" {
   tab = open_tab("/")
-  today = tab.texts(css("#evening"))[0].words().list()[1].to_int() else panic("no number")
-  expect tab.texts(css("#evening")) == ["Evening {today} · tonight's harbor"]
+  today = heading(tab).words().list()[1].to_int() else panic("no number")
+  expect heading(tab) == "Evening {today} · tonight's harbor"
   wait(24h)
   tab.visit("/?evening={each("0", "1000000", "gull")}")
-  expect tab.texts(css("#evening"))
-    == ["Evening {today + 1} · tonight's harbor, since the link's evening doesn't exist"]
+  expect heading(tab)
+    == "Evening {today + 1} · tonight's harbor, since the link's evening doesn't exist"
 }
 
 fn open_in(zone: Str) -> BrowserTab {
@@ -45,10 +46,10 @@ test "tonight's evening follows the player's own date, and changes at their midn
   tab = open_in(zone)
   wait(58m)
   tab.reload()
-  expect tab.texts(css("#evening")) == ["Evening {today} · tonight's harbor"]
+  expect heading(tab) == "Evening {today} · tonight's harbor"
   wait(3m)
   tab.reload()
-  expect tab.texts(css("#evening")) == ["Evening {today + 1} · tonight's harbor"]
+  expect heading(tab) == "Evening {today + 1} · tonight's harbor"
 }
 
 test "midnight doesn't interrupt a game, and the logbook then leads to the new evening" {
@@ -61,7 +62,7 @@ test "midnight doesn't interrupt a game, and the logbook then leads to the new e
   expect tab.is_visible("Turn 3 of 12") and tab.has_text(css("#evening"), "Evening {today}")
   tab.click("Logbook")
   tab.click("Play tonight's")
-  expect tab.texts(css("#evening")) == ["Evening {today + 1} · tonight's harbor"]
+  expect heading(tab) == "Evening {today + 1} · tonight's harbor"
   expect tab.is_visible("Turn 1 of 12")
 }
 
@@ -115,10 +116,7 @@ test "a save from the first version, and a link to the last evening, still mean 
   expect swells_with(tab, ".passage")
     == [3, 5, 7, 9, 12, 15, 17, 19, 20, 24, 25, 26, 28, 30, 31, 33, 34, 35]
   expect tab.is_visible("Turn 4 of 12") and score(tab)[..2] == ["18", "4/18"]
-  for face in 1..=6 {
-    expect tab.is_visible("Pick up the {face}") == (face is 1 | 3 | 5)
-  }
-
+  expect dice_in_tray(tab) == [1, 3, 5]
   tab.click("Logbook")
   expect tab.texts(css("tbody td")) == ["No. 999999", "Pilot", "9/18", "60", "100", ""]
 }

@@ -37,6 +37,21 @@ pub fn place(tab: BrowserTab, face: Int, buoy: Str) {
   wait(2s)
 }
 
+// Presses Tab until a control has the focus.
+pub fn tab_to(tab: BrowserTab, label: Str, most_presses: Int = 20) {
+  for _ in 0..most_presses {
+    if not tab.is_focused(label) { tab.press("tab") }
+  }
+
+  expect tab.is_focused(label)
+}
+
+pub fn heading(tab: BrowserTab) -> Text { tab.texts(css("#evening")).join("") }
+
+pub fn dice_in_tray(tab: BrowserTab) -> List<Int> {
+  [1, 2, 3, 4, 5, 6].filter(face => tab.is_visible("Pick up the {face}"))
+}
+
 pub fn prompt(tab: BrowserTab) -> Text { tab.texts(css(".prompt h2, .prompt p")).join(" ") }
 
 pub fn score(tab: BrowserTab) -> List<Text> { tab.texts(css("#coins, #boats, #target")) }
@@ -93,10 +108,7 @@ pub fn play_best(tab: BrowserTab, game: Str = "evening 1") {
 // Evening 1, after the first four of the eleven moves.
 pub fn expect_turn_5(tab: BrowserTab) {
   expect tab.is_visible("Turn 5 of 12") and score(tab) == ["26", "4/16", "106"]
-  for face in 1..=6 {
-    expect tab.is_visible("Pick up the {face}") == (face is 2 | 5 | 6)
-  }
-
+  expect dice_in_tray(tab) == [2, 5, 6]
   expect shows_no_review(tab)
   expect Buoy.all.map(buoy => swells_with(tab, "#lane-{buoy.name} .dot"))
     == [[], [10, 16], [4, 7, 10, 13], [7, 10, 13, 16], [1, 5, 9]]
