@@ -1,15 +1,12 @@
 // Where a best try's coins went, and working on from one of its turns.
-import json
 import test_tabs { BoundingBox, BrowserTab, css, open_tab, wait }
 import ./audio/speaker { Speaker }
-import ./rules/boat { Takings }
-import ./rules/evening { Evening }
-import ./rules/game { Move }
-import ./rules/logbook { Entry, Logbook, Outcome }
+import ./rules/logbook { Logbook }
 import ./support/helpers {
-  SilentSpeaker, costs, dice_in_tray, expect_turn_5, logbook_after, open_with, place, play,
-  play_best, prompt, review, score, shows_no_review, swells_with, tab_to,
+  SilentSpeaker, costs, dice_in_tray, expect_turn_5, place, play, play_best, prompt, review, score,
+  shows_no_review, swells_with, tab_to,
 }
+import ./support/planting { logbook_after, old_logbook, open_with, plant, saved_in }
 import ./support/tries {
   eleven_moves, moves_of, regatta_try_of_24, try_of_106, try_of_108, try_of_37, try_of_95,
 }
@@ -69,7 +66,7 @@ test "the best try can be gone back into, however little of the latest has been 
   tab.click("Go back to turn 12")
   if is_under_way { tab.click("Go back anyway") }
   expect score(tab) == ["95", "15/16", "106"] and dice_in_tray(tab) == [1, 3, 5]
-  expect tab.stored(:unsent, "logbook") == logbook_after([try_of_95, eleven_moves])
+  expect saved_in(tab) == logbook_after([try_of_95, eleven_moves])
   place(tab, 5, "tern")
   play_best(tab)
   expect prompt(tab) == "Your best try It took 106 coins from 16/16 boats."
@@ -79,7 +76,7 @@ test "the best try can be gone back into, however little of the latest has been 
 test "a regatta's best try leads back to its own turn from an evening, which is left alone" {
   set_time_limit(120s)
   tab = open_after_95_and_37()
-  evenings = tab.stored(:unsent, "logbook")
+  evenings = saved_in(tab)
   tab.click("Go to regatta 1")
   play(tab, regatta_try_of_24)
   for label in ["Try again", "Go to evening 1"] { tab.click(label) }
@@ -92,7 +89,7 @@ test "a regatta's best try leads back to its own turn from an evening, which is 
   tab.click("Go back to turn 7")
   expect tab.address() == "/?regatta=1" and tab.is_visible("Turn 7 of 12")
   expect score(tab) == ["11", "3/23", "75"] and dice_in_tray(tab) == [1, 4, 5]
-  expect tab.stored(:unsent, "logbook") == evenings
+  expect saved_in(tab) == evenings
 }
 
 test "a regatta's best try leads to the regatta, even from an evening's address that names it" {
@@ -132,9 +129,9 @@ test "a best try's tab that has missed another's moves saves nothing, and shows 
   play_best(tab)
   has_new_best = each(false, true)
   missed = logbook_after([try_of_95, if has_new_best { try_of_106 } else { moves_of("4 whale") }])
-  tab.store(:unsent, "logbook", missed, is_heard: false)
+  plant(tab, missed, is_heard: false)
   tab.click("Go back to turn 5")
-  expect tab.stored(:unsent, "logbook") == missed
+  expect saved_in(tab) == missed
   if has_new_best {
     expect prompt(tab) == "Your best try It took 106 coins from 16/16 boats."
   } else {
@@ -142,16 +139,8 @@ test "a best try's tab that has missed another's moves saves nothing, and shows 
   }
 }
 
-// What an earlier version saved, when a best score had no dice of its own.
-fn old_save_of_95(latest: List<Move>) -> Text {
-  var book = Logbook {}
-  best = Outcome { taken: Takings { boats: 15, coins: 95 }, target: Evening(1).target() }
-  book.entries[1] = Entry { moves: latest, best }
-  json.encode(book)
-}
-
 test "going back from an old save's only finished game keeps it as the best try" {
-  tab = open_with(old_save_of_95(try_of_95))
+  tab = open_with(old_logbook(try_of_95, 15, 95), slot: :old_version)
   play_best(tab)
   tab.click("Go back to turn 5")
   expect_turn_5(tab)
@@ -160,21 +149,21 @@ test "going back from an old save's only finished game keeps it as the best try"
 }
 
 test "an old best score with no dice has no costs, even at the best try's address" {
-  tab = open_with(old_save_of_95(eleven_moves[..4]))
+  tab = open_with(old_logbook(eleven_moves[..4], 15, 95), slot: :old_version)
   tab.visit("/?evening=1#best")
   expect_turn_5(tab)
 }
 
 test "a question about starting over can't be answered from the best try" {
   tab = open_with(logbook_after([try_of_95, eleven_moves[..4]]))
-  saved = tab.stored(:unsent, "logbook")
+  saved = saved_in(tab)
   play_best(tab)
   tab.back()
   tab.click("Start over")
   expect tab.is_visible("Clear the harbor")
   tab.forward()
   expect not tab.is_visible("Clear the harbor")
-  expect tab.is_visible("Your best try") and tab.stored(:unsent, "logbook") == saved
+  expect tab.is_visible("Your best try") and saved_in(tab) == saved
 }
 
 test "the keys alone can go back from the best try, and then play on" {
@@ -286,7 +275,7 @@ test "another tab's moves don't move the chart of a best try, and the way out sh
   expect shows_cost_of(tab, 4)
   scroll_away(tab, -200.0)
   left = tab.bounding_box(css(".sheet")).x
-  tab.store(:unsent, "logbook", logbook_after([try_of_37, eleven_moves]))
+  plant(tab, logbook_after([try_of_37, eleven_moves]))
   wait(100ms)
   expect tab.bounding_box(css(".sheet")).x == left
   if each(true, false) {
@@ -309,13 +298,13 @@ test "a tab that has missed a new best try shows it silently, and doesn't ask ab
   tab = open_after_95_and_37()
   play_best(tab)
   missed = logbook_after([try_of_95, try_of_106, moves_of("1 gull")])
-  tab.store(:unsent, "logbook", missed, is_heard: false)
+  plant(tab, missed, is_heard: false)
   tab.click("Go back to turn 5")
   played = Speaker.play.calls.size
   wait(2s)
   expect tab.count(css("dialog")) == 0 and Speaker.play.calls.size == played
   expect prompt(tab) == "Your best try It took 106 coins from 16/16 boats."
-  expect tab.stored(:unsent, "logbook") == missed
+  expect saved_in(tab) == missed
 }
 
 // README.md gives this as a limit.
@@ -326,7 +315,7 @@ test "a best try whose address is entered again takes a second press to leave" {
   tab.click("Go back to turn 5")
   wait(100ms)
   expect tab.is_visible("Your best try")
-  expect tab.stored(:unsent, "logbook") == logbook_after([try_of_95, try_of_95[..4]])
+  expect saved_in(tab) == logbook_after([try_of_95, try_of_95[..4]])
   tab.click("Back to your latest try")
   expect_turn_5(tab)
 }

@@ -1,5 +1,5 @@
 // Playing an evening's best try from the logbook.
-import test_tabs { BrowserTab, css, open_blank_tab, open_tab, wait }
+import test_tabs { BrowserTab, css, open_tab, wait }
 import ./audio/speaker { Speaker }
 import ./rules/evening { Evening }
 import ./rules/logbook { Logbook }
@@ -7,7 +7,8 @@ import ./support/helpers {
   SilentSpeaker, begin_turn, heading, notation, open_at_last_turn, place, play, play_best, prompt,
   score, swells_with, tab_to,
 }
-import ./support/tries { eleven_moves }
+import ./support/planting { logbook_after, old_logbook, open_with, saved_in }
+import ./support/tries { eleven_moves, try_of_106, try_of_95 }
 
 with test_tabs, Speaker = SilentSpeaker {}
 
@@ -45,7 +46,7 @@ type Exit = by_button | by_going_back | by_reloading | by_logbook
 test "the best try is shown and played, and every way out leads to the latest try, unchanged" {
   set_time_limit(120s)
   tab = open_on_second_try()
-  saved = tab.stored(:unsent, "logbook")
+  saved = saved_in(tab)
   expect_perfect_best(tab)
   tab.click("Play the chimes")
   wait(1s)
@@ -61,13 +62,13 @@ test "the best try is shown and played, and every way out leads to the latest tr
   expect Speaker.play.calls.size == played and tab.address() == "/?evening=1"
   expect tab.is_visible("Turn 2 of 12") and score(tab) == ["0", "0/16", "106"]
   expect swells_with(tab, "#lane-gull .dot") == List.filled_by(12, i => i + 1)
-  expect tab.count(css(".dot")) == 12 and tab.stored(:unsent, "logbook") == saved
+  expect tab.count(css(".dot")) == 12 and saved_in(tab) == saved
 }
 
 test "nothing can be placed or cleared while the best try is showing" {
   set_time_limit(120s)
   tab = open_on_second_try()
-  saved = tab.stored(:unsent, "logbook")
+  saved = saved_in(tab)
   expect tab.is_visible("Start over")
   tab.click("Pick up the 3")
   play_best(tab)
@@ -75,7 +76,7 @@ test "nothing can be placed or cleared while the best try is showing" {
   for key in ["3", "down"] { tab.press(key) }
   for target in ["#lane-seal", "#buoy-seal"] { tab.double_click(css(target)) }
   for label in ["Pick up the 3", "Start over", "Try again"] { expect not tab.is_visible(label) }
-  expect tab.count(css(".ghost-dot")) == 0 and tab.stored(:unsent, "logbook") == saved
+  expect tab.count(css(".ghost-dot")) == 0 and saved_in(tab) == saved
 }
 
 test "the best try plays from swell 1, whatever was sounding or showing" {
@@ -131,22 +132,8 @@ test "another tab's moves don't disturb the best try, until they replace it" {
   expect prompt(tab) == "Your best try It took 106 coins from 16/16 boats."
 }
 
-// Opens what an earlier version saved: the eleven moves, a 5 on this buoy, and a best with no dice.
-fn open_old_save(last: Str, coins: Int) -> BrowserTab {
-  moves = eleven_moves.map(move => `{"face":` + "{move.face}" + `,"buoy":"` + move.buoy.name + `"}`)
-  text = `{"entries":[[1,{"moves":[ELEVEN,{"face":5,"buoy":"LAST"}],"best":{"taken":{"boats":16,"coins":COINS},"target":{"boats":16,"coins":106}}}]]}`
-  tab = open_blank_tab()
-  tab.store(
-    :local,
-    "logbook",
-    text.replace("ELEVEN", moves.join(",")).replace("LAST", last).replace("COINS", "{coins}"),
-  )
-  tab.visit("/?evening=1")
-  tab
-}
-
 test "an old save's finished game is its best try, even once it's been begun again" {
-  tab = open_old_save("tern", 106)
+  tab = open_with(old_logbook(try_of_106, 16, 106), slot: :old_version)
   if each(true, false) {
     tab.click("Try again")
     tab.reload()
@@ -165,7 +152,7 @@ fn expect_104_without_chimes(tab: BrowserTab) {
 
 test "an old best score with no dice has no chimes until a try equals it" {
   set_time_limit(120s)
-  tab = open_old_save("gull", 104)
+  tab = open_with(old_logbook(try_of_95, 16, 104), slot: :old_version)
   for last_face in [1, 3] {
     expect_104_without_chimes(tab)
     tab.click("Try again")
@@ -190,7 +177,7 @@ test "the best try can be played and left by the keys alone" {
 
 test "on a phone that's 360 wide, the best try's controls fit and take a finger" {
   set_time_limit(120s)
-  tab = open_old_save("tern", 106)
+  tab = open_with(logbook_after([try_of_106]))
   tab.resize(360, 740)
   tab.set_reduced_motion(true)
   tab.tap("Logbook")

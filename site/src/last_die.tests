@@ -1,13 +1,13 @@
 // A player who places a twelfth die gets that try's ending and chimes, however they came to it.
 import clock { FakeClock }
-import json
 import test_tabs { BrowserTab, css, open_tab, wait }
 import ./audio/speaker { Speaker }
 import ./rules/evening { Evening, Kind, deal }
-import ./rules/game { Game, Move }
-import ./rules/logbook { Entry, Logbook }
+import ./rules/game { Move }
+import ./rules/logbook { Logbook }
 import ./support/helpers { SilentSpeaker, heading, place, play, play_best, prompt }
-import ./support/tries { regatta_try_of_24, try_of_95 }
+import ./support/planting { logbook_after, logbook_with, plant, saved_in, slot_for }
+import ./support/tries { regatta_try_of_24, target_moves, try_of_95 }
 
 // 23:00 UTC on January 8, 2027.
 with Clock = FakeClock { ms: 1_799_449_200_000 }, test_tabs, Speaker = SilentSpeaker {}
@@ -44,12 +44,12 @@ test "so does a regatta" {
 test "tonight's evening has its ending, though Back led to it from last night's best try" {
   set_time_limit(120s)
   tab = open_tab("/")
-  play(tab, Game.of_harbormaster(Evening(8)).moves())
+  play(tab, target_moves(8))
   play_best(tab, game: "evening 8")
   wait(1h)
   for label in ["Logbook", "Play tonight's"] { tab.click(label) }
   tab.back()
-  moves = Game.of_harbormaster(Evening(9)).moves()
+  moves = target_moves(9)
   play(tab, moves[..11])
   expect ending_after(tab, moves[11]).starts_with("Harbormaster You took")
 }
@@ -76,11 +76,9 @@ fn follow(tab: BrowserTab, step: Step) {
 // The route starts just after midnight, on last night's best try. No other game has one.
 test "whatever route leads to a game, its twelfth die is followed by its ending and its chimes" {
   set_time_limit(120s)
-  var books = [Logbook {}, Logbook {}]
-  expect books[0].record(Game.of_harbormaster(Evening(8)), [])
   tab = open_tab("/?regatta=9")
   tab.visit("/")
-  tab.store(:unsent, "logbook", json.encode(books[0]))
+  plant(tab, logbook_after([target_moves(8)], number: 8))
   play_best(tab, game: "evening 8")
   wait(1h)
   for _ in 0..2 { follow(tab, each(Step.all)) }
@@ -91,10 +89,8 @@ test "whatever route leads to a game, its twelfth die is followed by its ending 
   // Another tab plays the first eleven turns of whichever game that is.
   words = heading(tab).words().list()
   kind = if words[0] == "Evening" { Kind.evening } else { :regatta }
-  game = Game.of_harbormaster(deal(kind, words[1].to_int() else panic("it has no number")))
-  edit book = books[Int(kind)]
-  book.entries.get_or_insert(game.evening.number, Entry {}).moves = game.moves()[..11]
-  tab.store(:unsent, ["logbook", "regattas"][Int(kind)], json.encode(book))
-  expect ending_after(tab, game.moves()[11])
-    .contains("You took {game.evening.target().coins} coins")
+  (number, slot) = (words[1].to_int() else panic("it has no number"), slot_for(kind))
+  moves = target_moves(number, kind: kind)
+  plant(tab, logbook_with(moves[..11], number: number, over: saved_in(tab, slot: slot)), slot: slot)
+  expect ending_after(tab, moves[11]).contains("You took {deal(kind, number).target().coins} coins")
 }

@@ -1,13 +1,11 @@
 // A try that's under way loses a die only if the player agrees to that.
-import json
 import test_tabs { BrowserTab, css, open_tab, wait }
 import ./audio/speaker { Speaker }
 import ./rules/evening { Kind, deal }
-import ./rules/game { Game, Move }
+import ./rules/game { Move }
 import ./rules/logbook { Logbook }
-import ./support/helpers {
-  SilentSpeaker, expect_turn_5, logbook_after, open_with, place, play, play_best, score,
-}
+import ./support/helpers { SilentSpeaker, expect_turn_5, place, play, play_best, score }
+import ./support/planting { logbook_after, logbook_with, open_with, plant, saved_in, slot_for }
 import ./support/tries {
   eleven_moves, regatta_try_of_24, try_of_106, try_of_108, try_of_37, try_of_95,
 }
@@ -34,13 +32,13 @@ test "going back from the best try asks before it replaces a try that's under wa
   tab = open_with(logbook_after([try_of_95]))
   tab.click("Try again")
   play(tab, try_of_108[..11])
-  saved = tab.stored(:unsent, "logbook")
+  saved = saved_in(tab)
   play_best(tab)
   tab.click("Go back to turn 5")
   expect turn_asked_about(tab) == 12
   if each(true, false) { tab.click("Cancel") } else { tab.press("escape") }
   expect turn_asked_about(tab) is none and tab.is_visible("Your best try")
-  expect tab.is_visible("Stop the chimes") and tab.stored(:unsent, "logbook") == saved
+  expect tab.is_visible("Stop the chimes") and saved_in(tab) == saved
   tab.click("Back to your latest try")
   expect is_on(tab, 12, 97)
   tab.reload()
@@ -94,10 +92,9 @@ test "agreeing saves nothing once another tab has finished a better try, which t
   play_best(tab)
   tab.click("Go back to turn 5")
   better = logbook_after([try_of_95, try_of_106])
-  tab.store(:unsent, "logbook", better, is_heard: each(true, false))
+  plant(tab, better, is_heard: each(true, false))
   tab.click(agree)
-  expect tab.is_visible("It took 106 coins from 16/16 boats.")
-    and tab.stored(:unsent, "logbook") == better
+  expect tab.is_visible("It took 106 coins from 16/16 boats.") and saved_in(tab) == better
 }
 
 test "the browser's Back declines" {
@@ -122,37 +119,23 @@ test "a try that there's no room to save is asked about too, and outlasts declin
   expect_turn_5(tab)
 }
 
-// A logbook with this finished game as its best try, and these moves as its latest.
-fn saved_with(best: Game, latest: [Move]) -> Text {
-  var book = Logbook {}
-  expect book.record(best, [])
-  book.entries[1].moves = latest
-  json.encode(book)
-}
-
 // The latest try has `placed` dice. They're the best try's, but for the one after the first
 // `alike`.
 test "whatever the latest try is, it's asked about just if it's at stake, and goes only on a yes" {
   set_time_limit(120s)
   (kind, was_missed, kept) = (each(Kind.all), each(false, true), 3)
   (placed, alike) = each((0, 12), (2, 2), (3, 3), (12, 0), (1, 0), (3, 2), (4, 4), (11, 11))
-  (slot, dice) = if kind is :evening {
-    ("logbook", try_of_37)
-  } else {
-    ("regattas", regatta_try_of_24)
-  }
-
-  best = Game(deal(kind, 1), dice)
-  var moves = best.moves()
+  (slot, best) = (slot_for(kind), if kind is :evening { try_of_37 } else { regatta_try_of_24 })
+  saved = logbook_after([best], kind: kind)
+  var moves = copy best
   if alike < 12 {
-    moves[alike].face = best.evening.rolls[alike].filter(face => face != moves[alike].face)[0]
+    moves[alike].face = deal(kind, 1).rolls[alike].filter(face => face != moves[alike].face)[0]
   }
 
-  tab = open_tab(if kind is :evening { "/?evening=1" } else { "/?regatta=1" })
-  tab.store(:unsent, slot, saved_with(best, []))
+  tab = open_with(logbook_with([], over: saved), slot: slot)
   play_best(tab, game: "{kind.name} 1")
   var latest: List<Move> = moves[..placed]
-  tab.store(:unsent, slot, saved_with(best, latest), is_heard: not was_missed)
+  plant(tab, logbook_with(latest, over: saved), slot: slot, is_heard: not was_missed)
   tab.click("Go back to turn {kept + 1}")
 
   is_at_stake = 1 <= placed <= 11 and (placed > kept or alike < placed)
@@ -166,7 +149,7 @@ test "whatever the latest try is, it's asked about just if it's at stake, and go
   if is_at_stake {
     if moves_on {
       latest = moves[..placed + 1]
-      tab.store(:unsent, slot, saved_with(best, latest), is_heard: not was_missed)
+      plant(tab, logbook_with(latest, over: saved), slot: slot, is_heard: not was_missed)
     }
 
     tab.click(if agrees { agree } else { "Cancel" })
@@ -174,8 +157,8 @@ test "whatever the latest try is, it's asked about just if it's at stake, and go
 
   wait(100ms)
   goes_back = if is_at_stake { agrees and not moves_on } else { not was_missed or placed == 0 }
-  if goes_back { latest = best.moves()[..kept] }
-  expect tab.stored(:unsent, slot) == saved_with(best, latest)
+  if goes_back { latest = best[..kept] }
+  expect saved_in(tab, slot: slot) == logbook_with(latest, over: saved)
   expect tab.is_visible("Your best try") == (is_at_stake and not agrees)
   if not tab.is_visible("Your best try") {
     expect tab.is_visible(

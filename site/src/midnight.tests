@@ -1,12 +1,12 @@
 // Which evening a tab opens once the date has changed, with none in its address.
 import clock { FakeClock }
-import json
 import test_tabs { BrowserTab, open_blank_tab, wait }
 import ./audio/speaker { Speaker }
 import ./rules/evening { Evening }
-import ./rules/game { Game }
 import ./rules/logbook { Logbook }
 import ./support/helpers { SilentSpeaker, heading, place, score }
+import ./support/planting { logbook_after, plant }
+import ./support/tries { target_moves }
 
 // 23:58 UTC on January 8, 2027.
 const two_minutes_to_midnight = 1_799_452_680_000
@@ -30,13 +30,6 @@ fn begin_evening_8() -> BrowserTab {
 
 fn expect_evening_9(tab: BrowserTab) {
   expect heading(tab) == "Evening 9 · tonight's harbor" and tab.is_visible("Turn 1 of 12")
-}
-
-// Saves this many turns of evening 8, as another tab would.
-fn save_turns(tab: BrowserTab, turns: Int, is_heard: Bool = true) {
-  var book = Logbook {}
-  expect book.record(Game(Evening(8), Game.of_harbormaster(Evening(8)).moves()[..turns]), [])
-  tab.store(:unsent, "logbook", json.encode(book), is_heard: is_heard)
 }
 
 test "a reload returns to a game that's under way, however much later" {
@@ -66,7 +59,7 @@ test "a new tab and the logbook lead to tonight's, and the game under way isn't 
 test "a reload returns just if a die is placed and the game isn't finished, whoever played it" {
   tab = open_at("/")
   turns = each(0, 1, 11, 12)
-  save_turns(tab, turns, is_heard: each(true, false))
+  plant(tab, logbook_after([target_moves(8)[..turns]], number: 8), is_heard: each(true, false))
   wait(7m)
   tab.reload()
   if turns is 0 | 12 {
@@ -78,11 +71,11 @@ test "a reload returns just if a die is placed and the game isn't finished, whoe
 
 test "a game that was returned to gives way once it's finished or cleared" {
   tab = open_at("/")
-  save_turns(tab, 11)
+  plant(tab, logbook_after([target_moves(8)[..11]], number: 8))
   wait(7m)
   tab.reload()
   if each(true, false) {
-    last = Game.of_harbormaster(Evening(8)).moves()[11]
+    last = target_moves(8)[11]
     place(tab, last.face, last.buoy.name)
   } else {
     for label in ["Start over", "Clear the harbor"] { tab.click(label) }
@@ -95,7 +88,7 @@ test "a game that was returned to gives way once it's finished or cleared" {
 
 test "looking at the best try doesn't tie a finished evening to the tab" {
   tab = open_at("/")
-  save_turns(tab, 12)
+  plant(tab, logbook_after([target_moves(8)], number: 8))
   for label in ["Logbook", "Play your best try at evening 8"] { tab.click(label) }
   if each(true, false) { tab.click("Back to your latest try") }
   wait(7m)

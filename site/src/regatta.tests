@@ -1,15 +1,15 @@
 // Opening, playing and saving a regatta.
-import json
 import test_tabs { BrowserTab, css, open_blank_tab, open_tab, role, wait }
 import ./audio/speaker { Speaker }
 import ./rules/buoy { Buoy }
 import ./rules/evening { Evening }
 import ./rules/game { Move }
-import ./rules/logbook { Entry, Logbook }
+import ./rules/logbook { Logbook }
 import ./support/helpers {
   SilentSpeaker, begin_turn, costs, dice_in_tray, heading, open_at_last_turn, place, play, prompt,
   score, swells_with,
 }
+import ./support/planting { logbook_with, open_with, plant, saved_in }
 import ./support/tries {
   moves_of, regatta_try_of_52, regatta_try_of_73, regatta_try_of_75, try_of_37,
 }
@@ -95,17 +95,16 @@ test "playing either kind of game leaves what's saved for the other as it was" {
   set_time_limit(120s)
   (evening, regatta) = (open_at_last_turn(), open_tab("/?regatta=1"))
   place(evening, 5, "tern")
-  evenings = evening.stored(:unsent, "logbook")
+  evenings = saved_in(evening)
   place(regatta, 1, "tern")
   place(regatta, 2, "whale")
-  expect evening.stored(:unsent, "logbook") == evenings and evening.is_visible("Stop the chimes")
+  expect saved_in(evening) == evenings and evening.is_visible("Stop the chimes")
 
-  regattas = regatta.stored(:unsent, "regattas")
+  regattas = saved_in(regatta, slot: :regattas)
   regatta.click("Pick up the 5")
   evening.click("Go back to turn 5")
   wait(100ms)
-  expect regatta.stored(:unsent, "regattas") == regattas
-    and prompt(regatta).starts_with("Put the 5")
+  expect saved_in(regatta, slot: :regattas) == regattas and prompt(regatta).starts_with("Put the 5")
   for tab in [evening, regatta] { tab.reload() }
   expect evening.is_visible("Turn 5 of 12") and regatta.is_visible("Turn 3 of 12")
 }
@@ -121,29 +120,18 @@ test "two tabs play one regatta, and a die held in one is dropped when the other
 
 test "a tab that slept through another's moves in a regatta catches up" {
   tab = open_tab("/?regatta=1")
-  var book = Logbook {}
-  book.entries[1] = Entry { moves: moves_of("1 tern, 2 whale") }
-  tab.store(:unsent, "regattas", json.encode(book), is_heard: false)
+  missed = logbook_with(moves_of("1 tern, 2 whale"))
+  plant(tab, missed, slot: :regattas, is_heard: false)
   place(tab, 4, "gull")
-  expect tab.is_visible("Turn 3 of 12") and tab.stored(:unsent, "regattas") == json.encode(book)
+  expect tab.is_visible("Turn 3 of 12") and saved_in(tab, slot: :regattas) == missed
 }
 
 test "damage to the saved regattas is reported, and costs no evening" {
   tab = open_at_last_turn()
-  tab.store(:unsent, "regattas", "]")
+  plant(tab, "]", slot: :regattas)
   tab.reload()
   expect tab.is_visible("Some of your saved regattas couldn't be read.")
   expect tab.is_visible("Turn 12 of 12")
-}
-
-// Opens regatta 1 with these moves saved.
-fn open_regatta_after(moves: [Move]) -> BrowserTab {
-  var book = Logbook {}
-  book.entries[1] = Entry { moves }
-  tab = open_tab("/?regatta=1")
-  tab.store(:unsent, "regattas", json.encode(book))
-  tab.reload()
-  tab
 }
 
 // The moves that the chart shows, by the dot that each die has on the swell when it's placed.
@@ -163,11 +151,10 @@ fn moves_shown(tab: BrowserTab) -> List<Move> {
 
 test "the best dice, played by hand, take the target and are perfect, but miss some boats" {
   set_time_limit(120s)
-  tab = open_regatta_after(
-    moves_of(
-      "4 seal, 5 gull, 4 tern, 3 whale, 6 puffin, 5 seal, 4 gull, 6 tern, 3 whale, 3 puffin, 6 seal, 4 gull"
-    )
+  poor_try = moves_of(
+    "4 seal, 5 gull, 4 tern, 3 whale, 6 puffin, 5 seal, 4 gull, 6 tern, 3 whale, 3 puffin, 6 seal, 4 gull"
   )
+  tab = open_with(logbook_with(poor_try), slot: :regattas)
   expect tab.count(css(".cost")) > 0 and not tab.is_visible("Harbormaster's dice")
   tab.click("Best dice")
   expect tab.is_visible("Best") and score(tab)[0] == "75" and tab.count(css(".cost")) == 0
@@ -180,7 +167,7 @@ test "the best dice, played by hand, take the target and are perfect, but miss s
 }
 
 test "a regatta's costs lead back to its own turns" {
-  tab = open_regatta_after(regatta_try_of_52)
+  tab = open_with(logbook_with(regatta_try_of_52), slot: :regattas)
   expect prompt(tab) == "Pilot You took 52 coins, 23 short of the target."
   expect costs(tab) == ["Turn 1 cost 23"]
   tab.click("Go back to turn 1")
@@ -188,7 +175,7 @@ test "a regatta's costs lead back to its own turns" {
 }
 
 test "a regatta's result names it and links to it, and its ending offers another" {
-  tab = open_regatta_after(regatta_try_of_75)
+  tab = open_with(logbook_with(regatta_try_of_75), slot: :regattas)
   tab.click("Copy result")
   wait(100ms)
   copied = tab.copied() else ""
@@ -227,7 +214,7 @@ test "a regatta has its own line in the logbook, and the kind that's showing com
 
 test "a regatta's best try outlasts going back, and plays from the logbook of either kind" {
   set_time_limit(120s)
-  tab = open_regatta_after(regatta_try_of_52[..11])
+  tab = open_with(logbook_with(regatta_try_of_52[..11]), slot: :regattas)
   place(tab, 1, "tern")
   tab.click("Go back to turn 1")
   if each(true, false) { tab.click("Go to evening 1") }
@@ -243,7 +230,7 @@ test "a regatta's best try outlasts going back, and plays from the logbook of ei
 }
 
 test "the logbook ranks a regatta by a regatta's marks" {
-  tab = open_regatta_after(regatta_try_of_75[..11])
+  tab = open_with(logbook_with(regatta_try_of_75[..11]), slot: :regattas)
   place(tab, 1, "tern")
   tab.click("Logbook")
   expect tab.texts(css("tbody td")) == ["Regatta 1", "Legend of the Sound", "16/23", "75", "75", ""]
@@ -251,7 +238,7 @@ test "the logbook ranks a regatta by a regatta's marks" {
 
 test "a regatta survives being used at random" {
   set_time_limit(3m)
-  open_regatta_after(regatta_try_of_52).run_random_steps(40)
+  open_with(logbook_with(regatta_try_of_52), slot: :regattas).run_random_steps(40)
 }
 
 test "a regatta is called one by an empty logbook, and by the question about starting over" {

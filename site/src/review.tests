@@ -1,13 +1,13 @@
 // Where a finished try's coins went.
-import json
 import test_tabs { BrowserTab, css, open_tab, wait }
 import ./audio/speaker { Speaker }
-import ./rules/logbook { Entry, Logbook }
+import ./rules/logbook { Logbook }
 import ./rules/swells { Turn }
 import ./support/helpers {
-  SilentSpeaker, begin_turn, costs, expect_turn_5, open_after, open_at_last_turn, place, play,
-  prompt, review, score, shows_no_review, swells_with, tab_to,
+  SilentSpeaker, begin_turn, costs, expect_turn_5, open_at_last_turn, place, play, prompt, review,
+  score, shows_no_review, swells_with, tab_to,
 }
+import ./support/planting { logbook_with, open_with, plant, saved_in }
 import ./support/tries { moves_of, try_of_100, try_of_108, try_of_37 }
 
 with test_tabs, Speaker = SilentSpeaker {}
@@ -36,14 +36,14 @@ test "a try that takes the target may still have cost some" {
 }
 
 test "a turn is charged for what it ruled out, even if those boats pass much later" {
-  tab = open_after(try_of_37)
+  tab = open_with(logbook_with(try_of_37))
   expect score(tab)[0] == "37"
   expect costs(tab)
     == ["Turn 3 cost 21", "Turn 4 cost 35", "Turn 5 cost 3", "Turn 8 cost 8", "Turn 11 cost 4"]
 }
 
 test "a try that serves every boat may have cost some too" {
-  tab = open_after(try_of_100)
+  tab = open_with(logbook_with(try_of_100))
   expect score(tab)[..2] == ["100", "16/16"] and costs(tab) == ["Turn 1 cost 6", "Turn 5 cost 2"]
 }
 
@@ -100,7 +100,7 @@ test "going back opens that turn and keeps the best try, which the new one may t
 }
 
 test "going back to turn 1 gives an empty harbor" {
-  tab = open_after(try_of_100)
+  tab = open_with(logbook_with(try_of_100))
   tab.click("Go back to turn 1")
   expect tab.is_visible("Turn 1 of 12") and tab.count(css(".dot")) == 0
   expect score(tab) == ["0", "0/16", "106"]
@@ -129,11 +129,10 @@ test "another tab with the same ending goes back too, and falls silent" {
 
 test "a tab that has missed another's moves catches up, and doesn't go back over them" {
   tab = open_after_95()
-  var book = Logbook {}
-  book.entries[1] = Entry { moves: moves_of("1 gull") }
-  tab.store(:unsent, "logbook", json.encode(book), is_heard: false)
+  missed = logbook_with(moves_of("1 gull"))
+  plant(tab, missed, is_heard: false)
   tab.click("Go back to turn 5")
-  expect tab.is_visible("Turn 2 of 12") and tab.stored(:unsent, "logbook") == json.encode(book)
+  expect tab.is_visible("Turn 2 of 12") and saved_in(tab) == missed
 }
 
 test "the keys alone can go back, and then play on" {
@@ -147,7 +146,7 @@ test "the keys alone can go back, and then play on" {
 
 test "on a phone that's 360 wide, a finger can go back to either of two turns in a row" {
   set_time_limit(120s)
-  tab = open_after(try_of_37)
+  tab = open_with(logbook_with(try_of_37))
   tab.set_reduced_motion(true)
   tab.resize(360, 740)
   expect not tab.overflows_horizontally(css("html"))

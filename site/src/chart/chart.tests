@@ -1,11 +1,10 @@
-import json
 import random
-import test_tabs { BrowserTab, css, open_blank_tab, open_tab }
+import test_tabs { BrowserTab, css, open_tab }
 import ../audio/speaker { Speaker }
 import ../rules/evening { Evening, Number }
 import ../rules/game { Move }
-import ../rules/logbook { Entry, Logbook }
 import ../support/helpers { SilentSpeaker, place, score, swells_with }
+import ../support/planting { Slot, logbook_with, open_with }
 
 with test_tabs, Speaker = SilentSpeaker {}
 
@@ -89,15 +88,13 @@ test "the chart and the score agree with a plain model, in any turn of any eveni
   number: Number,
   turns: Turn,
   seed: Int,
+  is_old_save: Bool,
 ) {
   set_time_limit(3m)
   dealt = Evening(number)
   moves = random_moves(dealt, turns, seed)
-  var book = Logbook {}
-  book.entries[number] = Entry { moves }
-  tab = open_blank_tab()
-  tab.store(:local, "logbook", json.encode(book))
-  tab.visit("/?evening={number}")
+  slot = if is_old_save { Slot.old_version } else { :evenings }
+  tab = open_with(logbook_with(moves, number: number), slot: slot, number: number)
 
   rings = rings_by_hand(moves)
   expect tab.count(css(".dot")) == rings.size

@@ -1,10 +1,12 @@
 import json
-import test_tabs { BrowserTab, css, in_row, open_blank_tab, open_tab, wait }
+import test_tabs { BrowserTab, css, in_row, open_tab, wait }
 import ../audio/speaker { Speaker }
 import ../rules/evening { Evening }
 import ../rules/game { Game, Move }
 import ../rules/logbook { Logbook }
 import ../support/helpers { SilentSpeaker, open_at_last_turn, place, tab_to }
+import ../support/planting { evening_slots, logbook_with, open_with }
+import ../support/tries { moves_of }
 
 with test_tabs, Speaker = SilentSpeaker {}
 
@@ -33,13 +35,10 @@ test "the logbook shows a finished evening, even once it's been begun again" {
 
 const sound_entry = `{"moves":[{"face":4,"buoy":"whale"}],"best":{"taken":{"boats":9,"coins":70},"target":{"boats":16,"coins":106}}}`
 
-// Opens evening 1 with these entries saved, for the evenings from 1 on.
-fn open_with(entries: [Text]) -> BrowserTab {
+// A logbook's text with these entries, for the evenings from 1 on.
+fn logbook_of(entries: [Text]) -> Text {
   pairs = List.filled_by(entries.size, i => "[{i + 1},{entries[i]}]")
-  tab = open_blank_tab()
-  tab.store(:local, "logbook", `{"entries":[` + pairs.reversed().join(",") + "]}")
-  tab.visit("/?evening=1")
-  tab
+  `{"entries":[` + pairs.reversed().join(",") + "]}"
 }
 
 fn expect_evening_1_is_kept(tab: BrowserTab) {
@@ -53,13 +52,14 @@ fn expect_evening_1_is_kept(tab: BrowserTab) {
 
 test "an impossible die or score in one evening doesn't cost the others" {
   (sound, damaged) = each((`"face":4`, `"face":0`), ("106", "900000000000000000"))
-  expect_evening_1_is_kept(open_with([sound_entry, sound_entry.replace(sound, damaged)]))
+  logbook = logbook_of([sound_entry, sound_entry.replace(sound, damaged)])
+  expect_evening_1_is_kept(open_with(logbook, slot: each(evening_slots)))
 }
 
 test "the player is told if any of the logbook can't be read" {
   entry = each(sound_entry, `{"moves":7}`, "]")
-  expect open_with([sound_entry, entry]).is_visible("Some of your saved evenings couldn't be read.")
-    == (entry != sound_entry)
+  tab = open_with(logbook_of([sound_entry, entry]), slot: each(evening_slots))
+  expect tab.is_visible("Some of your saved evenings couldn't be read.") == (entry != sound_entry)
 }
 
 test "whichever part of other evenings is damaged, and however, a sound one is kept" {
@@ -70,11 +70,12 @@ test "whichever part of other evenings is damaged, and however, a sound one is k
   junk =
     each("null", "0", "-9223372036854775808", "9223372036854775807", "1.5", `"eel"`, "[]", `{}`)
   damaged = parts.map(part => sound_entry.replace(part, junk))
-  expect_evening_1_is_kept(open_with([sound_entry] + damaged))
+  logbook = logbook_of([sound_entry] + damaged)
+  expect_evening_1_is_kept(open_with(logbook, slot: each(evening_slots)))
 }
 
 test "a saved move that isn't allowed doesn't count as a turn" {
-  tab = open_with([`{"moves":[{"face":4,"buoy":"whale"},{"face":3,"buoy":"whale"}]}`])
+  tab = open_with(logbook_with(moves_of("4 whale, 3 whale")), slot: each(evening_slots))
   expect tab.is_visible("Turn 2 of 12")
   tab.visit("/?evening={each(1, 2)}")
   tab.click("Logbook")
@@ -102,9 +103,11 @@ fn moves_with(flaw: Flaw, dealt: Evening, count: Int) -> List<Move> {
 test "whatever moves are saved, the logbook names the turn on which the evening opens" {
   set_time_limit(120s)
   (flaw, counts) = (each(Flaw.all), [2, 11, 12, 13])
-  tab = open_with(List.filled_by(counts.size, i => {
+  entries = List.filled_by(counts.size, i => {
     json.encode(Entry { moves: moves_with(flaw, Evening(i + 1), counts[i]) })
-  }))
+  })
+
+  tab = open_with(logbook_of(entries), slot: each(evening_slots))
 
   for number in 1..=counts.size {
     tab.click("Logbook")
@@ -122,11 +125,9 @@ fn open_after_finishing(count: Number, width: Int, height: Int) -> BrowserTab {
     expect book.record(Game.of_harbormaster(Evening(number)), [])
   }
 
-  tab = open_blank_tab()
-  tab.store(:local, "logbook", json.encode(book))
+  tab = open_with(json.encode(book))
   tab.set_reduced_motion(true)
   tab.resize(width, height)
-  tab.visit("/?evening=1")
   tab
 }
 

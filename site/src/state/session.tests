@@ -2,12 +2,12 @@ import json
 import test_tabs { BrowserTab, css, open_blank_tab, open_tab, wait }
 import ../audio/speaker { Speaker }
 import ../rules/evening { Evening }
-import ../rules/logbook { Entry }
 import ../support/helpers {
   SilentSpeaker, begin_turn, dice_in_tray, heading, notation, open_at_last_turn, place, prompt,
   score, swells_with,
 }
-import ../support/tries { eleven_moves }
+import ../support/planting { logbook_with, open_with, plant, saved_in }
+import ../support/tries { eleven_moves, moves_of, target_moves }
 
 with test_tabs, Speaker = SilentSpeaker {}
 
@@ -100,19 +100,18 @@ test "the game goes on when it can't be saved" {
 test "a damaged save, or one with a die that wasn't rolled, gives a fresh game" {
   tab = open_tab("/?evening=1")
   place(tab, 4, "whale")
-  text = tab.stored(:unsent, "logbook") else panic("nothing was saved")
-  tab.store(:unsent, "logbook", text.replace(`"face":4`, each(`"face":6`, `"face":0`, "]")))
+  text = saved_in(tab) else panic("nothing was saved")
+  plant(tab, text.replace(`"face":4`, each(`"face":6`, `"face":0`, "]")))
   tab.reload()
   expect tab.is_visible("Turn 1 of 12")
 }
 
 // The rules' tests run as native code, so this also shows that the page deals as they do.
 test "a save from the first version, and a link to the last evening, still mean the same" {
-  tab = open_blank_tab()
   moves = `[{"face":2,"buoy":"gull"},{"face":5,"buoy":"tern"},{"face":5,"buoy":"puffin"}]`
   best = `{"taken":{"boats":9,"coins":60},"target":{"boats":18,"coins":100}}`
-  tab.store(:local, "logbook", `{"entries":[[999999,{"moves":` + moves + `,"best":` + best + "}]]}")
-  tab.visit("/?evening=999999")
+  text = `{"entries":[[999999,{"moves":` + moves + `,"best":` + best + "}]]}"
+  tab = open_with(text, slot: :old_version, number: 999_999)
   expect swells_with(tab, ".passage")
     == [3, 5, 7, 9, 12, 15, 17, 19, 20, 24, 25, 26, 28, 30, 31, 33, 34, 35]
   expect tab.is_visible("Turn 4 of 12") and score(tab)[..2] == ["18", "4/18"]
@@ -124,9 +123,8 @@ test "a save from the first version, and a link to the last evening, still mean 
 test "a tab that slept through another's moves catches up, and doesn't save over them" {
   tab = open_tab("/?evening=1")
   place(tab, 4, "whale")
-  var book = Logbook {}
-  book.entries[1] = Entry { moves: eleven_moves }
-  tab.store(:unsent, "logbook", json.encode(book), is_heard: false)
+  missed = logbook_with(eleven_moves)
+  plant(tab, missed, is_heard: false)
   if each(true, false) {
     place(tab, 1, "gull")
   } else {
@@ -135,7 +133,7 @@ test "a tab that slept through another's moves catches up, and doesn't save over
   }
 
   expect tab.is_visible("Turn 12 of 12") and prompt(tab).starts_with("Pick a die. It sets")
-  expect tab.stored(:unsent, "logbook") == json.encode(book)
+  expect saved_in(tab) == missed
   place(tab, 5, "tern")
   expect score(tab) == ["106", "16/16", "106"]
 }
@@ -180,35 +178,28 @@ fn what_follows(stage: Stage, meanwhile: fn(BrowserTab)) -> List<Text> {
   noticed + Speaker.play.calls[played..].map(call => notation(call.args.chime))
 }
 
-// Saves these moves as another tab would.
-fn save_elsewhere(tab: BrowserTab, number: Number, moves: [Move]) {
-  var book = json.decode<Logbook>(tab.stored(:unsent, "logbook") else panic("nothing was saved"))
-  book.entries[number] = Entry { moves }
-  tab.store(:unsent, "logbook", json.encode(book))
-}
-
 test "what's saved for another evening changes nothing that's shown or heard in this one" {
   stage = each(Stage.all)
-  expect what_follows(stage, tab => save_elsewhere(tab, 999_999, [Move { face: 2, buoy: :gull }]))
-    == what_follows(stage, _ => {})
+  with_news = what_follows(stage, tab => {
+    plant(tab, logbook_with(moves_of("2 gull"), number: 999_999, over: saved_in(tab)))
+  })
+
+  expect with_news == what_follows(stage, _ => {})
 }
 
 test "a move is heard in full, even if saving it brings news of another evening" {
   tab = open_tab("/?evening=1")
-  var book = Logbook {}
-  book.entries[999_999] = Entry { moves: [Move { face: 2, buoy: :gull }] }
-  tab.store(:unsent, "logbook", json.encode(book), is_heard: false)
+  missed = logbook_with(moves_of("2 gull"), number: 999_999)
+  plant(tab, missed, is_heard: false)
   place(tab, 4, "whale")
   expect Speaker.play.calls.size == 3
   tab.click("Logbook")
   expect tab.texts(css("tbody a")) == ["No. 1", "No. 999999"]
 }
 
-fn finished_moves(number: Number) -> List<Move> { Game.of_harbormaster(Evening(number)).moves() }
-
 test "a finished evening opens with the player's own dice, even after hers were showing" {
   tab = open_at_last_turn()
-  save_elsewhere(tab, 2, finished_moves(2))
+  plant(tab, logbook_with(target_moves(2), number: 2, over: saved_in(tab)))
   play_last_turn_to(tab, :showing_her_dice)
   expect tab.is_visible("Hers")
   tab.click("Logbook")
@@ -225,7 +216,7 @@ test "however another game arrives, and at whatever stage, nothing of the last o
   // A die in hand would show only in an unfinished game, and her dice only in a finished one.
   turns = if stage is :trying_a_die { 1 } else { 12 }
   tab = open_at_last_turn()
-  save_elsewhere(tab, 2, finished_moves(2)[..turns])
+  plant(tab, logbook_with(target_moves(2)[..turns], number: 2, over: saved_in(tab)))
   if arrival is :by_going_back {
     tab.visit("/?evening=2")
     for label in ["Logbook", "No. 1"] { tab.click(label) }
@@ -235,7 +226,7 @@ test "however another game arrives, and at whatever stage, nothing of the last o
   match arrival {
     :by_logbook => for label in ["Logbook", "No. 2"] { tab.click(label) }
     :by_going_back => tab.back()
-    :from_another_tab => save_elsewhere(tab, 1, finished_moves(1)[..turns])
+    :from_another_tab => plant(tab, logbook_with(target_moves(1)[..turns], over: saved_in(tab)))
   }
 
   played = Speaker.play.calls.size
@@ -245,35 +236,27 @@ test "however another game arrives, and at whatever stage, nothing of the last o
   expect Speaker.play.calls.size == played
 }
 
-// Opens evening 1 in a browser where an earlier version saved this text.
-fn open_after_upgrade(text: Str) -> BrowserTab {
-  tab = open_blank_tab()
-  tab.store(:local, "logbook", text)
-  tab.visit("/?evening=1")
-  tab
-}
-
 const old_save = `{"entries":[[1,{"moves":[{"face":4,"buoy":"whale"}]}]]}`
 
 test "an old logbook is carried over whole, and is left as it was" (book: Logbook) {
   set_time_limit(3m)
   text = json.encode(book)
-  tab = open_after_upgrade(text)
-  expect tab.stored(:unsent, "logbook") == text and tab.stored(:local, "logbook") == text
+  tab = open_with(text, slot: :old_version)
+  expect saved_in(tab) == text and saved_in(tab, slot: :old_version) == text
 }
 
 test "an old logbook doesn't replace newer play, even if an older build saves again" {
-  tab = open_after_upgrade(old_save)
+  tab = open_with(old_save, slot: :old_version)
   place(tab, 3, "puffin")
-  tab.store(:local, "logbook", each(old_save, old_save.replace("whale", "gull"), "]"))
+  plant(tab, each(old_save, old_save.replace("whale", "gull"), "]"), slot: :old_version)
   tab.reload()
   expect tab.is_visible("Turn 3 of 12") and score(tab) == ["8", "2/16", "106"]
   expect not tab.is_visible("Some of your saved evenings couldn't be read.")
 }
 
 test "damage to the new logbook is reported, and doesn't bring the old one back" {
-  tab = open_after_upgrade(old_save)
-  tab.store(:unsent, "logbook", each(old_save.replace("whale", "eel"), "]"))
+  tab = open_with(old_save, slot: :old_version)
+  plant(tab, each(old_save.replace("whale", "eel"), "]"))
   tab.reload()
   expect tab.is_visible("Some of your saved evenings couldn't be read.")
   expect tab.is_visible("Turn 1 of 12")
@@ -281,7 +264,7 @@ test "damage to the new logbook is reported, and doesn't bring the old one back"
 
 test "an old logbook that there's no room to carry over is played on, and saved later" {
   tab = open_blank_tab()
-  tab.store(:local, "logbook", old_save)
+  plant(tab, old_save, slot: :old_version)
   tab.set_storage_full(true)
   tab.visit("/?evening=1")
   place(tab, 3, "puffin")

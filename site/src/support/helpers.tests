@@ -1,11 +1,9 @@
-import json
-import test_tabs { BrowserTab, css, open_tab, wait }
+import test_tabs { BrowserTab, css, wait }
 import ../audio/speaker { Speaker }
 import ../rules/buoy { Buoy }
 import ../rules/chime { Chime }
-import ../rules/evening { Evening }
-import ../rules/game { Game, Move }
-import ../rules/logbook { Entry, Logbook }
+import ../rules/game { Move }
+import ./planting { logbook_with, open_with }
 import ./tries { eleven_moves }
 
 pub data SilentSpeaker {}
@@ -57,17 +55,7 @@ pub fn prompt(tab: BrowserTab) -> Text { tab.texts(css(".prompt h2, .prompt p"))
 pub fn score(tab: BrowserTab) -> List<Text> { tab.texts(css("#coins, #boats, #target")) }
 
 // This gets to the same place as playing `eleven_moves` more quickly, by way of a saved game.
-pub fn open_at_last_turn() -> BrowserTab { open_after(eleven_moves) }
-
-// Opens evening 1 with these moves saved.
-pub fn open_after(moves: [Move]) -> BrowserTab {
-  var book = Logbook {}
-  book.entries[1] = Entry { moves }
-  tab = open_tab("/?evening=1")
-  tab.store(:unsent, "logbook", json.encode(book))
-  tab.reload()
-  tab
-}
+pub fn open_at_last_turn() -> BrowserTab { open_with(logbook_with(eleven_moves)) }
 
 pub fn costs(tab: BrowserTab) -> List<Text> { tab.texts(css(".cost b")) }
 
@@ -75,24 +63,6 @@ pub fn review(tab: BrowserTab) -> Text { tab.texts(css("#review")).join("") }
 
 pub fn shows_no_review(tab: BrowserTab) -> Bool {
   review(tab) == "" and tab.count(css(".cost, .costly-turn")) == 0
-}
-
-// The logbook after these tries at evening 1, as it's saved.
-pub fn logbook_after(tries: [List<Move>]) -> Text {
-  var book = Logbook {}
-  for moves in tries {
-    seen = book.moves_in(1)
-    expect book.record(Game(Evening(1), moves), seen)
-  }
-
-  json.encode(book)
-}
-
-pub fn open_with(logbook: Str) -> BrowserTab {
-  tab = open_tab("/?evening=1")
-  tab.store(:unsent, "logbook", logbook)
-  tab.reload()
-  tab
 }
 
 pub fn play(tab: BrowserTab, moves: [Move]) {

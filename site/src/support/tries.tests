@@ -1,6 +1,7 @@
 // The tries that the tests play, named for the coins that they take.
 import ../rules/buoy { Buoy }
-import ../rules/game { Move }
+import ../rules/evening { Kind, Number, deal }
+import ../rules/game { Game, Move }
 
 // Reads moves such as "4 whale, 3 puffin".
 pub fn moves_of(text: Str) -> List<Move> {
@@ -38,3 +39,8 @@ pub const regatta_try_of_73: List<Move> = regatta_try_of_75[..10] + moves_of("1 
 pub const regatta_try_of_75: List<Move> = moves_of(
   "1 tern, 2 whale, 5 puffin, 6 gull, 2 seal, 3 tern, 5 whale, 1 gull, 2 puffin, 1 seal, 1 whale, 1 tern"
 )
+
+// The moves that take a game's target.
+pub fn target_moves(number: Number, kind: Kind = :evening) -> List<Move> {
+  Game.of_harbormaster(deal(kind, number)).moves()
+}
