@@ -2,7 +2,6 @@
 import test_tabs { BrowserTab, css, open_tab, wait }
 import ./audio/speaker { Speaker }
 import ./rules/evening { Evening }
-import ./rules/logbook { Logbook }
 import ./support/helpers {
   SilentSpeaker, begin_turn, heading, notation, open_at_last_turn, place, play, play_best, prompt,
   score, swells_with, tab_to,

@@ -4,7 +4,6 @@ import test_tabs { BrowserTab, css, open_tab, wait }
 import ./audio/speaker { Speaker }
 import ./rules/evening { Evening, Kind, deal }
 import ./rules/game { Move }
-import ./rules/logbook { Logbook }
 import ./support/helpers { SilentSpeaker, heading, place, play, play_best, prompt }
 import ./support/planting { logbook_after, logbook_with, plant, saved_in, slot_for }
 import ./support/tries { regatta_try_of_24, target_moves, try_of_95 }

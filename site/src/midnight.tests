@@ -3,7 +3,6 @@ import clock { FakeClock }
 import test_tabs { BrowserTab, open_blank_tab, wait }
 import ./audio/speaker { Speaker }
 import ./rules/evening { Evening }
-import ./rules/logbook { Logbook }
 import ./support/helpers { SilentSpeaker, heading, place, score }
 import ./support/planting { logbook_after, plant }
 import ./support/tries { target_moves }

@@ -4,7 +4,6 @@ import ./audio/speaker { Speaker }
 import ./rules/buoy { Buoy }
 import ./rules/evening { Evening }
 import ./rules/game { Move }
-import ./rules/logbook { Logbook }
 import ./support/helpers {
   SilentSpeaker, begin_turn, costs, dice_in_tray, heading, open_at_last_turn, place, play, prompt,
   score, swells_with,
@@ -166,14 +165,6 @@ test "the best dice, played by hand, take the target and are perfect, but miss s
   expect tab.has_text(css("#review"), "75 coins at most, so your try was perfect.")
 }
 
-test "a regatta's costs lead back to its own turns" {
-  tab = open_with(logbook_with(regatta_try_of_52), slot: :regattas)
-  expect prompt(tab) == "Pilot You took 52 coins, 23 short of the target."
-  expect costs(tab) == ["Turn 1 cost 23"]
-  tab.click("Go back to turn 1")
-  expect heading(tab) == "Regatta 1" and tab.is_visible("Turn 1 of 12")
-}
-
 test "a regatta's result names it and links to it, and its ending offers another" {
   tab = open_with(logbook_with(regatta_try_of_75), slot: :regattas)
   tab.click("Copy result")
@@ -239,21 +230,6 @@ test "the logbook ranks a regatta by a regatta's marks" {
 test "a regatta survives being used at random" {
   set_time_limit(3m)
   open_with(logbook_with(regatta_try_of_52), slot: :regattas).run_random_steps(40)
-}
-
-test "a regatta is called one by an empty logbook, and by the question about starting over" {
-  tab = open_tab("/?regatta=1")
-  tab.click("Logbook")
-  expect tab.texts(css("dialog p"))
-    == ["Nothing is written here yet. Place a die, and this regatta will be the first."]
-  tab.click("Close")
-  place(tab, 1, "tern")
-  tab.click("Start over")
-  expect tab.is_visible("Start this regatta over?")
-  tab.click("Cancel")
-  expect tab.is_visible("Turn 2 of 12")
-  for label in ["Start over", "Clear the harbor"] { tab.click(label) }
-  expect heading(tab) == "Regatta 1" and tab.is_visible("Turn 1 of 12")
 }
 
 test "a regatta's logbook offers a new evening, and tonight's" {

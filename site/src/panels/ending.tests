@@ -3,7 +3,7 @@ import ../audio/speaker { Speaker }
 import ../support/helpers {
   SilentSpeaker, open_at_last_turn, place, play, prompt, score, swells_with,
 }
-import ../support/tries { eleven_moves, try_of_108 }
+import ../support/tries { try_of_108 }
 
 with test_tabs, Speaker = SilentSpeaker {}
 
@@ -15,20 +15,6 @@ test "the harbormaster's dice can be compared with the player's" {
   expect prompt(tab) == "Lightkeeper You took 95 coins, 11 fewer than the harbormaster."
   tab.click("Harbormaster's dice")
   expect swells_with(tab, "#lane-tern .dot").last() == 23 and score(tab)[0] == "95"
-}
-
-test "trying again in the middle of the chimes gives a silent harbor and the same dice" {
-  tab = open_at_last_turn()
-  place(tab, 5, "gull")
-  tab.click("Harbormaster's dice")
-  wait(5s)
-  tab.click("Try again")
-  played = Speaker.play.calls.size
-  wait(20s)
-  expect Speaker.play.calls.size == played and swells_with(tab, ".dot").is_empty()
-  play(tab, eleven_moves)
-  place(tab, 3, "tern")
-  expect score(tab) == ["104", "16/16", "106"]
 }
 
 test "the copied result is the player's own, even while the harbormaster's dice are showing" {

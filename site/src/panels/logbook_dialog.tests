@@ -25,6 +25,13 @@ test "the logbook starts empty, and then leads back to an unfinished evening" {
   expect tab.is_visible("Turn 2 of 12") and tab.count(css("dialog")) == 0
 }
 
+test "an empty logbook offers the regatta that's showing as its first line" {
+  tab = open_tab("/?regatta=1")
+  tab.click("Logbook")
+  expect tab.texts(css("dialog p"))
+    == ["Nothing is written here yet. Place a die, and this regatta will be the first."]
+}
+
 test "the logbook shows a finished evening, even once it's been begun again" {
   tab = open_at_last_turn()
   place(tab, 5, "gull")

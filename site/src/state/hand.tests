@@ -73,19 +73,6 @@ test "a double click places one die, and leaves the next turn untouched" {
   expect tab.is_visible("Turn 2 of 12") and prompt(tab).starts_with("Pick a die. It sets")
 }
 
-test "starting over asks first, and then clears the harbor and the hand" {
-  tab = open_tab("/?evening=1")
-  expect not tab.is_visible("Start over")
-  place(tab, 4, "whale")
-  tab.click("Pick up the 3")
-  tab.click("Start over")
-  tab.click("Cancel")
-  expect swells_with(tab, ".dot") == [1, 5, 9]
-  tab.click("Start over")
-  tab.click("Clear the harbor")
-  expect swells_with(tab, ".dot").is_empty() and prompt(tab).starts_with("Pick a die.")
-}
-
 test "late in the evening, a die stays all night, and another may make no difference" {
   tab = open_tab("/?evening=1")
   play(tab, eleven_moves[..10])

@@ -3,8 +3,8 @@ import ../audio/speaker { Speaker }
 import ../rules/buoy { Buoy }
 import ../rules/chime { Chime }
 import ../rules/game { Move }
-import ./planting { logbook_with, open_with }
-import ./tries { eleven_moves }
+import ./planting { logbook_after, logbook_with, open_with }
+import ./tries { eleven_moves, try_of_37, try_of_95 }
 
 pub data SilentSpeaker {}
 
@@ -56,6 +56,16 @@ pub fn score(tab: BrowserTab) -> List<Text> { tab.texts(css("#coins, #boats, #ta
 
 // This gets to the same place as playing `eleven_moves` more quickly, by way of a saved game.
 pub fn open_at_last_turn() -> BrowserTab { open_with(logbook_with(eleven_moves)) }
+
+// Plays the last die of the try of 95, so its chimes are about to begin.
+pub fn open_after_95() -> BrowserTab {
+  tab = open_at_last_turn()
+  place(tab, 5, "gull")
+  tab
+}
+
+// Opens the ending of the try of 37, with the 95 as the best try.
+pub fn open_after_95_and_37() -> BrowserTab { open_with(logbook_after([try_of_95, try_of_37])) }
 
 pub fn costs(tab: BrowserTab) -> List<Text> { tab.texts(css(".cost b")) }
 
