@@ -6,8 +6,8 @@ import ./support/helpers {
   SilentSpeaker, begin_turn, heading, notation, open_at_last_turn, place, play, play_best, prompt,
   score, swells_with, tab_to,
 }
-import ./support/planting { logbook_after, old_logbook, open_with, saved_in }
-import ./support/tries { eleven_moves, try_of_106, try_of_95 }
+import ./support/planting { logbook_after, logbook_with, old_logbook, open_with, saved_in }
+import ./support/tries { eleven_moves, regatta_try_of_24, regatta_try_of_52, try_of_106, try_of_95 }
 
 with test_tabs, Speaker = SilentSpeaker {}
 
@@ -94,6 +94,33 @@ test "another evening's best try leads back to that evening's latest" {
   expect_perfect_best(tab)
   tab.click(way_back)
   expect heading(tab) == "Evening 1" and tab.is_visible("Turn 2 of 12")
+}
+
+test "a regatta's best try outlasts going back, and plays from the logbook of either kind" {
+  set_time_limit(120s)
+  tab = open_with(logbook_with(regatta_try_of_52[..11]), slot: :regattas)
+  place(tab, 1, "tern")
+  tab.click("Go back to turn 1")
+  if each(true, false) { tab.click("Go to evening 1") }
+  tab.click("Logbook")
+  expect tab.texts(css("tbody td")) == ["Regatta 1", "Pilot", "12/23", "52", "75", ""]
+  played = Speaker.play.calls.size
+  tab.click("Play your best try at regatta 1")
+  wait(20s)
+  expect Speaker.play.calls[played..].count(call => call.args.chime.has_horn) == 12
+  expect prompt(tab) == "Your best try It took 52 coins from 12/23 boats."
+  tab.click("Back to your latest try")
+  expect tab.address() == "/?regatta=1" and tab.is_visible("Turn 1 of 12")
+}
+
+test "a regatta's best try leads to the regatta, even from an evening's address that names it" {
+  set_time_limit(120s)
+  tab = open_tab("/?regatta=1")
+  play(tab, regatta_try_of_24)
+  tab.visit(each("/?evening=1&regatta=1", "/?evening=x&regatta=1"))
+  play_best(tab, game: "regatta 1")
+  tab.click(each("Go back to turn 7", "Back to your latest try"))
+  expect tab.address() == "/?regatta=1"
 }
 
 test "a worse try leaves the best one's chimes alone, and an equal one takes their place" {

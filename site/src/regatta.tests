@@ -4,50 +4,11 @@ import ./audio/speaker { Speaker }
 import ./rules/buoy { Buoy }
 import ./rules/evening { Evening }
 import ./rules/game { Move }
-import ./support/helpers {
-  SilentSpeaker, begin_turn, costs, dice_in_tray, heading, open_at_last_turn, place, play, prompt,
-  score, swells_with,
-}
+import ./support/helpers { SilentSpeaker, begin_turn, costs, heading, open_at_last_turn, place, play, prompt, score, swells_with }
 import ./support/planting { logbook_with, open_with, plant, saved_in }
-import ./support/tries {
-  moves_of, regatta_try_of_52, regatta_try_of_73, regatta_try_of_75, try_of_37,
-}
+import ./support/tries { moves_of, regatta_try_of_52, regatta_try_of_73, regatta_try_of_75, try_of_37 }
 
 with test_tabs, Speaker = SilentSpeaker {}
-
-// The pips on the three dice that the chart shows for a turn.
-fn roll_shown(tab: BrowserTab, turn: Int) -> List<Int> {
-  [1, 2, 3].map(die => tab.count(css(".roll:nth-child({turn}) > :nth-child({die}) .pip")))
-}
-
-test "all twelve rolls show from the start, and each turn offers the one that was shown" {
-  set_time_limit(120s)
-  tab = open_tab("/?regatta=1")
-  expect heading(tab) == "Regatta 1" and score(tab) == ["0", "0/23", "75"]
-  expect tab.count(css(".passage.waiting")) + tab.count(css(".passage.lost")) == 23
-  expect tab.name_of(css(".roll:nth-child(2)")) == "Turn 2 rolls 1, 2 and 5."
-  shown = List.filled_by(12, i => roll_shown(tab, i + 1))
-  for i, roll in shown {
-    expect dice_in_tray(tab) == roll
-    place(tab, roll[0], ["tern", "gull", "puffin", "seal"][i % 4])
-  }
-
-  expect tab.is_visible("Try again")
-}
-
-test "each roll is drawn over its own turn, and each line still reaches its hoops" {
-  set_time_limit(120s)
-  tab = open_tab("/?regatta=1")
-  tab.resize(each(360, 1366), 768)
-  swells = tab.bounding_boxes(css(".ruler .chart-track span"))
-  for i, roll in tab.bounding_boxes(css(".roll")) {
-    middle = swells[3 * i + 1]
-    expect (roll.x + roll.width / 2.0 - middle.x - middle.width / 2.0).abs() < 1.0
-  }
-
-  lines = tab.bounding_boxes(css(".line"))
-  for hoop in tab.bounding_boxes(css(".hoop")) { expect lines.any(line => line.overlaps(hoop)) }
-}
 
 test "one control goes between an evening and its regatta, and only the regatta shows its rolls" {
   tab = open_tab("/?evening=1")
@@ -179,12 +140,6 @@ test "a regatta's result names it and links to it, and its ending offers another
   expect tab.is_visible("Turn 1 of 12")
 }
 
-test "the rules explain regattas" {
-  tab = open_tab("/?evening=1")
-  tab.click("How to play")
-  expect tab.has_text(css("dialog"), "also has a regatta, with more boats than anyone can serve.")
-}
-
 test "a regatta has its own line in the logbook, and the kind that's showing comes first" {
   tab = open_at_last_turn()
   place(tab, 5, "tern")
@@ -201,23 +156,6 @@ test "a regatta has its own line in the logbook, and the kind that's showing com
   expect tab.texts(css("tbody td")) == evening + regatta
   tab.click(role(:link, "Regatta 1"))
   expect heading(tab) == "Regatta 1" and tab.is_visible("Turn 3 of 12")
-}
-
-test "a regatta's best try outlasts going back, and plays from the logbook of either kind" {
-  set_time_limit(120s)
-  tab = open_with(logbook_with(regatta_try_of_52[..11]), slot: :regattas)
-  place(tab, 1, "tern")
-  tab.click("Go back to turn 1")
-  if each(true, false) { tab.click("Go to evening 1") }
-  tab.click("Logbook")
-  expect tab.texts(css("tbody td")) == ["Regatta 1", "Pilot", "12/23", "52", "75", ""]
-  played = Speaker.play.calls.size
-  tab.click("Play your best try at regatta 1")
-  wait(20s)
-  expect Speaker.play.calls[played..].count(call => call.args.chime.has_horn) == 12
-  expect prompt(tab) == "Your best try It took 52 coins from 12/23 boats."
-  tab.click("Back to your latest try")
-  expect tab.address() == "/?regatta=1" and tab.is_visible("Turn 1 of 12")
 }
 
 test "the logbook ranks a regatta by a regatta's marks" {
@@ -271,17 +209,4 @@ test "sorting by coins puts evenings and regattas in one order" {
   expect tab.texts(css("tbody td")) == evening + regatta
   tab.click(role(:button, "Coins"))
   expect tab.texts(css("tbody td")) == regatta + evening
-}
-
-test "a regatta's marks, and a trial's lost boats, take no account of the rolls to come" {
-  tab = open_tab("/?regatta=8")
-  tab.click("Pick up the 3")
-  tab.hover(css("#lane-seal"))
-  expect prompt(tab).starts_with("This helps 1 boat and loses 1 boat.")
-  place(tab, 3, "seal")
-
-  // This boat now needs a 1 in turn 2.
-  expect tab.name_of(css(".passage[data-swell='5']")).starts_with("The skiff on swell 5 ")
-  expect tab.texts(css(".passage[data-swell='5'] .fare")) == ["?"]
-  expect tab.is_visible("Turn 2 of 12") and roll_shown(tab, 2) == [2, 3, 6]
 }

@@ -3,10 +3,41 @@ import test_tabs { BrowserTab, css, open_tab }
 import ../audio/speaker { Speaker }
 import ../rules/evening { Evening, Number }
 import ../rules/game { Move }
-import ../support/helpers { SilentSpeaker, place, score, swells_with }
+import ../support/helpers { SilentSpeaker, place, prompt, score, swells_with }
 import ../support/planting { Slot, logbook_with, open_with }
 
 with test_tabs, Speaker = SilentSpeaker {}
+
+test "the chart has every boat, and a hoop for each bell that it listens for" {
+  tab = open_tab("/?evening=1")
+  expect swells_with(tab, ".passage.waiting")
+    == [1, 5, 7, 10, 13, 16, 19, 21, 22, 23, 25, 26, 28, 29, 33, 34]
+  expect swells_with(tab, "#lane-gull .hoop") == [10, 16, 22, 26]
+  expect swells_with(tab, "#lane-whale .hoop") == [1, 5, 16, 22, 28, 34]
+  expect tab.name_of(css(".passage[data-swell='10']"))
+    == "The trawler on swell 10 listens for Gull, Puffin and Seal. It isn't served yet."
+}
+
+test "a placed die shows its rings, and the boats that it serves" {
+  tab = open_tab("/?evening=1")
+  expect score(tab) == ["0", "0/16", "106"]
+  tab.click("Pick up the 4")
+  expect prompt(tab) == "Put the 4 on a free buoy. It will ring on swells 1, 5 and 9."
+  place(tab, 4, "whale")
+  expect swells_with(tab, "#lane-whale .dot") == [1, 5, 9]
+  expect swells_with(tab, ".passage.served") == [1, 5]
+  expect swells_with(tab, ".passage.passed") == [1]
+  expect score(tab) == ["4", "1/16", "106"]
+
+  place(tab, 3, "puffin")
+  place(tab, 6, "seal")
+  expect swells_with(tab, "#lane-puffin .dot") == [4, 7, 10, 13]
+  expect swells_with(tab, "#lane-seal .dot") == [7, 13]
+  expect tab.texts(css(".served .fare")) == ["4", "4", "9"]
+  expect swells_with(tab, ".passage.lost") == [10, 16]
+  expect score(tab) == ["17", "3/16", "106"]
+  expect tab.texts(css(".lane small")) == ["free", "free", "2 turns", "3 turns", "1 turn"]
+}
 
 // The swells whose numbers on the ruler are under one of these marks, as they're really laid out.
 fn swells_under(tab: BrowserTab, mark: Str) -> List<Int> {

@@ -5,6 +5,13 @@ import ../support/tries { eleven_moves }
 
 with test_tabs, Speaker = SilentSpeaker {}
 
+test "each die in the tray has as many pips as it says" {
+  tab = open_tab("/?evening=1")
+  for face in [1, 4, 5] {
+    expect tab.count(css("[aria-label='Pick up the {face}'] .pip")) == face
+  }
+}
+
 test "a buoy that's pressed with no die in hand asks for one" {
   tab = open_tab("/?evening=1")
   tab.click(css("#lane-gull"))

@@ -1,13 +1,12 @@
 // Where a finished try's coins went.
-import test_tabs { css, wait }
-import ./audio/speaker { Speaker }
-import ./rules/swells { Turn }
-import ./support/helpers {
-  SilentSpeaker, begin_turn, costs, open_after_95, open_at_last_turn, place, prompt, review, score,
-  shows_no_review,
+import test_tabs { css, open_tab, wait }
+import ../audio/speaker { Speaker }
+import ../support/helpers {
+  SilentSpeaker, begin_turn, costs, expect_turn_5, open_after_95, open_at_last_turn, place, play,
+  play_best, prompt, review, score, shows_no_review,
 }
-import ./support/planting { logbook_with, open_with }
-import ./support/tries { try_of_100, try_of_37 }
+import ../support/planting { logbook_with, old_logbook, open_with }
+import ../support/tries { eleven_moves, try_of_100, try_of_37, try_of_95 }
 
 with test_tabs, Speaker = SilentSpeaker {}
 
@@ -68,4 +67,28 @@ test "each cost is drawn under its own turn" {
         < 1.0
     }
   }
+}
+
+test "the best try and the latest each show their own costs" {
+  set_time_limit(120s)
+  tab = open_tab("/?evening=1")
+  play(tab, try_of_95)
+  tab.click("Try again")
+  play(tab, try_of_37)
+  if each(false, true) { tab.click("Harbormaster's dice") }
+  play_best(tab)
+  expect prompt(tab) == "Your best try It took 95 coins from 15/16 boats."
+  expect review(tab)
+    == "These rolls allowed 108 coins at most. Turns 5 and 12 cost you 13, as the chart shows."
+  expect costs(tab) == ["Turn 5 cost 2", "Turn 12 cost 11"] and tab.count(css(".costly-turn")) == 2
+  tab.click("Back to your latest try")
+  expect score(tab)[0] == "37"
+  expect costs(tab)
+    == ["Turn 3 cost 21", "Turn 4 cost 35", "Turn 5 cost 3", "Turn 8 cost 8", "Turn 11 cost 4"]
+}
+
+test "an old best score with no dice has no costs, even at the best try's address" {
+  tab = open_with(old_logbook(eleven_moves[..4], 15, 95), slot: :old_version)
+  tab.visit("/?evening=1#best")
+  expect_turn_5(tab)
 }

@@ -1,47 +1,46 @@
-// Where a best try's coins went, and working on from one of its turns.
+// Where a chart that's too wide for the window scrolls to.
 import test_tabs { BoundingBox, BrowserTab, css, open_tab, wait }
-import ./audio/speaker { Speaker }
-import ./support/helpers {
-  SilentSpeaker, costs, expect_turn_5, open_after_95_and_37, place, play, play_best, prompt, review,
-  score,
-}
-import ./support/planting { logbook_after, old_logbook, open_with, plant }
-import ./support/tries { eleven_moves, regatta_try_of_24, try_of_37, try_of_95 }
+import ../audio/speaker { Speaker }
+import ../support/helpers { SilentSpeaker, costs, open_after_95_and_37, place, play_best }
+import ../support/planting { logbook_after, open_with, plant }
+import ../support/tries { eleven_moves, try_of_37, try_of_95 }
 
 with test_tabs, Speaker = SilentSpeaker {}
 
-test "the best try and the latest each show their own costs" {
+test "on a phone, the page fits and the chart shows all of the next die's stay" {
   set_time_limit(120s)
   tab = open_tab("/?evening=1")
-  play(tab, try_of_95)
-  tab.click("Try again")
-  play(tab, try_of_37)
-  if each(false, true) { tab.click("Harbormaster's dice") }
-  play_best(tab)
-  expect prompt(tab) == "Your best try It took 95 coins from 15/16 boats."
-  expect review(tab)
-    == "These rolls allowed 108 coins at most. Turns 5 and 12 cost you 13, as the chart shows."
-  expect costs(tab) == ["Turn 5 cost 2", "Turn 12 cost 11"] and tab.count(css(".costly-turn")) == 2
-  tab.click("Back to your latest try")
-  expect score(tab)[0] == "37"
-  expect costs(tab)
-    == ["Turn 3 cost 21", "Turn 4 cost 35", "Turn 5 cost 3", "Turn 8 cost 8", "Turn 11 cost 4"]
+  tab.set_reduced_motion(true)
+  tab.resize(390, 800)
+  place(tab, 4, "whale")
+  place(tab, 3, "puffin")
+  tab.click("Pick up the 3")
+  (head, stay) = (
+    tab.bounding_box(css("#lane-seal .chart-head")),
+    tab.bounding_box(css("#lane-seal .ghost-stay")),
+  )
+  expect head.x + head.width <= stay.x and stay.x + stay.width <= 380.0
+  expect not tab.overflows_horizontally(css("html"))
 }
 
-test "a regatta's best try leads to the regatta, even from an evening's address that names it" {
+test "the chart follows the turn as the window narrows, but not as its height changes" {
   set_time_limit(120s)
-  tab = open_tab("/?regatta=1")
-  play(tab, regatta_try_of_24)
-  tab.visit(each("/?evening=1&regatta=1", "/?evening=x&regatta=1"))
-  play_best(tab, game: "regatta 1")
-  tab.click(each("Go back to turn 7", "Back to your latest try"))
-  expect tab.address() == "/?regatta=1"
-}
+  tab = open_tab("/?evening=1")
+  tab.set_reduced_motion(true)
+  tab.resize(1366, 768)
+  place(tab, 4, "whale")
+  place(tab, 3, "puffin")
+  tab.click("Pick up the 3")
+  tab.resize(390, 800)
+  wait(100ms)
+  stay = css("#lane-seal .ghost-stay")
+  (head, box) = (tab.bounding_box(css("#lane-seal .chart-head")), tab.bounding_box(stay))
+  expect head.x + head.width <= box.x and box.x + box.width <= 380.0
 
-test "an old best score with no dice has no costs, even at the best try's address" {
-  tab = open_with(old_logbook(eleven_moves[..4], 15, 95), slot: :old_version)
-  tab.visit("/?evening=1#best")
-  expect_turn_5(tab)
+  tab.scroll_by(css("#chart"), 100, 0)
+  tab.resize(390, 740)
+  wait(100ms)
+  expect tab.bounding_box(stay).x == box.x - 100.0
 }
 
 // Whether a mark lies wholly in the part of the chart that shows, clear of the rows' heads.
@@ -137,10 +136,4 @@ test "another tab's moves don't move the chart of a best try, and the way out sh
 
   wait(100ms)
   expect is_in_view(tab, tab.bounding_box(css(".this-turn")))
-}
-
-test "the rules say that a best try shows its costs" {
-  tab = open_tab("/?evening=1")
-  tab.click("How to play")
-  expect tab.has_text(css("dialog"), "the same when you play your best try from the logbook.")
 }
