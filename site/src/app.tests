@@ -1,5 +1,7 @@
 import test_tabs { css, open_tab, wait }
 import ./support/helpers { SilentSpeaker, begin_turn, place, prompt, swells_with }
+import ./support/planting { logbook_with, open_with }
+import ./support/tries { regatta_try_of_52 }
 
 with test_tabs, Speaker = SilentSpeaker {}
 
@@ -39,4 +41,9 @@ test "the chart stays still as the words above it change" {
 test "the page survives being used at random" {
   set_time_limit(3m)
   open_tab("/?evening=1").run_random_steps(60)
+}
+
+test "a regatta survives being used at random" {
+  set_time_limit(3m)
+  open_with(logbook_with(regatta_try_of_52), slot: :regattas).run_random_steps(40)
 }

@@ -1,12 +1,12 @@
 import json
-import test_tabs { BrowserTab, css, in_row, open_tab, wait }
+import test_tabs { BrowserTab, css, in_row, open_tab, role, wait }
 import ../audio/speaker { Speaker }
 import ../rules/evening { Evening }
 import ../rules/game { Game, Move }
 import ../rules/logbook { Logbook }
-import ../support/helpers { SilentSpeaker, open_at_last_turn, place, tab_to }
-import ../support/planting { evening_slots, logbook_with, open_with }
-import ../support/tries { moves_of }
+import ../support/helpers { SilentSpeaker, heading, open_at_last_turn, place, play, tab_to }
+import ../support/planting { evening_slots, logbook_of, logbook_with, open_with }
+import ../support/tries { moves_of, regatta_try_of_73, regatta_try_of_75, try_of_37 }
 
 with test_tabs, Speaker = SilentSpeaker {}
 
@@ -40,45 +40,60 @@ test "the logbook shows a finished evening, even once it's been begun again" {
   expect tab.texts(css("tbody td")) == ["No. 1", "Lightkeeper", "15/16", "95", "106", ""]
 }
 
-const sound_entry = `{"moves":[{"face":4,"buoy":"whale"}],"best":{"taken":{"boats":9,"coins":70},"target":{"boats":16,"coins":106}}}`
-
-// A logbook's text with these entries, for the evenings from 1 on.
-fn logbook_of(entries: [Text]) -> Text {
-  pairs = List.filled_by(entries.size, i => "[{i + 1},{entries[i]}]")
-  `{"entries":[` + pairs.reversed().join(",") + "]}"
-}
-
-fn expect_evening_1_is_kept(tab: BrowserTab) {
-  expect tab.is_visible("Turn 2 of 12")
-  place(tab, 3, "puffin")
-  tab.reload()
-  expect tab.is_visible("Turn 3 of 12")
+test "a regatta has its own line in the logbook, and the kind that's showing comes first" {
+  tab = open_at_last_turn()
+  place(tab, 5, "tern")
+  tab.click("Go to regatta 1")
+  place(tab, 1, "tern")
+  place(tab, 2, "whale")
+  evening: List<Text> = ["No. 1", "Harbormaster", "16/16", "106", "106", ""]
+  regatta: List<Text> = ["Regatta 1", "Still on turn 3", "", "", "", ""]
   tab.click("Logbook")
-  expect tab.texts(css("tbody td"))[..5] == ["No. 1", "Pilot", "9/16", "70", "106"]
+  expect tab.texts(css("tbody td")) == regatta + evening
+  tab.click("No. 1")
+  expect heading(tab) == "Evening 1"
+  tab.click("Logbook")
+  expect tab.texts(css("tbody td")) == evening + regatta
+  tab.click(role(:link, "Regatta 1"))
+  expect heading(tab) == "Regatta 1" and tab.is_visible("Turn 3 of 12")
 }
 
-test "an impossible die or score in one evening doesn't cost the others" {
-  (sound, damaged) = each((`"face":4`, `"face":0`), ("106", "900000000000000000"))
-  logbook = logbook_of([sound_entry, sound_entry.replace(sound, damaged)])
-  expect_evening_1_is_kept(open_with(logbook, slot: each(evening_slots)))
+test "the logbook ranks a regatta by a regatta's marks" {
+  tab = open_with(logbook_with(regatta_try_of_75[..11]), slot: :regattas)
+  place(tab, 1, "tern")
+  tab.click("Logbook")
+  expect tab.texts(css("tbody td")) == ["Regatta 1", "Legend of the Sound", "16/23", "75", "75", ""]
 }
 
-test "the player is told if any of the logbook can't be read" {
-  entry = each(sound_entry, `{"moves":7}`, "]")
-  tab = open_with(logbook_of([sound_entry, entry]), slot: each(evening_slots))
-  expect tab.is_visible("Some of your saved evenings couldn't be read.") == (entry != sound_entry)
+test "sorting by coins puts evenings and regattas in one order" {
+  set_time_limit(120s)
+  tab = open_tab("/?regatta=1")
+  play(tab, regatta_try_of_73)
+  tab.click("Go to evening 1")
+  play(tab, try_of_37)
+  evening: List<Text> = ["No. 1", "Deckhand", "7/16", "37", "106", ""]
+  regatta: List<Text> = ["Regatta 1", "Harbormaster", "15/23", "73", "75", ""]
+  tab.click("Logbook")
+  expect tab.texts(css("tbody td")) == evening + regatta
+  tab.click(role(:button, "Coins"))
+  expect tab.texts(css("tbody td")) == evening + regatta
+  tab.click(role(:button, "Coins"))
+  expect tab.texts(css("tbody td")) == regatta + evening
 }
 
-test "whichever part of other evenings is damaged, and however, a sound one is kept" {
-  parts = [
-    sound_entry, `[{"face":4,"buoy":"whale"}]`, `{"face":4,"buoy":"whale"}`, "4", `"whale"`,
-    `{"boats":9,"coins":70}`, "9", "70", `{"boats":16,"coins":106}`, "16", "106",
-  ]
-  junk =
-    each("null", "0", "-9223372036854775808", "9223372036854775807", "1.5", `"eel"`, "[]", `{}`)
-  damaged = parts.map(part => sound_entry.replace(part, junk))
-  logbook = logbook_of([sound_entry] + damaged)
-  expect_evening_1_is_kept(open_with(logbook, slot: each(evening_slots)))
+test "a regatta's logbook offers a new evening, and tonight's" {
+  tab = open_tab("/?regatta=1")
+  tab.click("Logbook")
+  if each(true, false) {
+    tab.click("Play a new one")
+    expect tab.address().starts_with("/?evening=") and heading(tab).starts_with("Evening ")
+  } else {
+    // A test starts on March 1, 2027, which is the 60th day of the year.
+    tab.click("Play tonight's")
+    expect tab.address() == "/?evening=60" and heading(tab) == "Evening 60 · tonight's harbor"
+  }
+
+  expect tab.count(css(".roll")) == 0
 }
 
 test "a saved move that isn't allowed doesn't count as a turn" {

@@ -68,3 +68,9 @@ pub fn old_logbook(latest: [Move], boats: Int, coins: Int) -> Text {
     .replace("BOATS", "{boats}")
     .replace("COINS", "{coins}")
 }
+
+// A logbook with these texts as its entries, for the evenings from 1 on.
+pub fn logbook_of(entries: [Text]) -> Text {
+  pairs = List.filled_by(entries.size, i => "[{i + 1},{entries[i]}]")
+  `{"entries":[` + pairs.reversed().join(",") + "]}"
+}

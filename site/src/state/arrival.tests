@@ -1,20 +1,18 @@
-// Which evening a tab opens once the date has changed, with none in its address.
 import clock { FakeClock }
-import test_tabs { BrowserTab, open_blank_tab, wait }
-import ./audio/speaker { Speaker }
-import ./rules/evening { Evening }
-import ./support/helpers { SilentSpeaker, heading, place, score }
-import ./support/planting { logbook_after, plant }
-import ./support/tries { target_moves }
+import test_tabs { BrowserTab, css, open_blank_tab, open_tab, wait }
+import ../audio/speaker { Speaker }
+import ../support/helpers { SilentSpeaker, heading, place, score }
+import ../support/planting { logbook_after, plant }
+import ../support/tries { target_moves }
 
 // 23:58 UTC on January 8, 2027.
 const two_minutes_to_midnight = 1_799_452_680_000
 
 with Clock = FakeClock { ms: two_minutes_to_midnight }, test_tabs, Speaker = SilentSpeaker {}
 
-fn open_at(address: Str) -> BrowserTab {
+fn open_at(address: Str, zone: Str = "UTC") -> BrowserTab {
   tab = open_blank_tab()
-  tab.set_time_zone("UTC")
+  tab.set_time_zone(zone)
   tab.visit(address)
   tab
 }
@@ -121,4 +119,49 @@ test "under any address, just the date's own evening is called tonight's, before
     wait(pause)
     expect heading(tab) == if game == "Evening {date}" { "{game} · tonight's harbor" } else { game }
   }
+}
+
+test "each day has the next evening, which also stands in for a broken link" {
+  tab = open_tab("/")
+  today = heading(tab).words().list()[1].to_int() else panic("no number")
+  expect heading(tab) == "Evening {today} · tonight's harbor"
+  wait(24h)
+  tab.visit("/?evening={each("0", "1000000", "gull")}")
+  expect heading(tab)
+    == "Evening {today + 1} · tonight's harbor, since the link's evening doesn't exist"
+}
+
+// At 09:00 UTC on January 9, it's 23:00 in these two places, on January 8 and on January 9.
+const late_evenings: List<(Text, Int)> = [("Pacific/Honolulu", 8), ("Pacific/Kiritimati", 9)]
+
+fn open_late_in(zone: Str) -> BrowserTab {
+  tab = open_at("/", zone: zone)
+  wait(9h + 2m)
+  tab.reload()
+  tab
+}
+
+test "tonight's evening follows the player's own date, and changes at their midnight" {
+  (zone, today) = each(late_evenings)
+  tab = open_late_in(zone)
+  wait(58m)
+  tab.reload()
+  expect heading(tab) == "Evening {today} · tonight's harbor"
+  wait(3m)
+  tab.reload()
+  expect heading(tab) == "Evening {today + 1} · tonight's harbor"
+}
+
+test "midnight doesn't interrupt a game, and the logbook then leads to the new evening" {
+  (zone, today) = each(late_evenings)
+  tab = open_late_in(zone)
+  rolls = Evening(today).rolls
+  place(tab, rolls[0][0], "gull")
+  wait(61m)
+  place(tab, rolls[1][0], "seal")
+  expect tab.is_visible("Turn 3 of 12") and tab.has_text(css("#evening"), "Evening {today}")
+  tab.click("Logbook")
+  tab.click("Play tonight's")
+  expect heading(tab) == "Evening {today + 1} · tonight's harbor"
+  expect tab.is_visible("Turn 1 of 12")
 }
