@@ -6,9 +6,7 @@ import { describe, test } from "node:test";
 import { setTimeout as sleep } from "node:timers/promises";
 import { withPage } from "./support/browser.mjs";
 import { setClock } from "./support/clock.mjs";
-import { movesOf } from "./support/tries.mjs";
-
-const tryOf107 = movesOf("5 puffin, 3 tern, 3 whale, 1 gull, 2 seal, 5 puffin, 4 whale, 5 gull, 6 seal, 2 puffin, 2 whale, 5 gull");
+import { plantOldLogbook, tryOf107 } from "./support/tries.mjs";
 
 async function openEvening8(page, query = "") {
   await page.navigateBy("Page.navigate", { url: `${await page.run(() => location.origin)}/${query}` });
@@ -78,12 +76,11 @@ describe("coming back after midnight", () => {
     }, setClock));
 });
 
-// Opens evening 8 with this many dice, by way of a logbook that the page carries over.
+// Opens evening 8 with this many dice.
 async function openAfter(page, dice, query) {
   const taken = { boats: 17, coins: 107 };
   const best = dice === 12 ? { best: { taken, target: taken } } : {};
-  const entries = [[8, { moves: tryOf107.slice(0, dice), ...best }]];
-  await page.run((it) => localStorage.setItem("logbook", it), JSON.stringify({ entries }));
+  await plantOldLogbook(page, 8, { moves: tryOf107.slice(0, dice), ...best });
   await openEvening8(page, query);
 }
 

@@ -4,19 +4,13 @@ import assert from "node:assert/strict";
 import { describe, test } from "node:test";
 import { setTimeout as sleep } from "node:timers/promises";
 import { withProfile } from "./support/browser.mjs";
-import { openAfter95And37, playBestTry } from "./support/tries.mjs";
-
-const afterTheFirstMove = [
-  [3, "puffin"], [3, "seal"], [6, "gull"], [2, "tern"], [6, "whale"], [1, "puffin"],
-  [4, "gull"], [4, "seal"], [6, "whale"], [6, "puffin"], [5, "tern"],
-];
+import { openAfter95And37, plantOldLogbook, play, playBestTry, tryOf106 } from "./support/tries.mjs";
 
 // Leaves what an earlier version saved after a 4 on Whale, safely on the disk.
 async function saveOldLogbook(page, browser) {
-  const text = `{"entries":[[1,{"moves":[{"face":4,"buoy":"whale"}]}]]}`;
   await page.send("Page.navigate", { url: await page.run(() => `${location.origin}/policy.txt`) });
   await page.until("the game to be left", () => location.pathname === "/policy.txt");
-  await page.run((it) => localStorage.setItem("logbook", it), text);
+  await plantOldLogbook(page, 1, { moves: tryOf106.slice(0, 1) });
   await browser.quit();
 }
 
@@ -60,8 +54,8 @@ describe("a killed browser", { concurrency: true }, () => {
     withProfile(async (visit) => {
       await visit(saveOldLogbook);
       await visit(async (page) => {
-        for (const move of afterTheFirstMove.slice(0, -1)) await page.place(...move);
-        await begin(page, ...afterTheFirstMove.at(-1));
+        await play(page, tryOf106.slice(1, 11));
+        await begin(page, tryOf106[11].face, tryOf106[11].buoy);
         await sleep(5000);
       });
       await visit(async (page) => {
@@ -83,7 +77,7 @@ describe("a killed browser", { concurrency: true }, () => {
     withProfile(async (visit) => {
       await visit(saveOldLogbook);
       await visit(async (page, browser) => {
-        for (const move of afterTheFirstMove) await page.place(...move);
+        await play(page, tryOf106.slice(1));
         await browser.quit();
       });
       await visit(async (evening, browser) => {

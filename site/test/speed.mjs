@@ -4,10 +4,9 @@
 import assert from "node:assert/strict";
 import { test } from "node:test";
 import { withPage } from "./support/browser.mjs";
-import { movesOf, tryOf95 } from "./support/tries.mjs";
+import { regattaTryOf24, tryOf95 } from "./support/tries.mjs";
 
 const limitMs = 500;
-const regattaTryOf24 = "1 puffin, 2 seal, 1 gull, 6 tern, 6 whale, 6 puffin, 4 seal, 1 gull, 2 tern, 4 whale, 1 seal, 3 gull";
 
 // This runs in the page. A line with a best score has to be dealt, to see if it has chimes.
 function fillLogbooks(moves, regattaMoves) {
@@ -31,7 +30,7 @@ async function timeEverything() {
     await page.click(".ways a");
     await page.waitFor(".roll");
     await page.place(1, "tern");
-    await page.run(fillLogbooks, movesOf(tryOf95), movesOf(regattaTryOf24));
+    await page.run(fillLogbooks, tryOf95, regattaTryOf24);
     await page.reopen();
     await page.waitForText("Turn 2 of");
     await page.send("Performance.enable", { timeDomain: "threadTicks" });
